@@ -1,0 +1,19 @@
+# Notes
+
+## Open questions
+- **What counts as "a sacrifice that keeps control"?** We take it to mean the double-dealing move:
+  leaving the last two fields of a chain, or the last four of a loop, so that the opponent has to
+  open the next one. Fields that are given away for any other reason are reported separately.
+- **Who owns the fields that are already closed?** The drawn fences don't say. An app either gives
+  them in the order they were drawn, or gives the scores and whose turn it is.
+
+## Rules that must always hold
+1. The margin I'm told is the one that a plain search of every move would find. Reducing chains
+   never changes it, and nor does anything that the solver remembers from other games.
+2. If I play the moves that I'm told to, they're legal and I get at least that margin.
+3. A fence scores every field that it closes, even two, and earns just one extra turn. A fence that
+   closes nothing ends my turn.
+4. At the end, the two scores add up to exactly the number of fields.
+5. I'm told of a sacrifice exactly when it does better than taking everything, and it gives away
+   just the fields that it names.
+6. A map, a position or a move that makes no sense is refused, and changes nothing.
