@@ -4,6 +4,7 @@
 pub module
 
 import ./rules/field_map
+import ./rules/game
 import ./rules/grid
 
 pub type GridLength = grid.GridLength
@@ -12,3 +13,8 @@ pub type Fence = field_map.Fence
 pub type FieldMap = field_map.FieldMap
 pub type MapError = field_map.MapError
 pub type Grid = grid.Grid
+
+pub type Game = game.Game
+pub type Player = game.Player
+pub type Scores = game.Scores
+pub type MoveError = game.MoveError

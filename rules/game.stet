@@ -1,0 +1,183 @@
+// The rules. Players take turns to draw a fence. One that closes any fields scores them, and its
+// player has to draw again.
+import ./fence_set { FenceSet }
+import ./field_map { Fence, FieldMap }
+
+pub type Player = first | second
+
+pub fn Player.opponent(self) -> Player {
+  claim result != self
+
+  match self {
+    :first => :second
+    :second => :first
+  }
+}
+
+pub data Scores { first: Int, second: Int }
+
+pub fn Scores.of(self, player: Player) -> Int {
+  match player {
+    :first => @first
+    :second => @second
+  }
+}
+
+pub type MoveError = no_such_fence(Int) | already_drawn(Int)
+
+pub MoveError is Shown {
+  fn text(self) -> Text {
+    match self {
+      :no_such_fence(fence) => "the map has no fence {fence}"
+      :already_drawn(fence) => "fence {fence} is already drawn"
+    }
+  }
+}
+
+// Copies of a game share its map.
+pub type Game {
+  pub readonly map: Frozen<FieldMap>,
+  open: FenceSet,
+  // For each field, the number of its fences that are still open.
+  open_counts: List<Size>,
+  pub readonly scores: Scores,
+  pub readonly turn: Player,
+}
+  claim every fence: Int {
+    if @open.has(fence) { 0 <= fence < @map.fences.size }
+  }
+  claim @open_counts.size == @map.field_count
+  claim every field, count in @open_counts { count == count_open(@map.fences, @open, field) }
+  claim @scores.first >= 0 and @scores.second >= 0
+  claim @scores.first + @scores.second == @open_counts.count(count => count == 0)
+
+pub Game is Equal
+
+spec fn count_open(fences: [Fence], open: FenceSet, field: Int) -> Int {
+  range_list(0, fences.size).count(fence => open.has(fence) and fences[fence].borders(field))
+}
+
+// Starts a game in which nothing is drawn, and the first player is to move.
+pub fn Game.new(take map: FieldMap) -> Game {
+  claim identical(result.map.value, old map)
+  claim every fence: Int { result.is_open(fence) == (0 <= fence < old map.fences.size) }
+  claim result.scores == Scores { first: 0, second: 0 } and result.turn == :first
+
+  open = FenceSet.full(map.fences.size)
+  var open_counts = List<Size>.filled(map.field_count, 0)
+  for number, fence in map.fences {
+    invariant open_counts.size == map.field_count
+    invariant every field, count in open_counts {
+      count == range_list(0, number).count(earlier => map.fences[earlier].borders(field))
+    }
+
+    (first, second) = fence.fields()
+    open_counts[first] += 1
+    if second is some(field) { open_counts[field] += 1 }
+  }
+
+  Game {
+    map: Frozen.of(map),
+    open,
+    open_counts,
+    scores: Scores { first: 0, second: 0 },
+    turn: :first,
+  }
+}
+
+pub fn Game.is_open(self, fence: Int) -> Bool { @open.has(fence) }
+
+// Returns the fences that can still be drawn, in increasing order.
+pub fn Game.open_fences(self) -> List<Int> { @open.list() }
+
+// Returns how many more fences a field needs before it's closed.
+pub fn Game.open_count(self, field: Int) -> Int {
+  require 0 <= field < @map.field_count
+
+  @open_counts[field]
+}
+
+pub fn Game.is_closed(self, field: Int) -> Bool {
+  require 0 <= field < @map.field_count
+  claim result
+    == every number, fence in @map.fences { not (fence.borders(field) and @is_open(number)) }
+
+  @open_counts[field] == 0
+}
+
+pub fn Game.is_over(self) -> Bool {
+  claim result == every fence: Int { not @is_open(fence) }
+  claim if result { @scores.first + @scores.second == @map.field_count }
+
+  @open.is_empty()
+}
+
+// Draws a fence for the player whose turn it is, and returns the fields that it closes.
+pub fn Game.draw(edit self, fence: Int) -> ignorable List<Int> fails MoveError {
+  spec player = old @turn
+
+  claim succeeds == (old self).is_open(fence)
+  claim if fails { identical(self, old self) }
+  claim identical(@map, old @map)
+  claim every other: Int {
+    @is_open(other) == (other != fence and (old self).is_open(other))
+  }
+
+  // The result lists each field that this fence closed, once, and nothing else.
+  claim if succeeds {
+    every field in 0..@map.field_count {
+      result.has(field) == (@is_closed(field) and not (old self).is_closed(field))
+    }
+  }
+
+  claim if succeeds {
+    every field in result { 0 <= field < @map.field_count }
+  }
+
+  claim if succeeds {
+    result.size <= 1 or (result.size == 2 and result[0] != result[1])
+  }
+
+  claim if succeeds { @scores.of(player) == (old @scores).of(player) + result.size }
+  claim @scores.of(player.opponent()) == (old @scores).of(player.opponent())
+  claim if succeeds { (@turn == player) == (result.size > 0) }
+
+  if fence < 0 or fence >= @map.fences.size { fail :no_such_fence(fence) }
+  if not @open.has(fence) { fail :already_drawn(fence) }
+
+  @open.remove(fence)
+  proof counts_after_removing(@map.fences, old @open, @open, fence)
+
+  var closed = List<Int>()
+  (first, second) = @map.fences[fence].fields()
+  @open_counts[first] -= 1
+  if @open_counts[first] == 0 { closed.push(first) }
+  if second is some(field) {
+    @open_counts[field] -= 1
+    if @open_counts[field] == 0 { closed.push(field) }
+  }
+
+  match @turn {
+    :first => @scores.first += closed.size
+    :second => @scores.second += closed.size
+  }
+
+  if closed.is_empty() { @turn = @turn.opponent() }
+  closed
+}
+
+proof fn counts_after_removing(fences: [Fence], before: FenceSet, after: FenceSet, drawn: Int) {
+  require 0 <= drawn < fences.size, before.has(drawn)
+  require every other: Int { after.has(other) == (other != drawn and before.has(other)) }
+  claim every field: Int {
+    count_open(fences, after, field)
+      == count_open(fences, before, field) - Int(fences[drawn].borders(field))
+  } by {
+    count_differs_at(
+      range_list(0, fences.size),
+      drawn,
+      fence => after.has(fence) and fences[fence].borders(field),
+      fence => before.has(fence) and fences[fence].borders(field),
+    )
+  }
+}
