@@ -18,3 +18,4 @@ pub type Game = game.Game
 pub type Player = game.Player
 pub type Scores = game.Scores
 pub type MoveError = game.MoveError
+pub type WrongScores = game.WrongScores

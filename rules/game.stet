@@ -34,6 +34,15 @@ pub MoveError is Shown {
   }
 }
 
+// The scores that were given can't be a share of this many closed fields.
+pub data WrongScores { closed: Int }
+
+pub WrongScores is Shown {
+  fn text(self) -> Text {
+    "the scores must add up to {@closed}, the number of closed fields, and can't be negative"
+  }
+}
+
 // Copies of a game share its map.
 pub type Game {
   pub readonly map: Frozen<FieldMap>,
@@ -83,6 +92,50 @@ pub fn Game.new(take map: FieldMap) -> Game {
     scores: Scores { first: 0, second: 0 },
     turn: :first,
   }
+}
+
+// Plays the fences in order from the start, which settles the scores and whose turn it is.
+pub fn Game.replay(take map: FieldMap, moves: [Int]) -> Game fails MoveError {
+  claim succeeds == are_distinct_fences(moves, old map.fences.size)
+  claim if succeeds { identical(result.map.value, old map) }
+  claim if succeeds {
+    every fence in 0..old map.fences.size { result.is_open(fence) == not moves.has(fence) }
+  }
+
+  var game = Game.new(map)
+  for at, move in moves {
+    invariant identical(game.map.value, old map)
+    invariant are_distinct_fences(moves[..at], old map.fences.size)
+    invariant every fence in 0..old map.fences.size {
+      game.is_open(fence) == not moves[..at].has(fence)
+    }
+
+    game.draw(move)
+  }
+
+  game
+}
+
+spec fn are_distinct_fences(moves: [Int], fence_count: Int) -> Bool {
+  every at, move in moves { 0 <= move < fence_count and not moves[..at].has(move) }
+}
+
+// Takes up a game whose fences are known, but not the order in which they were drawn.
+pub fn Game.resume(take map: FieldMap, drawn: [Int], scores: Scores, turn: Player) -> Game
+    fails MoveError | WrongScores {
+  claim if succeeds { identical(result.map.value, old map) }
+  claim if succeeds { result.scores == scores and result.turn == turn }
+  claim if succeeds {
+    every fence in 0..old map.fences.size { result.is_open(fence) == not drawn.has(fence) }
+  }
+
+  game = Game.replay(map, drawn)
+  closed = game.scores.first + game.scores.second
+  if not (0 <= scores.first <= closed) or scores.second != closed - scores.first {
+    fail WrongScores { closed }
+  }
+
+  Game { ..game, scores, turn }
 }
 
 pub fn Game.is_open(self, fence: Int) -> Bool { @open.has(fence) }

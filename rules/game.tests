@@ -47,3 +47,37 @@ test "the scores add up to the number of fields, in whatever order fences are dr
 
   expect game.is_over() and game.scores.first + game.scores.second == 42
 }
+
+test "a replay works out the scores and the turn" {
+  game = Game.replay(domino().map.value, [0, 2, 3, 5])
+  expect game.scores == Scores { first: 0, second: 1 } and game.turn == :second
+  expect game.is_closed(0) and not game.is_closed(1)
+}
+
+test "a game is resumed with the scores and the turn that are given" {
+  scores = Scores { first: 1, second: 0 }
+  turn = each(Player.all)
+  game = Game.resume(domino().map.value, [5, 3, 2, 0], scores, turn)
+  expect game.scores == scores and game.turn == turn and game.open_fences() == [1, 4, 6]
+}
+
+test "scores that don't share out the closed fields are refused" {
+  (first, second) = each((0, 0), (1, 1), (2, -1), (-1, 2), (Int.max_value(), Int.max_value()))
+  expect Game.resume(
+    domino().map.value,
+    [0, 2, 3, 5],
+    Scores { first, second },
+    :first,
+  ) fails WrongScores { closed: 1 }
+}
+
+test "drawn fences that are repeated or off the map are refused" {
+  map = domino().map.value
+  expect Game.replay(map, [1, 2, 1]) fails :already_drawn(1)
+  expect Game.resume(
+    map,
+    [9],
+    Scores { first: 0, second: 0 },
+    :first,
+  ) fails MoveError.no_such_fence(9)
+}
