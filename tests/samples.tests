@@ -40,6 +40,8 @@ fn Sketch.add_fence(edit self, from: Int?, to: Int) {
   @fences.push(if from is some(field) { :between(field, to) } else { :outer(to) })
 }
 
+pub fn Sketch.fence_count(self) -> Int { @fences.size }
+
 pub fn Sketch.game(self) -> Game { Game.new(FieldMap.new(@field_count, @fences)) }
 
 // Returns a map of corridors between a few fields and the outside, with its fences in any order.
