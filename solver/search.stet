@@ -1,0 +1,109 @@
+// Searches reduced positions. A position's gain is how many more of its fields the player to move
+// gets than the other one.
+//
+// The search only ever asks whether a gain reaches a target, which the first good enough move
+// settles. A gain has the same parity as the number of fields, and so does every target.
+import ./chains { Chains, kind_of }
+import ./corridor { Corridor, Offer, is_independent }
+import ./memo { Bounds, Memo }
+import ./opening { open }
+
+pub type Search { memo: Memo, chains: Chains }
+
+pub fn Search.new() -> Search { Search { memo: Memo.new(), chains: Chains.new() } }
+
+// Returns the gain of a position whose sorted corridors and junctions have this many fields.
+pub fn Search.gain(edit self, corridors: [Corridor], fields: Int) -> Int {
+  var stack = stack_for(corridors), low = -fields, high = fields
+  while low < high {
+    target = high - (high - low) / 4 * 2
+    if @reaches(corridors, fields, target, edit stack) { low = target } else { high = target - 2 }
+  }
+
+  low
+}
+
+// Returns the first corridor whose opening achieves the position's gain.
+pub fn Search.best_opening(edit self, corridors: [Corridor], fields: Int, gain: Int) -> Int {
+  var stack = stack_for(corridors)
+  @find_opening(corridors, fields, gain, edit stack) else panic("no opening achieves the gain")
+}
+
+// Each level of the search keeps one position on the stack, and has fewer corridors than the last.
+fn stack_for(corridors: [Corridor]) -> List<Corridor> {
+  size = corridors.size
+  List.filled(if corridors.all(is_independent) { size } else { size * (size + 1) / 2 }, 0)
+}
+
+fn Search.reaches(
+  edit self,
+  corridors: [Corridor],
+  fields: Int,
+  target: Int,
+  edit stack: [Corridor],
+) -> Bool {
+  if target <= -fields { return true }
+  if target > fields { return false }
+
+  var bounds = @memo.find(corridors) else Bounds { low: -fields, high: fields }
+  if bounds.low >= target { return true }
+  if bounds.high < target { return false }
+
+  if corridors.all(is_independent) {
+    _ = @chains.load(corridors)
+    gain = @chains.gain()
+    bounds = Bounds { low: gain, high: gain }
+  } else if @find_opening(corridors, fields, target, edit stack) is not none {
+    bounds.low = target
+  } else {
+    bounds.high = target - 2
+  }
+
+  @memo.store(corridors, bounds)
+  bounds.low >= target
+}
+
+// Returns the first corridor whose opening gains at least the target.
+fn Search.find_opening(
+  edit self,
+  corridors: [Corridor],
+  fields: Int,
+  target: Int,
+  edit stack: [Corridor],
+) -> Int? {
+  var is_kind_tried = [false; 3]
+  for index, corridor in corridors {
+    if index > 0 and corridor == corridors[index - 1] { continue }
+
+    // Only the shortest chain or loop of each kind is worth trying, as chains.stet explains.
+    if is_independent(corridor) and replace(edit is_kind_tried[kind_of(corridor)], true) {
+      continue
+    }
+
+    (offer, size) = open(corridors, index, edit stack[..corridors.size])
+
+    // The opponent gains at least this much, by the better of taking and declining.
+    if offer.decline_cost > 0 and offer.fields - offer.decline_cost > -target { continue }
+
+    stack[..size].sort()
+    if @holds_to(offer, stack[..size], fields - offer.fields, -target, edit stack[size..]) {
+      return index
+    }
+  }
+
+  none
+}
+
+// Says whether the opponent gains no more than the limit, from an offer and the position after it.
+inline fn Search.holds_to(
+  edit self,
+  offer: Offer,
+  corridors: [Corridor],
+  fields: Int,
+  limit: Int,
+  edit stack: [Corridor],
+) -> Bool {
+  if @reaches(corridors, fields, limit - offer.fields + 2, edit stack) { return false }
+  offer.decline_cost == 0
+    or @reaches(corridors, fields, offer.fields - 2 * offer.decline_cost - limit, edit stack)
+}
