@@ -6,6 +6,8 @@ pub module
 import ./rules/field_map
 import ./rules/game
 import ./rules/grid
+import ./solver/reduce
+import ./solver/solver
 
 pub type GridLength = grid.GridLength
 
@@ -19,3 +21,8 @@ pub type Player = game.Player
 pub type Scores = game.Scores
 pub type MoveError = game.MoveError
 pub type WrongScores = game.WrongScores
+
+pub type Solver = solver.Solver
+pub type Advice = solver.Advice
+pub type Sacrifice = solver.Sacrifice
+pub type TooTangled = reduce.TooTangled

@@ -1,0 +1,70 @@
+// Turns a game into a reduced position for the search, and the search's answer back into fences.
+import ../rules/game { Game }
+import ./captures { Run, decline, draw_open, take_all }
+import ./reduce { TooTangled, reduce }
+import ./search { Search }
+
+// What the player to move should do, and how the game ends if both play perfectly.
+pub data Advice {
+  // The fences of the whole turn, in order. It's empty only if the game is over.
+  moves: List<Int>,
+  // This player's final score less the opponent's, counting the fields that are already closed.
+  margin: Int,
+  // The fields that the opponent can take once the turn is over, in increasing order.
+  gives_away: List<Int>,
+  sacrifice: Sacrifice?,
+}
+
+// Returns the fence to draw now, or none if the game is over.
+pub fn Advice.best_move(self) -> Int? { @moves.first() }
+
+// Fields that the player could take, but should leave so that the opponent has to move next.
+pub data Sacrifice {
+  // The turn's last fence, which declines the fields.
+  fence: Int,
+  // The two or four fields, in increasing order.
+  fields: List<Int>,
+  // How much better the margin is than it would be after taking everything. It's always positive.
+  advantage: Int,
+}
+
+// A solver remembers the positions that it has seen, so keep one for as long as you can. It can be
+// used for any number of games and maps.
+pub type Solver { search: Search }
+
+pub fn Solver.new() -> Solver { Solver { search: Search.new() } }
+
+pub fn Solver.solve(edit self, game: Game) -> Advice fails TooTangled {
+  var rest = copy game
+  var taken = take_all(edit rest)
+  reduced = reduce(rest)
+  fields_left = game.map.field_count - rest.scores.first - rest.scores.second
+  later = @search.gain(reduced.corridors, fields_left)
+
+  lead = game.scores.of(game.turn) - game.scores.of(game.turn.opponent())
+  greedy_margin = lead + taken.fields.size + later
+  if decline(game) is some(run) {
+    left = taken.fields.size - run.fields.size
+    margin = lead + run.fields.size - left - later
+    if margin > greedy_margin {
+      fields = on_offer_after(game, run.moves)
+      fence = run.moves[run.moves.size - 1]
+      sacrifice = Sacrifice { fence, fields, advantage: margin - greedy_margin }
+      return Advice { moves: run.moves, margin, gives_away: fields, sacrifice }
+    }
+  }
+
+  if not rest.is_over() {
+    opening = @search.best_opening(reduced.corridors, fields_left, later)
+    taken.moves.push(reduced.openings[opening])
+  }
+
+  gives_away = on_offer_after(game, taken.moves)
+  Advice { moves: taken.moves, margin: greedy_margin, gives_away, sacrifice: none }
+}
+
+fn on_offer_after(game: Game, moves: [Int]) -> List<Int> {
+  var after = copy game
+  for fence in moves { draw_open(edit after, fence) }
+  take_all(edit after).fields.sorted()
+}

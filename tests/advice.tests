@@ -1,0 +1,129 @@
+// Checks the solver's advice as a user would get it.
+import fences { Advice, FieldMap, Game, Grid, Sacrifice, Scores, Solver }
+import random
+import ./plain { Plain }
+import ./samples { Sketch, each_position, random_map }
+
+fn solve(game: Game) -> Advice {
+  var solver = Solver.new()
+  solver.solve(game)
+}
+
+fn lead(game: Game) -> Int {
+  game.scores.of(game.turn) - game.scores.of(game.turn.opponent())
+}
+
+// Closes fields for as long as any fence does, and returns them in order.
+fn take_greedily(edit game: Game) -> List<Int> {
+  var taken = List<Int>()
+  while game.open_fences().first_where(fence => closes_any(game, fence)) is some(fence) {
+    taken.append(game.draw(fence))
+  }
+
+  taken.sorted()
+}
+
+fn closes_any(game: Game, fence: Int) -> Bool {
+  var after = copy game
+  not after.draw(fence).is_empty()
+}
+
+fn expect_perfect(advice: Advice, game: Game, plain: Plain) {
+  expect advice.margin == lead(game) + plain.gain(game.open_fences())
+  expect (advice.best_move() is none) == game.is_over()
+
+  // The moves are one whole turn, and each is as good as any.
+  var after = copy game
+  for fence in advice.moves {
+    open = after.open_fences()
+    expect after.turn == game.turn and plain.gain_of_move(open, fence) == plain.gain(open)
+    after.draw(fence)
+  }
+
+  expect after.is_over() or after.turn != game.turn
+  expect take_greedily(edit after) == advice.gives_away
+
+  var greedy = copy game
+  on_offer = take_greedily(edit greedy)
+  advantage = advice.margin - (lead(greedy) + plain.gain(greedy.open_fences()))
+  expect (advice.sacrifice is not none) == (advantage > 0)
+  if advice.sacrifice is some(sacrifice) {
+    expect sacrifice.advantage == advantage and advice.moves.last() == sacrifice.fence
+    expect sacrifice.fields == advice.gives_away and sacrifice.fields.size is 2 | 4
+    expect sacrifice.fields.all(field => on_offer.has(field))
+
+    // Control is kept: having taken the gift, the opponent is where greed would have left us.
+    expect after.open_fences() == greedy.open_fences() and after.turn != game.turn
+  }
+}
+
+fn expect_perfect_everywhere(edit solver: Solver, map: FieldMap) {
+  plain = Plain.new(map.field_count, map.fences)
+  each_position(map, game => expect_perfect(solver.solve(game), game, plain))
+}
+
+test "the advice is perfect in every position of a small grid" {
+  var solver = Solver.new()
+  expect_perfect_everywhere(edit solver, Grid { rows: 2, columns: 2 }.map())
+}
+
+test "the advice is perfect in every position of any map" (seed: u32) {
+  var rng = random.new(seed), solver = Solver.new()
+  expect_perfect_everywhere(edit solver, random_map(edit rng, 8))
+}
+
+test "the advice is perfect all through games on larger maps" (seed: u32) {
+  var rng = random.new(seed), solver = Solver.new()
+  map = random_map(edit rng, 13)
+  plain = Plain.new(map.field_count, map.fences)
+  for _ in 0..10 {
+    var game = Game.new(map)
+    while rng.choice(game.open_fences()) is some(fence) {
+      expect_perfect(solver.solve(game), game, plain)
+      game.draw(fence)
+    }
+  }
+}
+
+// Returns a game in which fence 0 has been drawn, beside a chain that's still whole.
+fn opened_beside_chain(take sketch: Sketch, length: Int) -> Game {
+  sketch.add_chain(length)
+  var game = sketch.game()
+  game.draw(0)
+  game
+}
+
+test "two fields of a chain are given up to win a longer one" {
+  var sketch = Sketch.new()
+  sketch.add_chain(3)
+  expect solve(opened_beside_chain(sketch, 5)) == Advice {
+    moves: [1, 3],
+    margin: 4,
+    gives_away: [1, 2],
+    sacrifice: Sacrifice { fence: 3, fields: [1, 2], advantage: 6 },
+  }
+}
+
+test "four fields of a loop are given up only for more than four" {
+  var sketch = Sketch.new()
+  sketch.add_loop(4)
+  expect solve(opened_beside_chain(sketch, 5)).sacrifice
+    == Sacrifice { fence: 2, fields: [0, 1, 2, 3], advantage: 2 }
+
+  tied = solve(opened_beside_chain(sketch, 4))
+  expect tied.sacrifice is none and tied.margin == 0 and tied.gives_away == [4, 5, 6, 7]
+}
+
+test "a finished game has a margin and no move" {
+  map = FieldMap.new(3, [:outer(0), :between(1, 2)])
+  game = Game.resume(map, [0, 1], Scores { first: 1, second: 2 }, :first)
+  expect solve(game) == Advice { moves: [], margin: -1, gives_away: [], sacrifice: none }
+  expect solve(Game.new(FieldMap.new(0, []))).margin == 0
+}
+
+test "a map can have far more fences than a word has bits" {
+  var sketch = Sketch.new()
+  sketch.add_chain(3000)
+  advice = solve(opened_beside_chain(sketch, 5000))
+  expect advice.margin == 8000 - 4 and advice.sacrifice?.fields == [2998, 2999]
+}
