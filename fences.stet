@@ -7,6 +7,7 @@ import ./rules/field_map
 import ./rules/game
 import ./rules/grid
 import ./solver/reduce
+import ./solver/search
 import ./solver/solver
 
 pub type GridLength = grid.GridLength
@@ -26,3 +27,4 @@ pub type Solver = solver.Solver
 pub type Advice = solver.Advice
 pub type Sacrifice = solver.Sacrifice
 pub type TooTangled = reduce.TooTangled
+pub type GaveUp = search.GaveUp

@@ -8,12 +8,38 @@ import ./corridor { Corridor, Offer, is_independent }
 import ./memo { Bounds, Memo }
 import ./opening { open }
 
-pub type Search { memo: Memo, chains: Chains }
+// The search reached its limit before it had an answer.
+pub data GaveUp {}
 
-pub fn Search.new() -> Search { Search { memo: Memo.new(), chains: Chains.new() } }
+pub GaveUp is Shown {
+  fn text(self) -> Text { "the position wasn't solved within max_positions" }
+}
+
+pub type Search {
+  memo: Memo,
+  chains: Chains,
+  // How many positions have been worked out rather than remembered, and how many more may be.
+  pub readonly searched: Int,
+  allowance: Int?,
+}
+
+pub fn Search.new() -> Search {
+  Search { memo: Memo.new(), chains: Chains.new(), searched: 0, allowance: none }
+}
+
+pub fn Search.allow(edit self, max_positions: Size?) { @allowance = max_positions }
+
+fn Search.spend(edit self, positions: Int) fails GaveUp {
+  if @allowance is some(left) {
+    if positions > left { fail GaveUp {} }
+    @allowance = left - positions
+  }
+
+  @searched += positions
+}
 
 // Returns the gain of a position whose sorted corridors and junctions have this many fields.
-pub fn Search.gain(edit self, corridors: [Corridor], fields: Int) -> Int {
+pub fn Search.gain(edit self, corridors: [Corridor], fields: Int) -> Int fails GaveUp {
   var stack = stack_for(corridors), low = -fields, high = fields
   while low < high {
     target = high - (high - low) / 4 * 2
@@ -24,7 +50,8 @@ pub fn Search.gain(edit self, corridors: [Corridor], fields: Int) -> Int {
 }
 
 // Returns the first corridor whose opening achieves the position's gain.
-pub fn Search.best_opening(edit self, corridors: [Corridor], fields: Int, gain: Int) -> Int {
+pub fn Search.best_opening(edit self, corridors: [Corridor], fields: Int, gain: Int) -> Int
+    fails GaveUp {
   var stack = stack_for(corridors)
   @find_opening(corridors, fields, gain, edit stack) else panic("no opening achieves the gain")
 }
@@ -42,6 +69,7 @@ fn Search.reaches(
   target: Int,
   edit stack: [Corridor],
 ) -> Bool {
+  // allow(may-not-terminate): each level has fewer corridors, and reduce limits how many there are.
   if target <= -fields { return true }
   if target > fields { return false }
 
@@ -50,7 +78,7 @@ fn Search.reaches(
   if bounds.high < target { return false }
 
   if corridors.all(is_independent) {
-    _ = @chains.load(corridors)
+    @spend(@chains.load(corridors))
     gain = @chains.gain()
     bounds = Bounds { low: gain, high: gain }
   } else if @find_opening(corridors, fields, target, edit stack) is not none {
@@ -71,6 +99,7 @@ fn Search.find_opening(
   target: Int,
   edit stack: [Corridor],
 ) -> Int? {
+  @spend(1)
   var is_kind_tried = [false; 3]
   for index, corridor in corridors {
     if index > 0 and corridor == corridors[index - 1] { continue }

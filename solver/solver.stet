@@ -2,7 +2,7 @@
 import ../rules/game { Game }
 import ./captures { Run, decline, draw_open, take_all }
 import ./reduce { TooTangled, reduce }
-import ./search { Search }
+import ./search { GaveUp, Search }
 
 // What the player to move should do, and how the game ends if both play perfectly.
 pub data Advice {
@@ -34,7 +34,14 @@ pub type Solver { search: Search }
 
 pub fn Solver.new() -> Solver { Solver { search: Search.new() } }
 
-pub fn Solver.solve(edit self, game: Game) -> Advice fails TooTangled {
+// Returns how many positions this solver has had to work out, over all of its calls.
+pub fn Solver.positions_searched(self) -> Int { @search.searched }
+
+// The time that this takes can double with each few corridors that meet at junctions. To bound it,
+// pass max_positions. A call that gives up still remembers the positions that it finished.
+pub fn Solver.solve(edit self, game: Game, max_positions: Size? = none) -> Advice
+    fails TooTangled | GaveUp {
+  @search.allow(max_positions)
   var rest = copy game
   var taken = take_all(edit rest)
   reduced = reduce(rest)

@@ -1,5 +1,5 @@
 // Checks the solver's advice as a user would get it.
-import fences { Advice, FieldMap, Game, Grid, Sacrifice, Scores, Solver }
+import fences { Advice, FieldMap, Game, GaveUp, Grid, Sacrifice, Scores, Solver }
 import random
 import ./plain { Plain }
 import ./samples { Sketch, each_position, random_map }
@@ -126,4 +126,32 @@ test "a map can have far more fences than a word has bits" {
   sketch.add_chain(3000)
   advice = solve(opened_beside_chain(sketch, 5000))
   expect advice.margin == 8000 - 4 and advice.sacrifice?.fields == [2998, 2999]
+}
+
+test "a search gives up at its limit, and what it remembers is still right" {
+  game = Game.new(Grid { rows: 2, columns: 3 }.map())
+  var solver = Solver.new()
+  limit = each(0, 1, 20)
+  expect solver.solve(game, max_positions: limit) fails GaveUp {}
+  expect solver.positions_searched() <= limit
+  expect solver.solve(game) == solve(game)
+}
+
+test "the limit covers a large table of chains and loops" {
+  var sketch = Sketch.new(), solver = Solver.new()
+  for _ in 0..100 {
+    sketch.add_chain(3)
+    sketch.add_loop(4)
+  }
+
+  expect solver.solve(sketch.game(), max_positions: 10_000) fails GaveUp {}
+}
+
+test "a position that has been solved isn't searched again" {
+  game = Game.new(Grid { rows: 2, columns: 3 }.map())
+  var solver = Solver.new()
+  advice = solver.solve(game)
+
+  // The one position is the game's own, whose moves are looked through to name the best.
+  expect solver.solve(game, max_positions: 1) == advice
 }
