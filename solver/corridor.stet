@@ -7,7 +7,7 @@
 // the words therefore puts the cheapest moves first.
 pub type Corridor = u64
 
-const end_bits = 12
+pub const end_bits = 12
 pub const end_count = 1 << end_bits
 
 // An end is one of the two constants below, or the label of a junction.
@@ -34,6 +34,13 @@ pub inline fn high_end(corridor: Corridor) -> End { Int(corridor & (end_count - 
 // A chain has both ends at the outside. Neither it nor a loop affects any other corridor.
 pub inline fn is_independent(corridor: Corridor) -> Bool { high_end(corridor) < first_junction }
 pub inline fn is_loop(corridor: Corridor) -> Bool { high_end(corridor) == no_end }
+
+// Returns a number above every end, so that a table for each End need only be cleared that far.
+pub inline fn ends_used(corridors: [Corridor]) -> Int {
+  var highest: End = no_end
+  for corridor in corridors { highest = max(highest, high_end(corridor)) }
+  highest + 1
+}
 
 // The fields that opening a corridor hands to the opponent, and how many of them the opponent has
 // to give back to stay in control. That's 0 if the fields can't be declined.

@@ -5,6 +5,7 @@
 // settles. A gain has the same parity as the number of fields, and so does every target.
 import ./chains { Chains, kind_of }
 import ./corridor { Corridor, Offer, is_independent }
+import ./labels { Labeler }
 import ./memo { Bounds, Memo }
 import ./opening { open }
 
@@ -18,13 +19,20 @@ pub GaveUp is Shown {
 pub type Search {
   memo: Memo,
   chains: Chains,
+  labeler: Box<Labeler>,
   // How many positions have been worked out rather than remembered, and how many more may be.
   pub readonly searched: Int,
   allowance: Int?,
 }
 
 pub fn Search.new() -> Search {
-  Search { memo: Memo.new(), chains: Chains.new(), searched: 0, allowance: none }
+  Search {
+    memo: Memo.new(),
+    chains: Chains.new(),
+    labeler: Labeler.new(),
+    searched: 0,
+    allowance: none,
+  }
 }
 
 pub fn Search.allow(edit self, max_positions: Size?) { @allowance = max_positions }
@@ -114,7 +122,7 @@ fn Search.find_opening(
     // The opponent gains at least this much, by the better of taking and declining.
     if offer.decline_cost > 0 and offer.fields - offer.decline_cost > -target { continue }
 
-    stack[..size].sort()
+    @labeler.normalize(edit stack[..size])
     if @holds_to(offer, stack[..size], fields - offer.fields, -target, edit stack[size..]) {
       return index
     }
