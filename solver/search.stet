@@ -2,11 +2,14 @@
 // gets than the other one.
 //
 // The search only ever asks whether a gain reaches a target, which the first good enough move
-// settles. A gain has the same parity as the number of fields, and so does every target.
-import ./chains { Chains, kind_of }
-import ./corridor { Corridor, Offer, is_independent }
+// settles. It answers with a bound: the gain is at least an answer that reaches the target, and at
+// most one that doesn't. Gains, targets and bounds all have the same parity as the number of
+// fields.
+import ./chains { Chains }
+import ./corridor { Corridor, is_independent }
 import ./labels { Labeler }
 import ./memo { Bounds, Memo }
+import ./moves { MoveLister, index_of }
 import ./opening { open }
 
 // The search reached its limit before it had an answer.
@@ -20,6 +23,7 @@ pub type Search {
   memo: Memo,
   chains: Chains,
   labeler: Box<Labeler>,
+  lister: Box<MoveLister>,
   // How many positions have been worked out rather than remembered, and how many more may be.
   pub readonly searched: Int,
   allowance: Int?,
@@ -30,6 +34,7 @@ pub fn Search.new() -> Search {
     memo: Memo.new(),
     chains: Chains.new(),
     labeler: Labeler.new(),
+    lister: MoveLister.new(),
     searched: 0,
     allowance: none,
   }
@@ -46,101 +51,105 @@ fn Search.spend(edit self, positions: Int) fails GaveUp {
   @searched += positions
 }
 
-// Returns the gain of a position whose sorted corridors and junctions have this many fields.
+// Returns the gain of a position whose corridors and junctions have this many fields.
 pub fn Search.gain(edit self, corridors: [Corridor], fields: Int) -> Int fails GaveUp {
-  var stack = stack_for(corridors), low = -fields, high = fields
+  var position = copy corridors, stack = stack_for(corridors), low = -fields, high = fields
+  @labeler.normalize(edit position)
   while low < high {
+    decreases high - low
+
     target = high - (high - low) / 4 * 2
-    if @reaches(corridors, fields, target, edit stack) { low = target } else { high = target - 2 }
+    bound = @bound(position, fields, target, edit stack)
+    if bound >= target { low = bound } else { high = bound }
   }
 
   low
 }
 
-// Returns the first corridor whose opening achieves the position's gain.
+// Returns the shortest of the sorted corridors whose opening achieves the position's gain.
 pub fn Search.best_opening(edit self, corridors: [Corridor], fields: Int, gain: Int) -> Int
     fails GaveUp {
+  @spend(1)
   var stack = stack_for(corridors)
-  @find_opening(corridors, fields, gain, edit stack) else panic("no opening achieves the gain")
+  count = @lister.list(corridors, edit stack)
+  for index in stack[..count].map(index_of).sorted() {
+    if @bound_by_opening(corridors, index, fields, gain, edit stack) >= gain { return index }
+  }
+
+  panic("no opening achieves the gain")
 }
 
-// Each level of the search keeps one position on the stack, and has fewer corridors than the last.
-fn stack_for(corridors: [Corridor]) -> List<Corridor> {
+// Each level of the search keeps its moves and one position on the stack, and has fewer corridors
+// than the last. Chains and loops alone need no levels.
+fn stack_for(corridors: [Corridor]) -> List<u64> {
   size = corridors.size
-  List.filled(if corridors.all(is_independent) { size } else { size * (size + 1) / 2 }, 0)
+  List.filled(if corridors.all(is_independent) { size } else { size * (size + 1) }, 0)
 }
 
-fn Search.reaches(
+fn Search.bound(
   edit self,
   corridors: [Corridor],
   fields: Int,
   target: Int,
-  edit stack: [Corridor],
-) -> Bool {
+  edit stack: [u64],
+) -> Int {
   // allow(may-not-terminate): each level has fewer corridors, and reduce limits how many there are.
-  if target <= -fields { return true }
-  if target > fields { return false }
+  if target <= -fields { return -fields }
+  if target > fields { return fields }
 
-  var bounds = @memo.find(corridors) else Bounds { low: -fields, high: fields }
-  if bounds.low >= target { return true }
-  if bounds.high < target { return false }
+  var known = @memo.find(corridors) else Bounds { low: -fields, high: fields }
+  if known.low >= target { return known.low }
+  if known.high < target { return known.high }
 
+  var best = -fields
   if corridors.all(is_independent) {
     @spend(@chains.load(corridors))
-    gain = @chains.gain()
-    bounds = Bounds { low: gain, high: gain }
-  } else if @find_opening(corridors, fields, target, edit stack) is not none {
-    bounds.low = target
+    best = @chains.gain()
+    known = Bounds { low: best, high: best }
   } else {
-    bounds.high = target - 2
+    @spend(1)
+    count = @lister.list(corridors, edit stack)
+    for at in 0..count {
+      index = index_of(stack[at])
+      best = max(best, @bound_by_opening(corridors, index, fields, target, edit stack[count..]))
+      if best >= target { break }
+    }
+
+    if best >= target { known.low = best } else { known.high = best }
   }
 
-  @memo.store(corridors, bounds)
-  bounds.low >= target
+  @memo.store(corridors, known)
+  best
 }
 
-// Returns the first corridor whose opening gains at least the target.
-fn Search.find_opening(
+// Bounds the gain of one move. To reach the target, it has to do so whether the opponent declines
+// the offer or takes it all.
+inline fn Search.bound_by_opening(
   edit self,
   corridors: [Corridor],
+  index: Int,
   fields: Int,
   target: Int,
-  edit stack: [Corridor],
-) -> Int? {
-  @spend(1)
-  var is_kind_tried = [false; 3]
-  for index, corridor in corridors {
-    if index > 0 and corridor == corridors[index - 1] { continue }
+  edit stack: [u64],
+) -> Int {
+  (offer, size) = open(corridors, index, edit stack[..corridors.size])
+  fields_left = fields - offer.fields
 
-    // Only the shortest chain or loop of each kind is worth trying, as chains.stet explains.
-    if is_independent(corridor) and replace(edit is_kind_tried[kind_of(corridor)], true) {
-      continue
-    }
-
-    (offer, size) = open(corridors, index, edit stack[..corridors.size])
-
-    // The opponent gains at least this much, by the better of taking and declining.
-    if offer.decline_cost > 0 and offer.fields - offer.decline_cost > -target { continue }
-
-    @labeler.normalize(edit stack[..size])
-    if @holds_to(offer, stack[..size], fields - offer.fields, -target, edit stack[size..]) {
-      return index
-    }
+  // Given a choice, the opponent does at least as well as the average of the two plans.
+  if offer.decline_cost > 0 {
+    ceiling = offer.decline_cost - offer.fields - fields_left % 2
+    if ceiling < target { return ceiling }
   }
 
-  none
-}
+  @labeler.normalize(edit stack[..size])
+  var if_declined = fields
+  if offer.decline_cost > 0 {
+    lost = offer.fields - 2 * offer.decline_cost
+    if_declined = @bound(stack[..size], fields_left, target + lost, edit stack[size..]) - lost
+    if if_declined < target { return if_declined }
+  }
 
-// Says whether the opponent gains no more than the limit, from an offer and the position after it.
-inline fn Search.holds_to(
-  edit self,
-  offer: Offer,
-  corridors: [Corridor],
-  fields: Int,
-  limit: Int,
-  edit stack: [Corridor],
-) -> Bool {
-  if @reaches(corridors, fields, limit - offer.fields + 2, edit stack) { return false }
-  offer.decline_cost == 0
-    or @reaches(corridors, fields, offer.fields - 2 * offer.decline_cost - limit, edit stack)
+  too_much = 2 - target - offer.fields
+  if_taken = -offer.fields - @bound(stack[..size], fields_left, too_much, edit stack[size..])
+  min(if_declined, if_taken)
 }

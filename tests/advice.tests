@@ -45,6 +45,10 @@ fn expect_perfect(advice: Advice, game: Game, plain: Plain) {
 
   var greedy = copy game
   on_offer = take_greedily(edit greedy)
+  if advice.sacrifice is none and not advice.gives_away.is_empty() {
+    expect_no_safe_move_as_good(greedy, plain)
+  }
+
   advantage = advice.margin - (lead(greedy) + plain.gain(greedy.open_fences()))
   expect (advice.sacrifice is not none) == (advantage > 0)
   if advice.sacrifice is some(sacrifice) {
@@ -54,6 +58,15 @@ fn expect_perfect(advice: Advice, game: Game, plain: Plain) {
 
     // Control is kept: having taken the gift, the opponent is where greed would have left us.
     expect after.open_fences() == greedy.open_fences() and after.turn != game.turn
+  }
+}
+
+fn expect_no_safe_move_as_good(game: Game, plain: Plain) {
+  open = game.open_fences()
+  for fence in open.filter(fence => plain.gain_of_move(open, fence) == plain.gain(open)) {
+    var after = copy game
+    after.draw(fence)
+    expect not take_greedily(edit after).is_empty()
   }
 }
 
