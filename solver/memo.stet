@@ -6,10 +6,12 @@ import ./labels { mix }
 // The gain of the player to move lies in low..=high.
 pub data Bounds { low: Int, high: Int }
 
-// An entry is a run of words: its low bound, its high bound, and then its key.
+// An entry is a run of words: its low bound, its high bound, its effort, and then its key. The
+// effort is the bit width of the most positions that a search of it has taken.
 const low_at = 0
 const high_at = 1
-const key_at = 2
+const effort_at = 2
+const key_at = 3
 
 // A slot is 0 if it's empty. Otherwise it has the top bits of a key's hash, which settle most
 // mismatches without a look at the entry, and then the key's position in `entries`.
@@ -17,10 +19,16 @@ const position_bits = 40
 const initial_slots = 64
 
 // The number of slots is a power of two, and at least half of them are empty.
-pub type Memo { entries: List<u64>, slots: List<u64>, count: Size, key: List<u64> }
+pub type Memo { entries: List<u64>, slots: List<u64>, count: Size, max_words: Size, key: List<u64> }
 
-pub fn Memo.new() -> Memo {
-  Memo { entries: [], slots: List.filled(initial_slots, 0), count: 0, key: [] }
+pub fn Memo.new(max_bytes: Size) -> Memo {
+  Memo {
+    entries: [],
+    slots: List.filled(initial_slots, 0),
+    count: 0,
+    max_words: max_bytes / 8,
+    key: [],
+  }
 }
 
 pub fn Memo.find(edit self, corridors: [Corridor]) -> Bounds? {
@@ -29,21 +37,65 @@ pub fn Memo.find(edit self, corridors: [Corridor]) -> Bounds? {
   Bounds { low: Int.wrap(@entries[entry + low_at]), high: Int.wrap(@entries[entry + high_at]) }
 }
 
-pub fn Memo.store(edit self, corridors: [Corridor], bounds: Bounds) {
+// `searched` is how many positions it took to find the bounds.
+pub fn Memo.store(edit self, corridors: [Corridor], bounds: Bounds, searched: Size) {
   encode(corridors, edit @key)
   hash = hash_of(@key)
-  slot = @slot_for(@key, hash)
-  entry = @entry_in(slot) else @entries.size
-  if entry == @entries.size {
-    @entries.grow_by(key_at, 0)
-    @entries.extend(@key)
-    @slots[slot] = slot_value(hash, entry)
-    @count += 1
-  }
-
+  entry = @entry_in(@slot_for(@key, hash)) else (@add_key(hash) else return)
   @entries[entry + low_at] = u64.wrap(bounds.low)
   @entries[entry + high_at] = u64.wrap(bounds.high)
-  if 2 * @count > @slots.size { @rebuild_slots(2 * @slots.size) }
+  @entries[entry + effort_at] = max(@entries[entry + effort_at], u64(u64(searched).bit_width()))
+}
+
+// Adds an entry for the key that was last encoded, unless no room can be made for it.
+fn Memo.add_key(edit self, hash: u64) -> Int? {
+  if not @has_room() { @forget_easiest() }
+  if not @has_room() { return none }
+
+  @count += 1
+  if @slots.size < slots_for(@count) { @rebuild_slots() }
+  entry = @entries.size
+  @slots[@slot_for(@key, hash)] = slot_value(hash, entry)
+  @entries.grow_by(key_at, 0)
+  @entries.extend(@key)
+  entry
+}
+
+fn Memo.has_room(self) -> Bool {
+  @entries.size + key_at + @key.size + slots_for(@count + 1) <= @max_words
+}
+
+fn slots_for(count: Size) -> Int { max(1 << u64(2 * count).bit_width(), initial_slots) }
+
+// Drops at least half of what's stored, beginning with what's quickest to work out again.
+fn Memo.forget_easiest(edit self) {
+  var words_by_effort = [0; 65], entry = 0
+  while entry < @entries.size {
+    words_by_effort[Int(@entries[entry + effort_at])] += @end_of(entry) - entry
+    entry = @end_of(entry)
+  }
+
+  var least_kept = 0, dropped = 0
+  while 2 * dropped < @entries.size {
+    dropped += words_by_effort[least_kept]
+    least_kept += 1
+  }
+
+  var kept = 0
+  (entry, @count) = (0, 0)
+  while entry < @entries.size {
+    size = @end_of(entry) - entry
+    if @entries[entry + effort_at] >= least_kept {
+      @entries.copy_items(entry, kept, size)
+      kept += size
+      @count += 1
+    }
+
+    entry += size
+  }
+
+  @entries.truncate(kept)
+  @rebuild_slots()
 }
 
 // Returns the slot that has the key, or else the empty one where it belongs.
@@ -76,9 +128,9 @@ inline fn slot_value(hash: u64, entry: Int) -> u64 {
   (hash >> position_bits << position_bits) | u64(entry + key_at)
 }
 
-fn Memo.rebuild_slots(edit self, size: Int) {
+fn Memo.rebuild_slots(edit self) {
   @slots.clear()
-  @slots.grow_to(size, 0)
+  @slots.grow_to(slots_for(@count), 0)
   var entry = 0
   while entry < @entries.size {
     end = @end_of(entry)

@@ -29,9 +29,9 @@ pub type Search {
   allowance: Int?,
 }
 
-pub fn Search.new() -> Search {
+pub fn Search.new(memo_bytes: Size) -> Search {
   Search {
-    memo: Memo.new(),
+    memo: Memo.new(memo_bytes),
     chains: Chains.new(),
     labeler: Labeler.new(),
     lister: MoveLister.new(),
@@ -101,6 +101,7 @@ fn Search.bound(
   if known.low >= target { return known.low }
   if known.high < target { return known.high }
 
+  searched_before = @searched
   var best = -fields
   if corridors.all(is_independent) {
     @spend(@chains.load(corridors))
@@ -118,7 +119,7 @@ fn Search.bound(
     if best >= target { known.low = best } else { known.high = best }
   }
 
-  @memo.store(corridors, known)
+  @memo.store(corridors, known, @searched - searched_before)
   best
 }
 

@@ -32,7 +32,11 @@ pub data Sacrifice {
 // used for any number of games and maps.
 pub type Solver { search: Search }
 
-pub fn Solver.new() -> Solver { Solver { search: Search.new() } }
+// The memo grows as it's needed, up to memo_bytes. After that the solver forgets its easiest
+// positions, which costs time but never changes an answer.
+pub fn Solver.new(memo_bytes: Size = 256 << 20) -> Solver {
+  Solver { search: Search.new(memo_bytes) }
+}
 
 // Returns how many positions this solver has had to work out, over all of its calls.
 pub fn Solver.positions_searched(self) -> Int { @search.searched }

@@ -168,3 +168,8 @@ test "a position that has been solved isn't searched again" {
   // The one position is the game's own, whose moves are looked through to name the best.
   expect solver.solve(game, max_positions: 1) == advice
 }
+
+test "the advice is perfect however little the solver can remember" (seed: u32) {
+  var rng = random.new(seed), solver = Solver.new(memo_bytes: rng.between(0, 3000))
+  expect_perfect_everywhere(edit solver, random_map(edit rng, 8))
+}
