@@ -93,7 +93,6 @@ fn Search.bound(
   target: Int,
   edit stack: [u64],
 ) -> Int {
-  // allow(may-not-terminate): each level has fewer corridors, and reduce limits how many there are.
   if target <= -fields { return -fields }
   if target > fields { return fields }
 
@@ -146,6 +145,8 @@ inline fn Search.bound_by_opening(
   var if_declined = fields
   if offer.decline_cost > 0 {
     lost = offer.fields - 2 * offer.decline_cost
+
+    // allow(may-not-terminate): each level has fewer corridors, and reduce limits their number.
     if_declined = @bound(stack[..size], fields_left, target + lost, edit stack[size..]) - lost
     if if_declined < target { return if_declined }
   }

@@ -1,0 +1,75 @@
+// Positions that are too large to check one by one, or for a plain search to solve at all.
+import fences { Fence, FieldMap, Game, GaveUp, Grid, Player, Solver }
+import random { Rng }
+import ../solver/reduce { max_corridors }
+import ./plain { Plain }
+import ./samples { Sketch, random_map }
+
+fn margin_for(game: Game, player: Player) -> Int {
+  game.scores.of(player) - game.scores.of(player.opponent())
+}
+
+test "the margin is a plain search's all through games of 17 fences" {
+  set_time_limit(120s)
+
+  var rng = random.new(each(0..6)), solver = Solver.new()
+  map = each(Grid { rows: 2, columns: 3 }.map(), random_map(edit rng, 17))
+  plain = Plain.new(map.field_count, map.fences)
+  for _ in 0..100 {
+    var game = Game.new(map)
+    while rng.choice(game.open_fences()) is some(fence) {
+      expect solver.solve(game).margin
+        == margin_for(game, game.turn) + plain.gain(game.open_fences())
+      game.draw(fence)
+    }
+  }
+}
+
+// Returns a dozen corridors among a few junctions. Some are too long for the memo's narrow keys.
+fn long_corridors(edit rng: Rng) -> Game {
+  var sketch = Sketch.new()
+  for _ in 0..4 { _ = sketch.add_field() }
+  for at in 0..12 {
+    length = if rng.chance(0.1) { rng.between(30, 80) } else { rng.below(6) }
+    to = if rng.chance(0.3) { none } else { some(rng.below(4)) }
+    sketch.add_corridor(if at < 10 { some(at % 4) } else { none }, to, length)
+  }
+
+  sketch.game()
+}
+
+test "the advice gets its margin against itself, and no less against mistakes" (
+  seed: u32,
+  makes_mistakes: Bool,
+) {
+  var rng = random.new(seed), solver = Solver.new()
+  var game = long_corridors(edit rng)
+  promised = solver.solve(game).margin
+  while not game.is_over() {
+    if game.turn == :second and makes_mistakes and rng.chance(0.3) {
+      game.draw(rng.choice(game.open_fences()) else panic("the game isn't over"))
+    } else {
+      for fence in solver.solve(game).moves { game.draw(fence) }
+    }
+  }
+
+  expect game.scores.first + game.scores.second == game.map.field_count
+  expect margin_for(game, :first) >= promised
+  expect makes_mistakes or margin_for(game, :first) == promised
+}
+
+test "the search can go as deep as the limit on corridors" {
+  set_time_limit(120s)
+
+  // Whoever draws the last fence of the only field wins.
+  count = each(max_corridors - 1, max_corridors)
+  var solver = Solver.new()
+  game = Game.new(FieldMap.new(1, List.filled(count, Fence.outer(0))))
+  expect solver.solve(game).margin == (if count % 2 == 1 { 1 } else { -1 })
+}
+
+test "a search of the largest empty grid that's allowed can be stopped" {
+  var solver = Solver.new()
+  game = Game.new(Grid { rows: 44, columns: 44 }.map())
+  expect solver.solve(game, max_positions: 100) fails GaveUp {}
+}
