@@ -17,3 +17,13 @@
 5. I'm told of a sacrifice exactly when it does better than taking everything, and it gives away
    just the fields that it names.
 6. A map, a position or a move that makes no sense is refused, and changes nothing.
+
+## Other rules that a user would notice
+- Of equally good moves, the solver opens the shortest corridor. So unless it's declining fields, it
+  gives nothing away if a move that gives nothing is as good.
+- If taking everything and declining give the same margin, it takes everything.
+- A sacrifice is reported all through the turn that ends with it, and not only on its last move.
+- A fence with the same field on both sides counts once toward that field, like an outer fence.
+- A map with no fields is a game that's already over, at 0 to 0.
+- `Game.resume` checks that the scores share out the closed fields, but not that some order of play
+  leads to those scores and that turn.

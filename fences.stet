@@ -1,5 +1,5 @@
 // Solves games of drawing fences and claiming the fields that they close, such as Dots and Boxes,
-// on any map.
+// on any map. Make a FieldMap, start or resume a Game on it, and ask a Solver for Advice.
 
 pub module
 
@@ -10,12 +10,11 @@ import ./solver/reduce
 import ./solver/search
 import ./solver/solver
 
-pub type GridLength = grid.GridLength
-
 pub type Fence = field_map.Fence
 pub type FieldMap = field_map.FieldMap
 pub type MapError = field_map.MapError
 pub type Grid = grid.Grid
+pub type GridLength = grid.GridLength
 
 pub type Game = game.Game
 pub type Player = game.Player
