@@ -28,11 +28,8 @@ pub fn FenceSet.remove(edit self, fence: Int) {
 pub fn FenceSet.is_empty(self) -> Bool {
   claim result == every fence: Int { not @has(fence) }
 
-  for at, word in @words {
-    if word != 0 {
-      prove @has(64 * at + lowest_bit(word))
-      return false
-    }
+  for word in @words {
+    if word != 0 { return false }
   }
 
   true

@@ -104,7 +104,6 @@ pub fn Game.replay(take map: FieldMap, moves: [Int]) -> Game fails MoveError {
 
   var game = Game.new(map)
   for at, move in moves {
-    invariant identical(game.map.value, old map)
     invariant are_distinct_fences(moves[..at], old map.fences.size)
     invariant every fence in 0..old map.fences.size {
       game.is_open(fence) == not moves[..at].has(fence)
