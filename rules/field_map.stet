@@ -27,6 +27,15 @@ pub fn Fence.borders(self, field: Int) -> Bool {
 }
 
 fn Fence.is_within(self, field_count: Int) -> Bool {
+  claim result == every field: Int {
+    if @borders(field) { 0 <= field < field_count }
+  }
+
+  prove match self {
+    :between(a, b) => @borders(a) and @borders(b)
+    :outer(a) => @borders(a)
+  }
+
   match self {
     :between(a, b) => 0 <= a < field_count and 0 <= b < field_count
     :outer(a) => 0 <= a < field_count
