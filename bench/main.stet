@@ -1,22 +1,7 @@
 // Times the solver on grids. Each line uses one new solver for all of its games.
 import fences { Game, Grid, Solver }
 import random { Rng }
-
-// Draws up to `count` fences at random, but none that would give a field away.
-fn safe_opening(edit rng: Rng, grid: Grid, count: Int) -> Game {
-  var game = Game.new(grid.map()), drawn = 0
-  var order = game.open_fences()
-  rng.shuffle(edit order)
-  for fence in order {
-    (first, second) = game.map.fences[fence].fields()
-    if drawn < count and game.open_count(first) > 2 and game.open_count(second else first) > 2 {
-      game.draw(fence)
-      drawn += 1
-    }
-  }
-
-  game
-}
+import ./maps { safe_opening }
 
 // Walls a grid off into chains and loops of random lengths, two rows at a time.
 fn chains_and_loops(edit rng: Rng, grid: Grid) -> Game {
@@ -63,8 +48,8 @@ fn in_ms(duration: Duration) -> Text {
 
 fn time_openings(rows: Int, columns: Int, drawn: Int?, game_count: Int) {
   var rng = random.new(1)
-  grid = Grid { rows, columns }
-  games = List.filled_by(game_count, _ => safe_opening(edit rng, grid, drawn else Int.max_value()))
+  map = Grid { rows, columns }.map()
+  games = List.filled_by(game_count, _ => Game.replay(map, safe_opening(edit rng, map, drawn)))
   stage = if drawn is some(count) { "{count} fences drawn" } else { "no safe move left" }
   time("{rows} by {columns}, {stage}", games)
 }
