@@ -1,0 +1,86 @@
+// Packs all of a position's chains and loops into one word. Two rules shrink them first, and
+// neither changes the gain, whatever else is in the position:
+// - Two equal offers that can't be declined cancel out, as opening one is answered by opening the
+//   other.
+// - Two chains of at least four are worth one that's four shorter than both together. Declining the
+//   first would cost just those four. The same goes for loops of at least eight.
+import ../solver/corridor { Offer }
+
+// The most fields that a pool, or a position that has one, may have. Each part below is wide enough
+// for that many.
+pub const max_fields = 159
+pub const pool_bits = 46
+
+// From the lowest bit: a bit for each of the offers of one, two and three that can't be declined,
+// the number of chains of three, the length of the long chain, the numbers of loops of four to
+// seven, and the length of the long loop.
+pub data Pool { bits: u64 = 0 }
+
+const threes_at = 3
+const long_chain_at = 9
+const loops_at = [17, 23, 28, 33]
+const long_loop_at = 38
+
+pub inline fn Pool.with_chain(self, length: Int) -> Pool {
+  step = chain_steps[length]
+  Pool { bits: (@bits ^ step.flipped) + step.added[Int(@long_chain() > 0)] }
+}
+
+// What a chain of each length does to a pool. What it adds depends on whether there's a long chain.
+data Step { flipped: u64 = 0, added: [u64; 2] = [0, 0] }
+
+const chain_steps: List<Step> = List.filled_by(max_fields + 1, length => match length {
+  0 => Step {}
+  1 | 2 => Step { flipped: u64(length) }
+  3 => Step { added: [1 << threes_at, 1 << threes_at] }
+  else => Step { added: [u64(length) << long_chain_at, u64(length - 4) << long_chain_at] }
+})
+
+pub fn Pool.with_loop(self, length: Int) -> Pool {
+  if length < 4 { return Pool { bits: @bits ^ (u64(1) << (length - 1)) } }
+  if length < 8 {
+    return Pool { bits: @bits + (u64(1) << loops_at[length - 4]) }
+  }
+
+  added = if @long_loop() > 0 { length - 8 } else { length }
+  Pool { bits: @bits + (u64(added) << long_loop_at) }
+}
+
+// Each of these three opens the shortest of one kind, which is the only one worth trying, as
+// chains.stet explains. It returns the offer and what's left.
+pub inline fn Pool.open_short(self) -> (Offer, Pool)? {
+  if @bits % (1 << threes_at) == 0 { return none }
+  (
+    Offer { fields: @bits.trailing_zeros() + 1, decline_cost: 0 },
+    Pool { bits: @bits & (@bits - 1) },
+  )
+}
+
+pub inline fn Pool.open_chain(self) -> (Offer, Pool)? {
+  if (@bits % (1 << long_chain_at)) >> threes_at != 0 {
+    return (Offer { fields: 3, decline_cost: 2 }, Pool { bits: @bits - (1 << threes_at) })
+  }
+
+  fields = @long_chain()
+  if fields == 0 { return none }
+  (Offer { fields, decline_cost: 2 }, Pool { bits: @bits - (u64(fields) << long_chain_at) })
+}
+
+pub inline fn Pool.open_loop(self) -> (Offer, Pool)? {
+  loops = @bits >> loops_at[0]
+  if loops == 0 { return none }
+
+  lowest = loops_at[0] + loops.trailing_zeros()
+  if lowest >= long_loop_at {
+    return (
+      Offer { fields: @long_loop(), decline_cost: 4 },
+      Pool { bits: @bits % (1 << long_loop_at) },
+    )
+  }
+
+  part = loops_at[1..].count(at => at <= lowest)
+  (Offer { fields: 4 + part, decline_cost: 4 }, Pool { bits: @bits - (u64(1) << loops_at[part]) })
+}
+
+inline fn Pool.long_chain(self) -> Int { Int((@bits >> long_chain_at) % 256) }
+inline fn Pool.long_loop(self) -> Int { Int(@bits >> long_loop_at) }
