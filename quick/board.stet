@@ -1,0 +1,201 @@
+// Holds up to 64 corridors that end at junctions, so that a set of them is one word, and a move
+// touches only the few that are next to it.
+import ../solver/corridor {
+  Corridor, Offer, high_end, is_independent, is_loop, length_of, low_end, outside, pack,
+}
+import ./pool { Pool }
+
+pub const slot_count = 64
+
+pub type Slot = Int where 0 <= it < slot_count
+
+// A set of slots.
+pub type Slots = u64
+
+pub inline fn only(slot: Slot) -> Slots { u64(1) << slot }
+pub inline fn first_of(slots: Slots) -> Slot { slots.trailing_zeros() }
+pub inline fn rest_of(slots: Slots) -> Slots { slots & (slots -% 1) }
+
+// A *piece* is a corridor of some earlier position, which is the same for the whole of a search.
+// Every later corridor is made of whole pieces, so `pieces` and `pool` say exactly what's left.
+pub data Key { pieces: u64 = 0, pool: Pool = Pool {} }
+
+pub data Position {
+  key: Key = Key {},
+  live: Slots = 0,
+  // Those with at most two fields.
+  short: Slots = 0,
+  // Those with a junction at each end.
+  links: Slots = 0,
+  // Those with the same junction at each end. Each is in two slots, so that it counts twice there.
+  rings: Slots = 0,
+}
+
+// A corridor on the board. Its `near` end is always a junction.
+pub data Passage { pieces: u64 = 0, length: u8 = 0, near: u8 = 0, far: u8 = 0 }
+
+// `around` has the slots that end at each junction, and none for the outside. It may have slots
+// that are no longer live.
+pub type Board { pub readonly passages: [Passage; slot_count], around: [Slots; 256] }
+
+pub fn Board.new() -> Board {
+  Board { passages: [Passage {}; slot_count], around: [0; 256] }
+}
+
+// Lays out the corridors that end at junctions, and returns their position, with an empty pool.
+// Each goes in the slot of its first piece, and a ring in that of its second too.
+pub fn Board.load(edit self, corridors: [Corridor], pieces: [u64]) -> Position {
+  var at = Position {}
+  for corridor in corridors {
+    @around[low_end(corridor)] = 0
+    @around[high_end(corridor)] = 0
+  }
+
+  for index, corridor in corridors {
+    if is_independent(corridor) { continue }
+
+    passage = Passage {
+      pieces: pieces[index],
+      length: u8(length_of(corridor)),
+      near: u8(high_end(corridor)),
+      far: u8(low_end(corridor)),
+    }
+
+    slot = first_of(passage.pieces)
+    twin = if passage.near == passage.far { first_of(rest_of(passage.pieces)) } else { slot }
+    slots = only(slot) | only(twin)
+    @passages[slot] = passage
+    @passages[twin] = passage
+    @around[passage.near] |= slots
+    if passage.far != outside { @around[passage.far] |= slots }
+    at.key.pieces |= passage.pieces
+    at.add(slots, passage)
+  }
+
+  at
+}
+
+inline fn Position.add(edit self, slots: Slots, passage: Passage) {
+  @live |= slots
+  @short |= if passage.length < 3 { slots } else { 0 }
+  @links |= if passage.far != outside { slots } else { 0 }
+  @rings |= if passage.near == passage.far { slots } else { 0 }
+}
+
+inline fn Position.remove(edit self, slots: Slots) {
+  @live &= ~slots
+  @short &= ~slots
+  @links &= ~slots
+  @rings &= ~slots
+}
+
+pub fn Position.add_to_pool(edit self, corridor: Corridor) {
+  length = length_of(corridor)
+  @key.pool = if is_loop(corridor) {
+    @key.pool.with_loop(length)
+  } else {
+    @key.pool.with_chain(length)
+  }
+}
+
+// Returns those of the slots that end at a junction.
+pub inline fn Board.at_end(self, end: u8, slots: Slots) -> Slots { @around[end] & slots }
+
+// If opening a ring leaves its junction with one way out, the junction and that corridor are given
+// away too. They make a chain that can be declined.
+pub inline fn Board.offer(self, at: Position, slot: Slot) -> Offer {
+  Passage { length, near, far, .. } = @passages[slot]
+  if near == far and @at_end(near, at.live).count_ones() == 3 {
+    stem = @passages[first_of(@at_end(near, at.live & ~at.rings))]
+    return Offer { fields: Int(length) + 1 + stem.length, decline_cost: 2 }
+  }
+
+  Offer { fields: length, decline_cost: if length >= 3 { 2 } else { 0 } }
+}
+
+// What joining two corridors overwrote.
+data Join { slots: (Slot, Slot), passages: (Passage, Passage), end: u8, around: Slots }
+
+// What a move overwrote, at each of its ends.
+pub type Undo { first: Join?, second: Join? }
+
+// Opens a corridor, and returns the position once the opponent has taken everything. The board only
+// fits the earlier position again after `undo`.
+pub inline fn Board.open(edit self, at: Position, slot: Slot) -> (Position, Undo) {
+  var next = at
+  Passage { pieces, near, far, .. } = @passages[slot]
+  next.key.pieces ^= pieces
+  next.remove(pieces)
+
+  var other_end = far
+  if near == far and @at_end(near, next.live).count_ones() == 1 {
+    stem = @passages[first_of(@at_end(near, next.live))]
+    next.key.pieces ^= stem.pieces
+    next.remove(stem.pieces)
+    other_end = stem.near ^ stem.far ^ near
+  }
+
+  first = @join_at(edit next, near)
+  second = if other_end == near { none } else { @join_at(edit next, other_end) }
+  (next, Undo { first, second })
+}
+
+pub inline fn Board.undo(edit self, undo: Undo) {
+  if undo.second is some(join) { @split(join) }
+  if undo.first is some(join) { @split(join) }
+}
+
+// A junction with two fences left becomes part of a corridor.
+inline fn Board.join_at(edit self, edit at: Position, junction: u8) -> Join? {
+  pair = @at_end(junction, at.live)
+  if pair.count_ones() != 2 { return none }
+
+  slots = (first_of(pair), first_of(rest_of(pair)))
+  (a, b) = (@passages[slots.0], @passages[slots.1])
+  at.remove(pair)
+  if a.near == a.far {
+    at.key = Key { pieces: at.key.pieces ^ a.pieces, pool: at.key.pool.with_loop(a.length + 1) }
+    return none
+  }
+
+  (a_end, b_end) = (a.near ^ a.far ^ junction, b.near ^ b.far ^ junction)
+  joined = Passage {
+    pieces: a.pieces | b.pieces,
+    length: a.length + 1 + b.length,
+    near: max(a_end, b_end),
+    far: min(a_end, b_end),
+  }
+
+  if joined.near == outside {
+    at.key = Key {
+      pieces: at.key.pieces ^ joined.pieces,
+      pool: at.key.pool.with_chain(joined.length),
+    }
+
+    return none
+  }
+
+  join = Join { slots, passages: (a, b), end: b_end, around: @around[b_end] }
+  @passages[slots.0] = joined
+  @passages[slots.1] = joined
+  @around[b_end] |= only(slots.0)
+  @around[outside] = 0
+  at.add(if a_end == b_end { pair } else { only(slots.0) }, joined)
+  join
+}
+
+inline fn Board.split(edit self, join: Join) {
+  @passages[join.slots.0] = join.passages.0
+  @passages[join.slots.1] = join.passages.1
+  @around[join.end] = join.around
+}
+
+// Returns the corridors that end at junctions.
+pub fn Board.list(self, at: Position, edit out: List<Corridor>) {
+  var left = at.live
+  while left != 0 {
+    passage = @passages[first_of(left)]
+    out.push(pack(passage.length, passage.near, passage.far))
+    left = rest_of(left) & ~passage.pieces
+  }
+}
