@@ -16,6 +16,14 @@ pub inline fn only(slot: Slot) -> Slots { u64(1) << slot }
 pub inline fn first_of(slots: Slots) -> Slot { slots.trailing_zeros() }
 pub inline fn rest_of(slots: Slots) -> Slots { slots & (slots -% 1) }
 
+pub inline fn each_slot(slots: Slots, visit: fn(Slot)) {
+  var left = slots
+  while left != 0 {
+    visit(first_of(left))
+    left = rest_of(left)
+  }
+}
+
 // A *piece* is a corridor of some earlier position, which is the same for the whole of a search.
 // Every later corridor is made of whole pieces, so `pieces` and `pool` say exactly what's left.
 pub data Key { pieces: u64 = 0, pool: Pool = Pool {} }
@@ -32,14 +40,17 @@ pub data Position {
 }
 
 // A corridor on the board. Its `near` end is always a junction.
-pub data Passage { pieces: u64 = 0, length: u8 = 0, near: u8 = 0, far: u8 = 0 }
+pub data Passage { pieces: u64 = 0, length: u32 = 0, near: End = 0, far: End = 0 }
+
+// A junction takes at least three ends of corridors, so there are fewer junctions than slots.
+pub type End = u16 where it < slot_count
 
 // `around` has the slots that end at each junction, and none for the outside. It may have slots
-// that are no longer live.
-pub type Board { pub readonly passages: [Passage; slot_count], around: [Slots; 256] }
+// that are no longer live. There's a spare passage, so that the first of no slots can be read too.
+pub type Board { pub readonly passages: [Passage; slot_count + 1], around: [Slots; slot_count] }
 
 pub fn Board.new() -> Board {
-  Board { passages: [Passage {}; slot_count], around: [0; 256] }
+  Board { passages: [Passage {}; slot_count + 1], around: [0; slot_count] }
 }
 
 // Lays out the corridors that end at junctions, and returns their position, with an empty pool.
@@ -56,9 +67,9 @@ pub fn Board.load(edit self, corridors: [Corridor], pieces: [u64]) -> Position {
 
     passage = Passage {
       pieces: pieces[index],
-      length: u8(length_of(corridor)),
-      near: u8(high_end(corridor)),
-      far: u8(low_end(corridor)),
+      length: u32(length_of(corridor)),
+      near: u16(high_end(corridor)),
+      far: u16(low_end(corridor)),
     }
 
     slot = first_of(passage.pieces)
@@ -99,7 +110,7 @@ pub fn Position.add_to_pool(edit self, corridor: Corridor) {
 }
 
 // Returns those of the slots that end at a junction.
-pub inline fn Board.at_end(self, end: u8, slots: Slots) -> Slots { @around[end] & slots }
+pub inline fn Board.at_end(self, end: End, slots: Slots) -> Slots { @around[end] & slots }
 
 // If opening a ring leaves its junction with one way out, the junction and that corridor are given
 // away too. They make a chain that can be declined.
@@ -114,7 +125,7 @@ pub inline fn Board.offer(self, at: Position, slot: Slot) -> Offer {
 }
 
 // What joining two corridors overwrote.
-data Join { slots: (Slot, Slot), passages: (Passage, Passage), end: u8, around: Slots }
+data Join { slots: (Slot, Slot), passages: (Passage, Passage), end: End, around: Slots }
 
 // What a move overwrote, at each of its ends.
 pub type Undo { first: Join?, second: Join? }
@@ -146,7 +157,7 @@ pub inline fn Board.undo(edit self, undo: Undo) {
 }
 
 // A junction with two fences left becomes part of a corridor.
-inline fn Board.join_at(edit self, edit at: Position, junction: u8) -> Join? {
+inline fn Board.join_at(edit self, edit at: Position, junction: End) -> Join? {
   pair = @at_end(junction, at.live)
   if pair.count_ones() != 2 { return none }
 
@@ -198,4 +209,25 @@ pub fn Board.list(self, at: Position, edit out: List<Corridor>) {
     out.push(pack(passage.length, passage.near, passage.far))
     left = rest_of(left) & ~passage.pieces
   }
+}
+
+pub inline fn Position.with_pool(self, pool: Pool) -> Position {
+  Position { ..self, key: Key { pieces: @key.pieces, pool } }
+}
+
+// Returns a key for the position after a move that isn't a ring, without making it. Unlike `open`,
+// it leaves any loop that forms among the pieces, and any chain that runs through both ends.
+pub inline fn Board.key_after(self, at: Position, slot: Slot) -> Key {
+  Passage { pieces, near, far, .. } = @passages[slot]
+  var key = Key { pieces: at.key.pieces ^ pieces, pool: at.key.pool }
+  for end in [near, far] {
+    pair = @at_end(end, at.live & ~pieces)
+    if (pair & at.links) | u64(pair.count_ones() ^ 2) == 0 {
+      (a, b) = (@passages[first_of(pair)], @passages[first_of(rest_of(pair))])
+      key.pieces ^= a.pieces ^ b.pieces
+      key.pool = key.pool.with_chain(Int(a.length) + 1 + b.length)
+    }
+  }
+
+  key
 }

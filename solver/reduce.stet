@@ -17,14 +17,16 @@ pub TooTangled is Shown {
 }
 
 // The corridors are sorted, and drawing `openings[i]` is the best way to open `corridors[i]`.
-pub data Reduced { corridors: List<Corridor>, openings: List<Int> }
+// `corridor_of` has that index for each open fence.
+pub data Reduced { corridors: List<Corridor>, openings: List<Int>, corridor_of: List<Int> }
 
 // A corridor on the map. An end is a junction's field, or none for the outside.
 type Path { length: Int, ends: (Int?, Int?), is_loop: Bool, opening: Int }
 
 // No field may be left with just one open fence.
 pub fn reduce(game: Game) -> Reduced fails TooTangled {
-  paths = find_paths(game)
+  var corridor_of = List.filled(game.map.fences.size, -1)
+  paths = find_paths(game, edit corridor_of)
   if paths.size > max_corridors and paths.any(path => path.ends != (none, none)) {
     fail TooTangled { corridors: paths.size }
   }
@@ -37,7 +39,10 @@ pub fn reduce(game: Game) -> Reduced fails TooTangled {
   }
 
   moves.sort()
-  Reduced { corridors: moves.map(move => move.0), openings: moves.map(move => move.1) }
+  var places = List.filled(paths.size, 0)
+  for place, move in moves { places[corridor_of[move.1]] = place }
+  for fence in game.open_fences() { corridor_of[fence] = places[corridor_of[fence]] }
+  Reduced { corridors: moves.map(move => move.0), openings: moves.map(move => move.1), corridor_of }
 }
 
 fn label_of(edit labels: Map<Int, End>, end: Int?) -> End {
@@ -46,11 +51,11 @@ fn label_of(edit labels: Map<Int, End>, end: Int?) -> End {
   labels.get_or_insert(junction, unused)
 }
 
-fn find_paths(game: Game) -> List<Path> {
+fn find_paths(game: Game, edit path_of: [Int]) -> List<Path> {
   exits = Exits.new(game)
-  var is_seen = List.filled(game.map.fences.size, false), paths = List<Path>()
+  var paths = List<Path>()
   for start in game.open_fences() {
-    if is_seen[start] { continue }
+    if path_of[start] >= 0 { continue }
 
     (first, second) = game.map.fences[start].fields()
     var fences: List<Int> = [start]
@@ -58,7 +63,7 @@ fn find_paths(game: Game) -> List<Path> {
     is_loop = a is some(field) and game.open_count(field) == 2
     fences.reverse()
     b = if is_loop { none } else { follow(game, exits, second, edit fences) }
-    for fence in fences { is_seen[fence] = true }
+    for fence in fences { path_of[fence] = paths.size }
     paths.push(Path {
       length: if is_loop { fences.size } else { fences.size - 1 },
       ends: if is_loop { (none, none) } else { (a, b) },

@@ -42,7 +42,7 @@ pub fn Search.new(memo_bytes: Size) -> Search {
 
 pub fn Search.allow(edit self, max_positions: Size?) { @allowance = max_positions }
 
-fn Search.spend(edit self, positions: Int) fails GaveUp {
+pub inline fn Search.spend(edit self, positions: Int) fails GaveUp {
   if @allowance is some(left) {
     if positions > left { fail GaveUp {} }
     @allowance = left - positions

@@ -1,4 +1,5 @@
 // Turns a game into a reduced position for the search, and the search's answer back into fences.
+import ../quick/quick { Quick }
 import ../rules/game { Game }
 import ./captures { Run, decline, draw_open, take_all }
 import ./reduce { TooTangled, reduce }
@@ -30,12 +31,12 @@ pub data Sacrifice {
 
 // A solver remembers the positions that it has seen, so keep one for as long as you can. It can be
 // used for any number of games and maps.
-pub type Solver { search: Search }
+pub type Solver { search: Search, quick: Quick }
 
 // The memo grows as it's needed, up to memo_bytes. After that the solver forgets its easiest
 // positions, which costs time but never changes an answer.
 pub fn Solver.new(memo_bytes: Size = 256 << 20) -> Solver {
-  Solver { search: Search.new(memo_bytes) }
+  Solver { search: Search.new(memo_bytes / 2), quick: Quick.new(memo_bytes / 2) }
 }
 
 // Returns how many positions this solver has had to work out, over all of its calls.
@@ -50,7 +51,11 @@ pub fn Solver.solve(edit self, game: Game, max_positions: Size? = none) -> Advic
   var taken = take_all(edit rest)
   reduced = reduce(rest)
   fields_left = game.map.field_count - rest.scores.first - rest.scores.second
-  later = @search.gain(reduced.corridors, fields_left)
+  loaded = @quick.load(rest, reduced, fields_left)
+  later = match loaded {
+    some(root) => @quick.gain(edit @search, root)
+    none => @search.gain(reduced.corridors, fields_left)
+  }
 
   lead = game.scores.of(game.turn) - game.scores.of(game.turn.opponent())
   greedy_margin = lead + taken.fields.size + later
@@ -66,7 +71,11 @@ pub fn Solver.solve(edit self, game: Game, max_positions: Size? = none) -> Advic
   }
 
   if not rest.is_over() {
-    opening = @search.best_opening(reduced.corridors, fields_left, later)
+    opening = match loaded {
+      some(root) => @quick.best_opening(edit @search, root, later)
+      none => @search.best_opening(reduced.corridors, fields_left, later)
+    }
+
     taken.moves.push(reduced.openings[opening])
   }
 

@@ -61,6 +61,26 @@ pub fn random_map(edit rng: Rng, fence_count: Int) -> FieldMap {
   FieldMap.new(sketch.field_count, sketch.fences)
 }
 
+// Returns a game of this many corridors, most of them between junctions. Some games have only short
+// ones, and some have many long ones.
+pub fn random_tangle(edit rng: Rng, corridor_count: Int) -> Game {
+  var sketch = Sketch.new()
+  hub_count = rng.between(1, corridor_count / 2)
+  (longest, outer_share) = (rng.between(0, 7), rng.float() * 0.7)
+  for _ in 0..hub_count { _ = sketch.add_field() }
+  for at in 0..corridor_count {
+    length = rng.between(0, longest)
+    if at >= hub_count and rng.chance(0.15) {
+      if rng.chance(0.3) { sketch.add_loop(length + 2) } else { sketch.add_chain(3 * length) }
+    } else {
+      to = if rng.chance(outer_share) { none } else { some(rng.below(hub_count)) }
+      sketch.add_corridor(at % hub_count, to, length)
+    }
+  }
+
+  sketch.game()
+}
+
 fn random_end(edit rng: Rng, hub_count: Int) -> Int? {
   if rng.chance(0.25) { none } else { some(rng.below(hub_count)) }
 }

@@ -1,0 +1,230 @@
+// Searches a position that fits on a board. It asks the same questions as solver/search.stet, which
+// explains gains, targets and bounds, and it spends that search's allowance.
+import ../rules/game { Game }
+import ../solver/corridor { Corridor, Offer, is_independent, offer_of }
+import ../solver/reduce { Reduced }
+import ../solver/search { GaveUp, Search }
+import ./board { Board, Key, Position, Slot, Slots, each_slot, first_of, only, rest_of, slot_count }
+import ./choices { is_dominated, priority }
+import ./pieces { Origin, piece_count }
+import ./pool { max_fields }
+import ./table { Table, unbounded }
+
+pub type Quick { origin: Origin, board: Board, table: Table }
+
+pub fn Quick.new(max_bytes: Size) -> Quick {
+  Quick { origin: Origin.empty(), board: Board.new(), table: Table.new(max_bytes) }
+}
+
+// The position that was last loaded. `tangle` leaves out its chains and loops.
+pub type Root { corridors: [Corridor], pieces: List<u64>, tangle: Position, fields: Int }
+
+// Puts a game's corridors on the board, or returns none if they don't fit.
+pub fn Quick.load(edit self, game: Game, reduced: Reduced, fields: Int) -> Root? {
+  if fields > max_fields or reduced.corridors.sum(piece_count) > slot_count { return none }
+
+  pieces = @origin.split(game, reduced) else @start_from(game, reduced)
+  tangle = @board.load(reduced.corridors, pieces)
+  Root { corridors: reduced.corridors, pieces, tangle, fields }
+}
+
+fn Quick.start_from(edit self, game: Game, reduced: Reduced) -> List<u64> {
+  @origin = Origin.of(game, reduced)
+  @table.clear()
+  @origin.split(game, reduced) else panic("a position is made of its own pieces")
+}
+
+fn Root.position(self, left_out: Int? = none) -> Position {
+  var at = @tangle
+  for index, corridor in @corridors {
+    if is_independent(corridor) and left_out != index { at.add_to_pool(corridor) }
+  }
+
+  at
+}
+
+pub fn Quick.gain(edit self, edit search: Search, root: Root) -> Int fails GaveUp {
+  at = root.position()
+  var low = -root.fields, high = root.fields, guess = root.fields % 2
+  while low < high {
+    decreases high - low
+
+    target = min(max(guess, low + 2), high)
+    guess = @bound(edit search, at, target)
+    if guess >= target { low = guess } else { high = guess }
+  }
+
+  low
+}
+
+// Returns the first of the corridors whose opening achieves the position's gain.
+pub fn Quick.best_opening(edit self, edit search: Search, root: Root, gain: Int) -> Int
+    fails GaveUp {
+  search.spend(1)
+  at = root.position()
+  for index, corridor in root.corridors {
+    if index > 0 and corridor == root.corridors[index - 1] { continue }
+
+    bound = if is_independent(corridor) {
+      @bound_after(edit search, offer_of(corridor), root.position(left_out: index), gain)
+    } else {
+      @bound_by_opening(edit search, at, first_of(root.pieces[index]), gain)
+    }
+
+    if bound >= gain { return index }
+  }
+
+  panic("no opening achieves the gain")
+}
+
+inline fn Quick.bound(edit self, edit search: Search, at: Position, target: Int) -> Int {
+  known = @table.find(at.key)
+  if known.low >= target { return known.low }
+  if known.high < target { return known.high }
+
+  // allow(may-not-terminate): each level has fewer corridors, and a board limits their number.
+  @work_out(edit search, at, target)
+}
+
+// `simd` is for the instructions that count and find bits.
+simd fn Quick.work_out(edit self, edit search: Search, at: Position, target: Int) -> Int
+    fails GaveUp {
+  if at.key == Key {} { return 0 }
+
+  search.spend(1)
+  var best = @try_short_corridors(edit search, at, target)
+  if best < target { best = max(best, @try_the_rest(edit search, at, target)) }
+
+  var known = @table.find(at.key)
+  if best >= target { known.low = best } else { known.high = best }
+  @table.store(at.key, known)
+  best
+}
+
+// All of these moves are looked up before any is made, since one may be known to be good enough.
+// The processor can then also wait for all of their entries at once.
+inline fn Quick.try_short_corridors(
+  edit self,
+  edit search: Search,
+  at: Position,
+  target: Int,
+) -> Int {
+  var best = -unbounded, untried: Slots = 0, left = at.short & ~at.rings
+  while left != 0 {
+    slot = first_of(left)
+    left = rest_of(left)
+    length = Int(@board.passages[slot].length)
+    known = @table.find(@board.key_after(at, slot))
+    (least, most) = (-length - known.high, -length - known.low)
+    if least >= target { return least }
+
+    best = max(best, if most < target { most } else { -unbounded })
+    untried |= u64(Int(most >= target)) << slot
+  }
+
+  // A rank is a priority followed by a slot.
+  var ranks = [u16(0); slot_count], first = u16.max_value()
+  each_slot(untried, slot => {
+    ranks[slot] = u16(priority(@board, at, slot) * slot_count + slot)
+    first = min(first, ranks[slot])
+  })
+
+  while untried != 0 {
+    slot = Int(first % slot_count)
+    untried ^= only(slot)
+    if not is_dominated(@board, at, slot) {
+      length = Int(@board.passages[slot].length)
+      (next, undo) = @board.open(at, slot)
+      best = max(best, -length - @bound(edit search, next, 2 - target - length))
+      @board.undo(undo)
+      if best >= target { break }
+    }
+
+    first = u16.max_value()
+    each_slot(untried, other => { first = min(first, ranks[other]) })
+  }
+
+  best
+}
+
+inline fn Quick.try_the_rest(edit self, edit search: Search, at: Position, target: Int) -> Int {
+  // Opening a chain of three or more always loses, so it's only tried for a target below 0.
+  var best = if target >= 0 { (target & 1) - 2 } else { -unbounded }
+  if at.key.pool.open_short() is some((offer, pool)) {
+    later = @bound(edit search, at.with_pool(pool), 2 - target - offer.fields)
+    best = max(best, -offer.fields - later)
+  }
+
+  var left = (at.short & at.rings) | (if target < 0 { at.live & ~at.short } else { 0 })
+  while left != 0 and best < target {
+    slot = first_of(left)
+    left = rest_of(left)
+    if not is_dominated(@board, at, slot) {
+      best = max(best, @bound_by_opening(edit search, at, slot, target))
+    }
+  }
+
+  if best < target < 0 and at.key.pool.open_chain() is some((offer, pool)) {
+    best = max(best, @bound_after(edit search, offer, at.with_pool(pool), target))
+  }
+
+  if best < target and at.key.pool.open_loop() is some((offer, pool)) {
+    best = max(best, @bound_after(edit search, offer, at.with_pool(pool), target))
+  }
+
+  best
+}
+
+// Given a choice, the opponent does at least as well as the average of the two plans. The target is
+// only here for its parity.
+inline fn ceiling(offer: Offer, target: Int) -> Int {
+  if offer.decline_cost == 0 { return unbounded }
+  offer.decline_cost - offer.fields - ((target + offer.fields) & 1)
+}
+
+inline fn Quick.bound_by_opening(
+  edit self,
+  edit search: Search,
+  at: Position,
+  slot: Slot,
+  target: Int,
+) -> Int {
+  offer = @board.offer(at, slot)
+  if ceiling(offer, target) < target { return ceiling(offer, target) }
+
+  (next, undo) = @board.open(at, slot)
+  bound = @bound_after(edit search, offer, next, target)
+  @board.undo(undo)
+  bound
+}
+
+// Bounds the gain of one move. To reach the target, it has to do so whether the opponent declines
+// the offer or takes it all.
+simd fn Quick.bound_after(
+  edit self,
+  edit search: Search,
+  offer: Offer,
+  next: Position,
+  target: Int,
+) -> Int fails GaveUp {
+  if ceiling(offer, target) < target { return ceiling(offer, target) }
+
+  too_much = 2 - target - offer.fields
+  if offer.decline_cost == 0 { return -offer.fields - @bound(edit search, next, too_much) }
+
+  lost = offer.fields - 2 * offer.decline_cost
+  known = @table.find(next.key)
+  if known.high - lost < target { return known.high - lost }
+  if known.low >= too_much { return -offer.fields - known.low }
+
+  // The opponent's likelier plan comes first, since the other isn't needed if it works.
+  var worst = unbounded, takes = next.short != 0 or next.key.pool.open_short() is not none
+  for _ in 0..2 {
+    later = @bound(edit search, next, if takes { too_much } else { target + lost })
+    worst = min(worst, if takes { -offer.fields - later } else { later - lost })
+    if worst < target { break }
+    takes = not takes
+  }
+
+  worst
+}

@@ -1,0 +1,50 @@
+import random { Rng }
+import ../solver/captures { take_all }
+import ../solver/reduce { reduce }
+import ../tests/samples { Sketch, random_tangle }
+
+// Plays at random, and compares the two searches on every turn.
+fn Quick.expect_general_answers(edit self, take game: Game, edit rng: Rng) {
+  var search = Search.new(1 << 30), general = Search.new(1 << 30)
+  _ = take_all(edit game)
+  while rng.choice(game.open_fences()) is some(fence) {
+    reduced = reduce(game)
+    fields = game.map.field_count - game.scores.first - game.scores.second
+    root = @load(game, reduced, fields) else panic("it should fit")
+    gain = general.gain(reduced.corridors, fields)
+    expect @gain(edit search, root) == gain
+    expect @best_opening(edit search, root, gain)
+      == general.best_opening(reduced.corridors, fields, gain)
+    game.draw(fence)
+    _ = take_all(edit game)
+  }
+}
+
+test "it agrees with the general search, whatever it remembers of other games" (seed: u32) {
+  var rng = random.new(seed), quick = Quick.new(1 << 30)
+  for _ in 0..3 {
+    game = random_tangle(edit rng, 12)
+    quick.expect_general_answers(game, edit rng)
+  }
+}
+
+test "the shortest of three corridors between two junctions isn't always the best" {
+  var sketch = Sketch.new(), rng = random.new(1), quick = Quick.new(1 << 30)
+  (a, b) = (sketch.add_field(), sketch.add_field())
+  for length in [0, each(0..3), each(1..4)] { sketch.add_corridor(a, b, length) }
+  sketch.add_chain(each(0..3))
+  sketch.add_chain(9)
+  quick.expect_general_answers(sketch.game(), edit rng)
+}
+
+test "a board can be filled to its last slot and its last field" {
+  var sketch = Sketch.new(), rng = random.new(1), quick = Quick.new(1 << 30)
+  hub = sketch.add_field()
+  for _ in 0..slot_count - 2 { sketch.add_corridor(hub, none, 0) }
+  sketch.add_corridor(hub, hub, max_fields - 1)
+  quick.expect_general_answers(sketch.game(), edit rng)
+
+  if each(false, true) { sketch.add_chain(1) } else { sketch.add_corridor(hub, none, 0) }
+  game = sketch.game()
+  expect quick.load(game, reduce(game), game.map.field_count) is none
+}

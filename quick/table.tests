@@ -1,0 +1,31 @@
+import ./pool { Pool, max_fields, pool_bits }
+
+const nothing_known = Bounds { low: -bias, high: unbounded }
+
+fn numbered(number: Int) -> Key {
+  Key { pieces: u64(number / 4) << 50, pool: Pool { bits: u64(number % 4) << (pool_bits - 2) } }
+}
+
+fn bounds_for(number: Int) -> Bounds {
+  Bounds { low: number % 300 - max_fields, high: max_fields - number % 299 }
+}
+
+test "a key gets its own bounds or none, however small the table is" {
+  max_bytes = each(0, 10_000, 1 << 20)
+  var table = Table.new(max_bytes), kept = 0
+  for number in 1..=5000 {
+    expect table.find(numbered(number)) == nothing_known
+    table.store(numbered(number), bounds_for(number))
+    expect table.find(numbered(number)) == bounds_for(number)
+  }
+
+  for number in 1..=5000 {
+    found = table.find(numbered(number))
+    if found == bounds_for(number) { kept += 1 } else { expect found == nothing_known }
+  }
+
+  expect table.entries.size <= max(max_bytes / entry_bytes, 1 << least_bits)
+  expect max_bytes < 1 << 20 or kept > 2500
+  table.clear()
+  expect table.find(numbered(5000)) == nothing_known
+}
