@@ -1,7 +1,8 @@
 // Holds up to 64 corridors that end at junctions, so that a set of them is one word, and a move
 // touches only the few that are next to it.
 import ../solver/corridor {
-  Corridor, Offer, high_end, is_independent, is_loop, length_of, low_end, outside, pack,
+  Corridor, Offer, ends_used, first_junction, high_end, is_independent, is_loop, length_of, low_end,
+  offer_of, outside, pack,
 }
 import ./pool { Pool }
 
@@ -37,7 +38,13 @@ pub data Position {
   links: Slots = 0,
   // Those with the same junction at each end. Each is in two slots, so that it counts twice there.
   rings: Slots = 0,
+  // The worth of all but the pool's short offers, which can cancel out.
+  lasting_worth: Int = 0,
 }
+
+// Returns the number of fields, less eight for each loop and four for each other opening that's
+// left. There's one of those for each corridor, less one for each junction, which will join two.
+pub inline fn Position.worth(self) -> Int { @lasting_worth + @key.pool.short_worth() }
 
 // A corridor on the board. Its `near` end is always a junction.
 pub data Passage { pieces: u64 = 0, length: u32 = 0, near: End = 0, far: End = 0 }
@@ -46,21 +53,30 @@ pub data Passage { pieces: u64 = 0, length: u32 = 0, near: End = 0, far: End = 0
 pub type End = u16 where it < slot_count
 
 // `around` has the slots that end at each junction, and none for the outside. It may have slots
-// that are no longer live. There's a spare passage, so that the first of no slots can be read too.
-pub type Board { pub readonly passages: [Passage; slot_count + 1], around: [Slots; slot_count] }
+// that are no longer live. `touching` is the same, but has the pieces that were loaded. There's a
+// spare passage, so that the first of no slots can be read too.
+pub type Board {
+  pub readonly passages: [Passage; slot_count + 1],
+  around: [Slots; slot_count],
+  touching: [u64; slot_count],
+}
 
 pub fn Board.new() -> Board {
-  Board { passages: [Passage {}; slot_count + 1], around: [0; slot_count] }
+  Board {
+    passages: [Passage {}; slot_count + 1],
+    around: [0; slot_count],
+    touching: [0; slot_count],
+  }
 }
 
 // Lays out the corridors that end at junctions, and returns their position, with an empty pool.
 // Each goes in the slot of its first piece, and a ring in that of its second too.
 pub fn Board.load(edit self, corridors: [Corridor], pieces: [u64]) -> Position {
   var at = Position {}
-  for corridor in corridors {
-    @around[low_end(corridor)] = 0
-    @around[high_end(corridor)] = 0
-  }
+  used = ends_used(corridors)
+  @around[..used].fill(0)
+  @touching[..used].fill(0)
+  at.lasting_worth = 5 * (used - first_junction)
 
   for index, corridor in corridors {
     if is_independent(corridor) { continue }
@@ -78,7 +94,13 @@ pub fn Board.load(edit self, corridors: [Corridor], pieces: [u64]) -> Position {
     @passages[slot] = passage
     @passages[twin] = passage
     @around[passage.near] |= slots
-    if passage.far != outside { @around[passage.far] |= slots }
+    if passage.far != outside {
+      @around[passage.far] |= slots
+      @touching[passage.far] |= passage.pieces
+    }
+
+    @touching[passage.near] |= passage.pieces
+    at.lasting_worth += length_of(corridor) - 4
     at.key.pieces |= passage.pieces
     at.add(slots, passage)
   }
@@ -102,6 +124,7 @@ inline fn Position.remove(edit self, slots: Slots) {
 
 pub fn Position.add_to_pool(edit self, corridor: Corridor) {
   length = length_of(corridor)
+  @lasting_worth += worth_in_pool(offer_of(corridor))
   @key.pool = if is_loop(corridor) {
     @key.pool.with_loop(length)
   } else {
@@ -137,12 +160,14 @@ pub inline fn Board.open(edit self, at: Position, slot: Slot) -> (Position, Undo
   Passage { pieces, near, far, .. } = @passages[slot]
   next.key.pieces ^= pieces
   next.remove(pieces)
+  next.lasting_worth += 4 - Int(@passages[slot].length)
 
   var other_end = far
   if near == far and @at_end(near, next.live).count_ones() == 1 {
     stem = @passages[first_of(@at_end(near, next.live))]
     next.key.pieces ^= stem.pieces
     next.remove(stem.pieces)
+    next.lasting_worth -= Int(stem.length) + 1
     other_end = stem.near ^ stem.far ^ near
   }
 
@@ -165,6 +190,7 @@ inline fn Board.join_at(edit self, edit at: Position, junction: End) -> Join? {
   (a, b) = (@passages[slots.0], @passages[slots.1])
   at.remove(pair)
   if a.near == a.far {
+    at.lasting_worth -= if a.length >= 3 { 8 } else { Int(a.length) + 1 }
     at.key = Key { pieces: at.key.pieces ^ a.pieces, pool: at.key.pool.with_loop(a.length + 1) }
     return none
   }
@@ -178,6 +204,7 @@ inline fn Board.join_at(edit self, edit at: Position, junction: End) -> Join? {
   }
 
   if joined.near == outside {
+    at.lasting_worth += if joined.length >= 3 { 0 } else { 4 - Int(joined.length) }
     at.key = Key {
       pieces: at.key.pieces ^ joined.pieces,
       pool: at.key.pool.with_chain(joined.length),
@@ -211,8 +238,17 @@ pub fn Board.list(self, at: Position, edit out: List<Corridor>) {
   }
 }
 
-pub inline fn Position.with_pool(self, pool: Pool) -> Position {
-  Position { ..self, key: Key { pieces: @key.pieces, pool } }
+// Returns the position once an offer from the pool is gone, given what's left of the pool.
+pub inline fn Position.after_offer(self, offer: Offer, pool: Pool) -> Position {
+  Position {
+    ..self,
+    key: Key { pieces: @key.pieces, pool },
+    lasting_worth: @lasting_worth - worth_in_pool(offer),
+  }
+}
+
+inline fn worth_in_pool(offer: Offer) -> Int {
+  if offer.decline_cost == 0 { 0 } else { offer.fields - 2 * offer.decline_cost }
 }
 
 // Returns a key for the position after a move that isn't a ring, without making it. Unlike `open`,
@@ -230,4 +266,19 @@ pub inline fn Board.key_after(self, at: Position, slot: Slot) -> Key {
   }
 
   key
+}
+
+// Returns the short corridors that are connected to one by other short ones. It also returns the
+// pieces that say how they lie: their own, and the start of each long corridor that they meet.
+pub inline fn Board.cluster(self, at: Position, start: Slot) -> (Slots, u64) {
+  var cluster: Slots = 0, reached = only(start), pieces: u64 = 0
+  while reached != cluster {
+    slot = first_of(reached ^ cluster)
+    passage = @passages[slot]
+    cluster |= only(slot)
+    reached |= (@around[passage.near] | @around[passage.far]) & at.short
+    pieces |= passage.pieces | @touching[passage.near] | @touching[passage.far]
+  }
+
+  (cluster, pieces & at.key.pieces)
 }

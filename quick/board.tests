@@ -18,6 +18,10 @@ fn Board.expect_holds(self, at: Position, corridors: [Corridor]) {
     }
   }
 
+  junctions = Set.of(listed.map(high_end) + listed.map(low_end).filter(end => end != outside))
+  pooled.lasting_worth += listed.sum(length_of)
+    + junctions.size
+    - 4 * (listed.size - junctions.size)
   expect at == pooled
 }
 

@@ -4,6 +4,7 @@
 //   other.
 // - Two chains of at least four are worth one that's four shorter than both together. Declining the
 //   first would cost just those four. The same goes for loops of at least eight.
+import arrays
 import ../solver/corridor { Offer }
 
 // The most fields that a pool, or a position that has one, may have. Each part below is wide enough
@@ -81,6 +82,16 @@ pub inline fn Pool.open_loop(self) -> (Offer, Pool)? {
   part = loops_at[1..].count(at => at <= lowest)
   (Offer { fields: 4 + part, decline_cost: 4 }, Pool { bits: @bits - (u64(1) << loops_at[part]) })
 }
+
+// Returns the number of offers that can't be declined.
+pub inline fn Pool.short_count(self) -> Int { (@bits % (1 << threes_at)).count_ones() }
+
+// Returns their share of a position's worth.
+pub inline fn Pool.short_worth(self) -> Int { short_worths[Int(@bits % (1 << threes_at))] }
+
+const short_worths = arrays.map([0, 1, 2, 3, 4, 5, 6, 7], bits => {
+  (bits & 1) * (1 - 4) + (bits >> 1 & 1) * (2 - 4) + (bits >> 2) * (3 - 8)
+})
 
 inline fn Pool.long_chain(self) -> Int { Int((@bits >> long_chain_at) % 256) }
 inline fn Pool.long_loop(self) -> Int { Int(@bits >> long_loop_at) }

@@ -6,14 +6,20 @@ import ../solver/reduce { Reduced }
 import ../solver/search { GaveUp, Search }
 import ./board { Board, Key, Position, Slot, Slots, each_slot, first_of, only, rest_of, slot_count }
 import ./choices { is_dominated, priority }
+import ./control { Control }
 import ./pieces { Origin, piece_count }
 import ./pool { max_fields }
 import ./table { Table, unbounded }
 
-pub type Quick { origin: Origin, board: Board, table: Table }
+pub type Quick { origin: Origin, board: Board, table: Table, control: Control }
 
 pub fn Quick.new(max_bytes: Size) -> Quick {
-  Quick { origin: Origin.empty(), board: Board.new(), table: Table.new(max_bytes) }
+  Quick {
+    origin: Origin.empty(),
+    board: Board.new(),
+    table: Table.new(max_bytes / 2),
+    control: Control.new(max_bytes / 2),
+  }
 }
 
 // The position that was last loaded. `tangle` leaves out its chains and loops.
@@ -31,6 +37,7 @@ pub fn Quick.load(edit self, game: Game, reduced: Reduced, fields: Int) -> Root?
 fn Quick.start_from(edit self, game: Game, reduced: Reduced) -> List<u64> {
   @origin = Origin.of(game, reduced)
   @table.clear()
+  @control.clear()
   @origin.split(game, reduced) else panic("a position is made of its own pieces")
 }
 
@@ -89,16 +96,18 @@ inline fn Quick.bound(edit self, edit search: Search, at: Position, target: Int)
 // `simd` is for the instructions that count and find bits.
 simd fn Quick.work_out(edit self, edit search: Search, at: Position, target: Int) -> Int
     fails GaveUp {
-  if at.key == Key {} { return 0 }
-
-  search.spend(1)
-  var best = @try_short_corridors(edit search, at, target)
-  if best < target { best = max(best, @try_the_rest(edit search, at, target)) }
-
+  best =
+    @control.bound(edit search, edit @board, at, target) else @try_moves(edit search, at, target)
   var known = @table.find(at.key)
   if best >= target { known.low = best } else { known.high = best }
   @table.store(at.key, known)
   best
+}
+
+inline fn Quick.try_moves(edit self, edit search: Search, at: Position, target: Int) -> Int {
+  search.spend(1)
+  best = @try_short_corridors(edit search, at, target)
+  if best >= target { best } else { max(best, @try_the_rest(edit search, at, target)) }
 }
 
 // All of these moves are looked up before any is made, since one may be known to be good enough.
@@ -151,7 +160,7 @@ inline fn Quick.try_the_rest(edit self, edit search: Search, at: Position, targe
   // Opening a chain of three or more always loses, so it's only tried for a target below 0.
   var best = if target >= 0 { (target & 1) - 2 } else { -unbounded }
   if at.key.pool.open_short() is some((offer, pool)) {
-    later = @bound(edit search, at.with_pool(pool), 2 - target - offer.fields)
+    later = @bound(edit search, at.after_offer(offer, pool), 2 - target - offer.fields)
     best = max(best, -offer.fields - later)
   }
 
@@ -165,11 +174,11 @@ inline fn Quick.try_the_rest(edit self, edit search: Search, at: Position, targe
   }
 
   if best < target < 0 and at.key.pool.open_chain() is some((offer, pool)) {
-    best = max(best, @bound_after(edit search, offer, at.with_pool(pool), target))
+    best = max(best, @bound_after(edit search, offer, at.after_offer(offer, pool), target))
   }
 
   if best < target and at.key.pool.open_loop() is some((offer, pool)) {
-    best = max(best, @bound_after(edit search, offer, at.with_pool(pool), target))
+    best = max(best, @bound_after(edit search, offer, at.after_offer(offer, pool), target))
   }
 
   best
