@@ -4,6 +4,7 @@ import ../solver/corridor {
   Corridor, Offer, ends_used, first_junction, high_end, is_independent, is_loop, length_of, low_end,
   offer_of, outside, pack,
 }
+import hint
 import ./pool { Pool }
 
 pub const slot_count = 64
@@ -34,8 +35,10 @@ pub data Position {
   live: Slots = 0,
   // Those with at most two fields.
   short: Slots = 0,
-  // Those with a junction at each end.
-  links: Slots = 0,
+  // Those with no fields.
+  bare: Slots = 0,
+  // All the pieces of those with a junction at each end. A corridor's slot is one of its pieces.
+  links: u64 = 0,
   // Those with the same junction at each end. Each is in two slots, so that it counts twice there.
   rings: Slots = 0,
   // The worth of all but the pool's short offers, which can cancel out.
@@ -55,10 +58,12 @@ pub type End = u16 where it < slot_count
 // `around` has the slots that end at each junction, and none for the outside. It may have slots
 // that are no longer live. `touching` is the same, but has the pieces that were loaded. There's a
 // spare passage, so that the first of no slots can be read too.
+// `saved` has an item for each end of each slot.
 pub type Board {
   pub readonly passages: [Passage; slot_count + 1],
   around: [Slots; slot_count],
   touching: [u64; slot_count],
+  saved: [Saved; 2 * slot_count],
 }
 
 pub fn Board.new() -> Board {
@@ -66,6 +71,7 @@ pub fn Board.new() -> Board {
     passages: [Passage {}; slot_count + 1],
     around: [0; slot_count],
     touching: [0; slot_count],
+    saved: [Saved {}; 2 * slot_count],
   }
 }
 
@@ -110,8 +116,9 @@ pub fn Board.load(edit self, corridors: [Corridor], pieces: [u64]) -> Position {
 
 inline fn Position.add(edit self, slots: Slots, passage: Passage) {
   @live |= slots
+  @bare |= if passage.length == 0 { slots } else { 0 }
   @short |= if passage.length < 3 { slots } else { 0 }
-  @links |= if passage.far != outside { slots } else { 0 }
+  @links |= if passage.far != outside { passage.pieces } else { 0 }
   @rings |= if passage.near == passage.far { slots } else { 0 }
 }
 
@@ -147,54 +154,70 @@ pub inline fn Board.offer(self, at: Position, slot: Slot) -> Offer {
   Offer { fields: length, decline_cost: if length >= 3 { 2 } else { 0 } }
 }
 
-// What joining two corridors overwrote.
-data Join { slots: (Slot, Slot), passages: (Passage, Passage), end: End, around: Slots }
+// What was in the places that joining two corridors overwrites.
+data Saved {
+  a: Passage = Passage {},
+  b: Passage = Passage {},
+  a_slot: Place = 0,
+  b_slot: Place = 0,
+  end: End = 0,
+  around: Slots = 0,
+}
 
-// What a move overwrote, at each of its ends.
-pub type Undo { first: Join?, second: Join? }
+// A slot, or else the spare passage.
+type Place = u8 where it <= slot_count
 
 // Opens a corridor, and returns the position once the opponent has taken everything. The board only
 // fits the earlier position again after `undo`.
-pub inline fn Board.open(edit self, at: Position, slot: Slot) -> (Position, Undo) {
+pub inline fn Board.open(edit self, at: Position, slot: Slot) -> Position {
   var next = at
-  Passage { pieces, near, far, .. } = @passages[slot]
+  Passage { pieces, length, near, far } = @passages[slot]
   next.key.pieces ^= pieces
-  next.remove(pieces)
-  next.lasting_worth += 4 - Int(@passages[slot].length)
+  next.live &= ~pieces
+  next.lasting_worth += 4 - Int(length)
 
   var other_end = far
-  if near == far and @at_end(near, next.live).count_ones() == 1 {
-    stem = @passages[first_of(@at_end(near, next.live))]
-    next.key.pieces ^= stem.pieces
-    next.remove(stem.pieces)
-    next.lasting_worth -= Int(stem.length) + 1
-    other_end = stem.near ^ stem.far ^ near
+  if near == far {
+    hint.cold_path()
+    other_end = outside
+    if @at_end(near, next.live).count_ones() == 1 {
+      stem = @passages[first_of(@at_end(near, next.live))]
+      next.key.pieces ^= stem.pieces
+      next.live &= ~stem.pieces
+      next.lasting_worth -= Int(stem.length) + 1
+      other_end = stem.near ^ stem.far ^ near
+    }
   }
 
-  first = @join_at(edit next, near)
-  second = if other_end == near { none } else { @join_at(edit next, other_end) }
-  (next, Undo { first, second })
+  @join_at(edit next, near, 2 * slot)
+  @join_at(edit next, other_end, 2 * slot + 1)
+  next.short &= next.live
+  next.bare &= next.live
+  next.links &= next.key.pieces
+  next.rings &= next.live
+  next
 }
 
-pub inline fn Board.undo(edit self, undo: Undo) {
-  if undo.second is some(join) { @split(join) }
-  if undo.first is some(join) { @split(join) }
+pub inline fn Board.undo(edit self, slot: Slot) {
+  for at in [2 * slot + 1, 2 * slot] {
+    @passages[@saved[at].a_slot] = @saved[at].a
+    @passages[@saved[at].b_slot] = @saved[at].b
+    @around[@saved[at].end] = @saved[at].around
+  }
 }
 
 // A junction with two fences left becomes part of a corridor.
-inline fn Board.join_at(edit self, edit at: Position, junction: End) -> Join? {
-  pair = @at_end(junction, at.live)
-  if pair.count_ones() != 2 { return none }
+inline fn Board.join_at(edit self, edit at: Position, junction: End, saved_at: Int) {
+  // If nothing is overwritten, `undo` writes to places that are never used, and needs no branch.
+  edit saved = @saved[saved_at]
+  (saved.a_slot, saved.b_slot, saved.end, saved.around) = (slot_count, slot_count, outside, 0)
+  pair = @around[junction] & at.live
+  if pair.count_ones() != 2 { return }
 
-  slots = (first_of(pair), first_of(rest_of(pair)))
-  (a, b) = (@passages[slots.0], @passages[slots.1])
-  at.remove(pair)
-  if a.near == a.far {
-    at.lasting_worth -= if a.length >= 3 { 8 } else { Int(a.length) + 1 }
-    at.key = Key { pieces: at.key.pieces ^ a.pieces, pool: at.key.pool.with_loop(a.length + 1) }
-    return none
-  }
-
+  (a_slot, b_slot) = (pair.trailing_zeros(), rest_of(pair).trailing_zeros())
+  (a, b) = (@passages[a_slot], @passages[b_slot])
+  at.live ^= pair
+  at.bare &= ~pair
   (a_end, b_end) = (a.near ^ a.far ^ junction, b.near ^ b.far ^ junction)
   joined = Passage {
     pieces: a.pieces | b.pieces,
@@ -203,29 +226,40 @@ inline fn Board.join_at(edit self, edit at: Position, junction: End) -> Join? {
     far: min(a_end, b_end),
   }
 
-  if joined.near == outside {
-    at.lasting_worth += if joined.length >= 3 { 0 } else { 4 - Int(joined.length) }
+  if pair & at.links == 0 {
+    at.lasting_worth += (4 - Int(joined.length)) * Int(joined.length < 3)
     at.key = Key {
       pieces: at.key.pieces ^ joined.pieces,
       pool: at.key.pool.with_chain(joined.length),
     }
 
-    return none
+    return
   }
 
-  join = Join { slots, passages: (a, b), end: b_end, around: @around[b_end] }
-  @passages[slots.0] = joined
-  @passages[slots.1] = joined
-  @around[b_end] |= only(slots.0)
-  @around[outside] = 0
-  at.add(if a_end == b_end { pair } else { only(slots.0) }, joined)
-  join
-}
+  if pair & at.rings != 0 {
+    hint.cold_path()
+    at.lasting_worth -= if a.length >= 3 { 8 } else { Int(a.length) + 1 }
+    at.key = Key { pieces: at.key.pieces ^ a.pieces, pool: at.key.pool.with_loop(a.length + 1) }
+    return
+  }
 
-inline fn Board.split(edit self, join: Join) {
-  @passages[join.slots.0] = join.passages.0
-  @passages[join.slots.1] = join.passages.1
-  @around[join.end] = join.around
+  saved.a = @passages[a_slot]
+  (saved.a_slot, saved.end, saved.around) = (u8(a_slot), b_end, @around[b_end])
+  var slots = pair ^ rest_of(pair)
+  if a_end == b_end {
+    hint.cold_path()
+    (saved.b_slot, saved.b) = (u8(b_slot), @passages[b_slot])
+    @passages[b_slot] = joined
+    at.rings |= pair
+    slots = pair
+  }
+
+  @passages[a_slot] = joined
+  @around[b_end] |= slots
+  @around[outside] = 0
+  at.live |= slots
+  at.short &= ~(slots * u64(Int(joined.length >= 3)))
+  at.links &= ~(joined.pieces * u64(Int(joined.far == outside)))
 }
 
 // Returns the corridors that end at junctions.

@@ -36,10 +36,10 @@ fn Board.expect_plain_moves(edit self, at: Position, corridors: [Corridor], edit
     (offer, size) = open(corridors, index, edit out)
     expect @offer(at, slot) == offer
 
-    (next, undo) = @open(at, slot)
+    next = @open(at, slot)
     @expect_holds(next, out[..size])
     if followed == slot { @expect_plain_moves(next, out[..size], edit rng) }
-    @undo(undo)
+    @undo(slot)
     @expect_holds(at, corridors)
   }
 }

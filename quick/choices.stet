@@ -1,6 +1,8 @@
 // Chooses which corridors on a board are worth opening, and in what order.
 import ../solver/corridor { outside }
-import ./board { Board, Passage, Position, Slot, Slots, each_slot, first_of, only, rest_of }
+import ./board {
+  Board, Passage, Position, Slot, Slots, each_slot, first_of, only, rest_of, slot_count,
+}
 
 // Returns whether another corridor with the same two ends is sure to be as good to open.
 //
@@ -44,17 +46,37 @@ inline fn length_once_joined(board: Board, live: Slots, slot: Slot) -> Int {
   total
 }
 
-// Lower comes first. Like moves.stet, it begins with the moves that are quickest to check, which
-// are those that leave the fewest short corridors.
-pub inline fn priority(board: Board, at: Position, slot: Slot) -> Int {
+// How often opening each slot has lately been good enough.
+pub type History { shares: [Share; slot_count] }
+
+const always = 1 << 14
+
+type Share = u16 where it <= always
+
+pub fn History.new() -> History { History { shares: [always / 2; slot_count] } }
+
+pub inline fn History.note(edit self, slot: Slot, was_enough: Bool) {
+  @shares[slot] = u16((31 * Int(@shares[slot]) + always * Int(was_enough)) / 32)
+}
+
+// A priority followed by a slot, where lower comes first.
+pub type Rank = u16
+
+// Like moves.stet, this favors the moves that are quickest to check, which are those that leave the
+// fewest short corridors and links. The weights are from counting the positions of random games.
+pub inline fn History.rank(self, board: Board, at: Position, slot: Slot) -> Rank {
   Passage { pieces, length, near, far } = board.passages[slot]
-  var total = 32 + 2 * Int(length)
+  var priority = 128 + 16 * Int(length) + 12 * Int(far == outside) - Int(@shares[slot] >> 8)
   for end in [near, far] {
     pair = board.at_end(end, at.live & ~pieces)
-    (a, b) = (board.passages[pair.trailing_zeros()], board.passages[rest_of(pair).trailing_zeros()])
-    simplification = 1 + 2 * ((pair & at.short).count_ones() - Int(Int(a.length) + b.length < 2))
-    total -= simplification * Int(pair.count_ones() == 2)
+    cell = 3 * (pair & at.short).count_ones() + (pair & at.bare).count_ones()
+    priority -= joinings[if pair.count_ones() == 2 { cell } else { no_joining }]
   }
 
-  total
+  u16(priority * slot_count + slot)
 }
+
+// What it's worth to join two corridors. There's a row of three for each number of them that are
+// short, by how many of those are bare. That leaves a cell free for an end that joins nothing.
+const joinings = [8, 0, 0, 19, 19, 0, 30, 20, 14]
+const no_joining = 1

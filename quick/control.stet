@@ -5,20 +5,25 @@
 // move wins, known as Nimstring, and that has a nimber: the player to move has control unless it's
 // 0. That's far quicker to find than a gain, as each cluster of short corridors has its own.
 import hint
-import ../solver/memo { Bounds }
 import ../solver/search { GaveUp, Search }
 import ./board { Board, Key, Passage, Position, Slots, each_slot, first_of, only, rest_of }
 import ./table { Table }
 
 // The work doubles with each corridor of a cluster, and triples with each cycle.
-const max_cluster = 12
+const max_cluster = 6
 const max_cycles = 6
 
-// Each table has an exact number, as both of its bounds.
+// Larger tables save less work than they cost in cache misses.
+const max_table_bytes = 256 << 10
+
+// Each table keeps its numbers as low bounds.
 pub type Control { nimbers: Table, loops: Table }
 
 pub fn Control.new(max_bytes: Size) -> Control {
-  Control { nimbers: Table.new(max_bytes / 2), loops: Table.new(max_bytes / 2) }
+  Control {
+    nimbers: Table.new(min(max_bytes / 2, max_table_bytes)),
+    loops: Table.new(min(max_bytes / 2, max_table_bytes)),
+  }
 }
 
 pub fn Control.clear(edit self) {
@@ -40,11 +45,12 @@ pub inline fn Control.bound(
 ) -> Int? {
   if at.key == Key {} { return 0 }
 
-  needed = min(target, 2 - target)
+  // A bound below 0 would be true too, but it seldom settles enough to pay for finding it.
+  needed = max(min(target, 2 - target), 0)
   var assured = at.worth() + 4
   if assured < needed { return none }
 
-  assured -= 8 * @most_loops(board, at.links)
+  assured -= 8 * @most_loops_in(board, at.links & at.live, at.links)
   if assured < needed { return none }
 
   nimber = try @nimber(edit search, edit board, at, at.short)
@@ -74,7 +80,7 @@ simd fn Control.nimber(
     if nimber < 0 {
       // allow(may-not-terminate): each level has a smaller cluster.
       nimber = @work_out_nimber(edit search, edit board, at, cluster)
-      @nimbers.store(Key { pieces }, Bounds { low: nimber, high: nimber })
+      @nimbers.tighten(Key { pieces }, nimber, is_low: true)
     }
 
     total ^= nimber
@@ -99,10 +105,10 @@ simd fn Control.work_out_nimber(
     left = rest_of(left)
     if board.offer(at, slot).decline_cost > 0 { continue }
 
-    (next, undo) = board.open(at, slot)
+    next = board.open(at, slot)
     nimber = @nimber(edit search, edit board, next, next.short & cluster)
       else panic("clusters only shrink")
-    board.undo(undo)
+    board.undo(slot)
 
     // A short chain that the move cuts off has a nimber of 1.
     cut_off = (at.key.pool.short_count() + next.key.pool.short_count()) % 2
@@ -113,14 +119,19 @@ simd fn Control.work_out_nimber(
 }
 
 // Returns at least the most loops that could be made of some links. No two can share a junction.
-pub inline fn Control.most_loops(edit self, board: Board, links: Slots) -> Int {
+inline fn Control.most_loops(edit self, board: Board, links: Slots) -> Int {
   var pieces: u64 = 0
   each_slot(links, slot => { pieces |= board.passages[slot].pieces })
+  @most_loops_in(board, links, pieces)
+}
+
+// The same, given the links' pieces.
+inline fn Control.most_loops_in(edit self, board: Board, links: Slots, pieces: u64) -> Int {
   var most = @loops.find(Key { pieces }).low
   if most < 0 {
     // allow(may-not-terminate): each level has fewer links.
     most = @count_loops(board, links)
-    @loops.store(Key { pieces }, Bounds { low: most, high: most })
+    @loops.tighten(Key { pieces }, most, is_low: true)
   }
 
   most

@@ -37,7 +37,7 @@ const chain_steps: List<Step> = List.filled_by(max_fields + 1, length => match l
   else => Step { added: [u64(length) << long_chain_at, u64(length - 4) << long_chain_at] }
 })
 
-pub fn Pool.with_loop(self, length: Int) -> Pool {
+pub inline fn Pool.with_loop(self, length: Int) -> Pool {
   if length < 4 { return Pool { bits: @bits ^ (u64(1) << (length - 1)) } }
   if length < 8 {
     return Pool { bits: @bits + (u64(1) << loops_at[length - 4]) }

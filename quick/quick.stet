@@ -5,17 +5,27 @@ import ../solver/corridor { Corridor, Offer, is_independent, offer_of }
 import ../solver/reduce { Reduced }
 import ../solver/search { GaveUp, Search }
 import ./board { Board, Key, Position, Slot, Slots, each_slot, first_of, only, rest_of, slot_count }
-import ./choices { is_dominated, priority }
+import ./choices { History, is_dominated }
 import ./control { Control }
 import ./pieces { Origin, piece_count }
 import ./pool { max_fields }
 import ./table { Table, unbounded }
 
-pub type Quick { origin: Origin, board: Board, table: Table, control: Control }
+pub type Quick {
+  origin: Origin,
+  board: Board,
+  table: Table,
+  control: Control,
+  history: History,
+  // Scratch space for the keys of one position's moves.
+  keys: [Key; slot_count],
+}
 
 pub fn Quick.new(max_bytes: Size) -> Quick {
   Quick {
     origin: Origin.empty(),
+    keys: [Key {}; slot_count],
+    history: History.new(),
     board: Board.new(),
     table: Table.new(max_bytes / 2),
     control: Control.new(max_bytes / 2),
@@ -37,6 +47,7 @@ pub fn Quick.load(edit self, game: Game, reduced: Reduced, fields: Int) -> Root?
 fn Quick.start_from(edit self, game: Game, reduced: Reduced) -> List<u64> {
   @origin = Origin.of(game, reduced)
   @table.clear()
+  @history = History.new()
   @control.clear()
   @origin.split(game, reduced) else panic("a position is made of its own pieces")
 }
@@ -98,9 +109,7 @@ simd fn Quick.work_out(edit self, edit search: Search, at: Position, target: Int
     fails GaveUp {
   best =
     @control.bound(edit search, edit @board, at, target) else @try_moves(edit search, at, target)
-  var known = @table.find(at.key)
-  if best >= target { known.low = best } else { known.high = best }
-  @table.store(at.key, known)
+  @table.tighten(at.key, best, is_low: best >= target)
   best
 }
 
@@ -119,33 +128,40 @@ inline fn Quick.try_short_corridors(
   target: Int,
 ) -> Int {
   var best = -unbounded, untried: Slots = 0, left = at.short & ~at.rings
+  if at.key.pool.open_short() is some((_, pool)) {
+    @table.prefetch(Key { pieces: at.key.pieces, pool })
+  }
+
+  var ranks = [u16(0); slot_count], first = u16.max_value()
+  each_slot(left, slot => {
+    key = @board.key_after(at, slot)
+    @table.prefetch(key)
+    @keys[slot] = key
+    ranks[slot] = @history.rank(@board, at, slot)
+  })
+
   while left != 0 {
     slot = first_of(left)
     left = rest_of(left)
     length = Int(@board.passages[slot].length)
-    known = @table.find(@board.key_after(at, slot))
+    known = @table.find(@keys[slot])
     (least, most) = (-length - known.high, -length - known.low)
     if least >= target { return least }
 
     best = max(best, if most < target { most } else { -unbounded })
     untried |= u64(Int(most >= target)) << slot
+    first = min(first, if most < target { u16.max_value() } else { ranks[slot] })
   }
-
-  // A rank is a priority followed by a slot.
-  var ranks = [u16(0); slot_count], first = u16.max_value()
-  each_slot(untried, slot => {
-    ranks[slot] = u16(priority(@board, at, slot) * slot_count + slot)
-    first = min(first, ranks[slot])
-  })
 
   while untried != 0 {
     slot = Int(first % slot_count)
     untried ^= only(slot)
     if not is_dominated(@board, at, slot) {
       length = Int(@board.passages[slot].length)
-      (next, undo) = @board.open(at, slot)
+      next = @board.open(at, slot)
       best = max(best, -length - @bound(edit search, next, 2 - target - length))
-      @board.undo(undo)
+      @board.undo(slot)
+      @history.note(slot, best >= target)
       if best >= target { break }
     }
 
@@ -201,9 +217,9 @@ inline fn Quick.bound_by_opening(
   offer = @board.offer(at, slot)
   if ceiling(offer, target) < target { return ceiling(offer, target) }
 
-  (next, undo) = @board.open(at, slot)
+  next = @board.open(at, slot)
   bound = @bound_after(edit search, offer, next, target)
-  @board.undo(undo)
+  @board.undo(slot)
   bound
 }
 

@@ -1,84 +1,130 @@
-// Remembers the bounds of positions that are made of the same pieces. Each key has just one place,
-// and pushes out whatever was there. An entry holds its whole key, so it's never mistaken for
-// another.
+// Remembers the bounds of positions that are made of the same pieces. An entry holds its whole key,
+// so it's never mistaken for another. Each key belongs in one bucket, which is one line of the
+// processor's cache, and a full bucket forgets its smallest position.
 import hint
 import ../solver/memo { Bounds }
 import ./board { Key }
 
-// `rest` has the pool, then the high bound, and then the low one.
-data Entry { pieces: u64 = 0, rest: u64 = finished }
+const ways = 4
+const bucket_bytes = 16 * ways
+
+// An item of `rest` has the pool, then the high bound, and then the low one.
+data Bucket { pieces: [u64; ways] = [0; ways], rest: [u64; ways] = [finished; ways] }
 
 const bound_bits = 9
+const bound_mask = u64((1 << bound_bits) - 1)
+const pool_at = 2 * bound_bits
 const bias = 1 << (bound_bits - 1)
 
 // A bound that says nothing is this far from 0, or further.
 pub const unbounded = bias - 1
 
+type Bound = Int where -unbounded <= it <= unbounded
+
 // An unused entry says that the empty position has a gain of 0, which is true.
 const finished = u64((bias << bound_bits) + bias)
 const unknown = u64((bias + unbounded) << bound_bits)
 
-const entry_bytes = 16
-const least_bits = 8
+const least_bits = 4
 
-// It has 2^bits entries, and doubles when `stores_left` runs out.
-pub type Table { entries: List<Entry>, bits: Bits, stores_left: Int, max_bytes: Size }
+// A bucket's place is a hash that's shifted right by `shift`. The table doubles once it has been
+// given `room` more keys.
+pub type Table { buckets: List<Bucket>, shift: Shift, room: Int, max_bytes: Size }
 
-type Bits = Int where 1 <= it < 56
+type Shift = Int where 0 <= it < 64
 
 pub fn Table.new(max_bytes: Size) -> Table {
-  var table = Table { entries: [], bits: least_bits, stores_left: 0, max_bytes }
+  var table = Table { buckets: [], shift: 0, room: 0, max_bytes }
   table.clear()
   table
 }
 
+// It starts small again, so that a short search has little to clear, and stays in the cache.
 pub fn Table.clear(edit self) {
-  @entries.clear()
-  @entries.grow_to(1 << least_bits, Entry {})
-  @bits = least_bits
-  @stores_left = stores_before_growing(@entries.size)
+  @buckets.clear()
+  @buckets.grow_to(1 << least_bits, Bucket {})
+  @shift = 64 - least_bits
+  @room = room_in(@buckets.size)
 }
 
-fn stores_before_growing(size: Int) -> Int {
-  if size >= 1 << 19 { 1 << 40 } else { size / 4 }
+// A table that's too large for the processor's caches is left to fill up, since working out a small
+// position again costs little more than fetching it.
+const cached_bytes = 8 << 20
+
+fn room_in(bucket_count: Int) -> Int {
+  entry_count = ways * bucket_count
+  if bucket_count * bucket_bytes < cached_bytes { entry_count / 4 } else { 4 * entry_count }
+}
+
+pub inline fn Table.prefetch(self, key: Key) {
+  @buckets.prefetch(@place_of(key.pieces, key.pool.bits))
 }
 
 pub inline fn Table.find(self, key: Key) -> Bounds {
-  entry = @entries[@place_of(key.pieces, key.pool.bits)]
-  differences = (entry.pieces ^ key.pieces) | ((entry.rest >> (2 * bound_bits)) ^ key.pool.bits)
-  rest = if differences == 0 { entry.rest } else { unknown }
-  Bounds {
-    low: Int(rest % (1 << bound_bits)) - bias,
-    high: Int((rest >> bound_bits) % (1 << bound_bits)) - bias,
-  }
+  bucket = @buckets[@place_of(key.pieces, key.pool.bits)]
+  found = bucket.ways_with(key)
+
+  // This is read either way, since a branch here would be mispredicted half of the time.
+  stored = bucket.rest[found.trailing_zeros() % ways]
+  rest = if found != 0 { stored } else { unknown }
+  Bounds { low: Int(rest & bound_mask) - bias, high: Int((rest >> bound_bits) & bound_mask) - bias }
 }
 
-pub inline fn Table.store(edit self, key: Key, bounds: Bounds) {
-  if @stores_left == 0 { @grow() }
-  @stores_left -= 1
-  packed = u64(((bounds.high + bias) << bound_bits) + bounds.low + bias)
-  @entries[@place_of(key.pieces, key.pool.bits)] = Entry {
-    pieces: key.pieces,
-    rest: (key.pool.bits << (2 * bound_bits)) | packed,
+// Replaces one of a key's bounds, and keeps the other.
+pub inline fn Table.tighten(edit self, key: Key, bound: Bound, is_low: Bool) {
+  if @room == 0 { @grow() }
+  edit bucket = @buckets[@place_of(key.pieces, key.pool.bits)]
+  found = bucket.ways_with(key)
+  @room -= Int(found == 0)
+
+  smallest = bucket.smallest()
+  way = if found != 0 { found.trailing_zeros() % ways } else { smallest }
+  (stored, fresh) = (bucket.rest[way], (key.pool.bits << pool_at) | unknown)
+  rest = if found != 0 { stored } else { fresh }
+  at = if is_low { 0 } else { bound_bits }
+  bucket.pieces[way] = key.pieces
+  bucket.rest[way] = (rest & ~(bound_mask << at)) | (u64(bound + bias) << at)
+}
+
+// Returns a bit for each entry that has the key.
+inline fn Bucket.ways_with(self, key: Key) -> u32 {
+  var found: u32 = 0
+  for way in 0..ways {
+    differences = (@pieces[way] ^ key.pieces) | ((@rest[way] >> pool_at) ^ key.pool.bits)
+    found |= if differences == 0 { u32(1) << way } else { 0 }
   }
+
+  found
+}
+
+// Returns the entry with the fewest pieces, which is an unused one if there is one.
+inline fn Bucket.smallest(self) -> Int {
+  (a, b) = (@pieces[0].count_ones() * ways, @pieces[1].count_ones() * ways + 1)
+  (c, d) = (@pieces[2].count_ones() * ways + 2, @pieces[3].count_ones() * ways + 3)
+  min(min(a, b), min(c, d)) % ways
 }
 
 inline fn Table.place_of(self, pieces: u64, pool: u64) -> Int {
-  Int((pieces *% 0x9e37_79b9_7f4a_7c15 +% pool *% 0xd6e8_feb8_6659_fd93) >> (64 - @bits))
+  Int((pieces *% 0x9e37_79b9_7f4a_7c15 +% pool *% 0xd6e8_feb8_6659_fd93) >> @shift)
 }
 
-// An entry's place is the top bits of a hash, so it moves to twice its old place, or one more.
-fn Table.grow(edit self) {
+// An entry's place is the top bits of its hash, so it moves to twice its old place, or one more.
+simd fn Table.grow(edit self) {
   hint.no_inline()
-  size = @entries.size
-  if 2 * size * entry_bytes <= @max_bytes {
-    @entries.grow_to(2 * size, Entry {})
-    @bits += 1
-    for place in reverse 0..size {
-      entry = replace(edit @entries[place], Entry {})
-      @entries[2 * place + @place_of(entry.pieces, entry.rest >> (2 * bound_bits)) % 2] = entry
+  size = @buckets.size
+  @room = room_in(2 * size)
+  if 2 * size * bucket_bytes > @max_bytes { return }
+
+  @buckets.grow_to(2 * size, Bucket {})
+  @shift -= 1
+  for place in reverse 0..size {
+    Bucket { pieces, rest } = copy @buckets[place]
+    @buckets[2 * place] = Bucket {}
+    @buckets[2 * place + 1] = Bucket {}
+    for way in 0..ways {
+      edit half = @buckets[2 * place + @place_of(pieces[way], rest[way] >> pool_at) % 2]
+      half.pieces[way] = pieces[way]
+      half.rest[way] = rest[way]
     }
   }
-
-  @stores_left = stores_before_growing(@entries.size)
 }

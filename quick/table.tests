@@ -15,7 +15,8 @@ test "a key gets its own bounds or none, however small the table is" {
   var table = Table.new(max_bytes), kept = 0
   for number in 1..=5000 {
     expect table.find(numbered(number)) == nothing_known
-    table.store(numbered(number), bounds_for(number))
+    table.tighten(numbered(number), bounds_for(number).low, is_low: true)
+    table.tighten(numbered(number), bounds_for(number).high, is_low: false)
     expect table.find(numbered(number)) == bounds_for(number)
   }
 
@@ -24,7 +25,7 @@ test "a key gets its own bounds or none, however small the table is" {
     if found == bounds_for(number) { kept += 1 } else { expect found == nothing_known }
   }
 
-  expect table.entries.size <= max(max_bytes / entry_bytes, 1 << least_bits)
+  expect table.buckets.size <= max(max_bytes / bucket_bytes, 1 << least_bits)
   expect max_bytes < 1 << 20 or kept > 2500
   table.clear()
   expect table.find(numbered(5000)) == nothing_known
