@@ -122,13 +122,6 @@ inline fn Position.add(edit self, slots: Slots, passage: Passage) {
   @rings |= if passage.near == passage.far { slots } else { 0 }
 }
 
-inline fn Position.remove(edit self, slots: Slots) {
-  @live &= ~slots
-  @short &= ~slots
-  @links &= ~slots
-  @rings &= ~slots
-}
-
 pub fn Position.add_to_pool(edit self, corridor: Corridor) {
   length = length_of(corridor)
   @lasting_worth += worth_in_pool(offer_of(corridor))

@@ -5,7 +5,7 @@
 // - Two chains of at least four are worth one that's four shorter than both together. Declining the
 //   first would cost just those four. The same goes for loops of at least eight.
 import arrays
-import ../solver/corridor { Offer }
+import ../solver/corridor { Corridor, Offer, no_end, outside, pack }
 
 // The most fields that a pool, or a position that has one, may have. Each part below is wide enough
 // for that many.
@@ -81,6 +81,16 @@ pub inline fn Pool.open_loop(self) -> (Offer, Pool)? {
 
   part = loops_at[1..].count(at => at <= lowest)
   (Offer { fields: 4 + part, decline_cost: 4 }, Pool { bits: @bits - (u64(1) << loops_at[part]) })
+}
+
+// Adds chains and loops that would make this pool.
+pub fn Pool.list(self, edit out: List<Corridor>) {
+  var left = self
+  while (left.open_short() else left.open_chain() else left.open_loop()) is some((offer, rest)) {
+    end = if offer.decline_cost == 2 or offer.fields < 3 { outside } else { no_end }
+    out.push(pack(offer.fields, end, end))
+    left = rest
+  }
 }
 
 // Returns the number of offers that can't be declined.

@@ -22,6 +22,11 @@ fn expect_same_gain(corridors: [Corridor]) {
 
   _ = chains.load(corridors.sorted())
   expect pool.bits >> pool_bits == 0 and gain_of(pool, edit known) == chains.gain()
+
+  var listed = List<Corridor>()
+  pool.list(edit listed)
+  _ = chains.load(listed.sorted())
+  expect chains.gain() == gain_of(pool, edit known)
 }
 
 fn chain_or_loop(length: Int, is_closed: Bool) -> Corridor {

@@ -1,5 +1,6 @@
 // Searches a position that fits on a board. It asks the same questions as solver/search.stet, which
 // explains gains, targets and bounds, and it spends that search's allowance.
+import hint
 import ../rules/game { Game }
 import ../solver/corridor { Corridor, Offer, is_independent, offer_of }
 import ../solver/reduce { Reduced }
@@ -9,13 +10,16 @@ import ./choices { History, is_dominated }
 import ./control { Control }
 import ./pieces { Origin, piece_count }
 import ./pool { max_fields }
+import ./shapes { Shapes }
 import ./table { Table, unbounded }
+import ../solver/memo { Bounds }
 
 pub type Quick {
   origin: Origin,
   board: Board,
   table: Table,
   control: Control,
+  shapes: Shapes,
   history: History,
   // Scratch space for the keys of one position's moves.
   keys: [Key; slot_count],
@@ -25,6 +29,7 @@ pub fn Quick.new(max_bytes: Size) -> Quick {
   Quick {
     origin: Origin.empty(),
     keys: [Key {}; slot_count],
+    shapes: Shapes.new(),
     history: History.new(),
     board: Board.new(),
     table: Table.new(max_bytes / 2),
@@ -101,7 +106,32 @@ inline fn Quick.bound(edit self, edit search: Search, at: Position, target: Int)
   if known.high < target { return known.high }
 
   // allow(may-not-terminate): each level has fewer corridors, and a board limits their number.
+  if @shapes.is_worth_asking(at) { return @recall_or_work_out(edit search, at, target) }
   @work_out(edit search, at, target)
+}
+
+simd fn Quick.recall_or_work_out(edit self, edit search: Search, at: Position, target: Int) -> Int
+    fails GaveUp {
+  hint.no_inline()
+  (shape, known) = @shapes.look_up(edit search, @board, at)
+  is_settled = known.low >= target or known.high < target
+  @shapes.note(is_settled)
+  if is_settled {
+    bound = if known.low >= target { known.low } else { known.high }
+    @table.tighten(at.key, bound, is_low: bound >= target)
+    return bound
+  }
+
+  searched_before = search.searched
+  best = @work_out(edit search, at, target)
+  bounds = if best >= target {
+    Bounds { ..known, low: best }
+  } else {
+    Bounds { ..known, high: best }
+  }
+
+  search.remember(shape, bounds, search.searched - searched_before)
+  best
 }
 
 // `simd` is for the instructions that count and find bits.

@@ -28,6 +28,13 @@ test "it agrees with the general search, whatever it remembers of other games" (
   }
 }
 
+test "it agrees with the general search when it looks up small positions by shape" (seed: u32) {
+  var rng = random.new(seed), quick = Quick.new(0)
+  for _ in 0..1000 { quick.shapes.note(was_hit: true) }
+  game = random_tangle(edit rng, 12)
+  quick.expect_general_answers(game, edit rng)
+}
+
 test "the shortest of three corridors between two junctions isn't always the best" {
   var sketch = Sketch.new(), rng = random.new(1), quick = Quick.new(1 << 30)
   (a, b) = (sketch.add_field(), sketch.add_field())

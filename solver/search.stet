@@ -51,6 +51,16 @@ pub inline fn Search.spend(edit self, positions: Int) fails GaveUp {
   @searched += positions
 }
 
+// Puts corridors in the form that the memo knows them by, and returns what it has for them.
+pub fn Search.recall(edit self, edit corridors: [Corridor]) -> Bounds? {
+  @labeler.normalize(edit corridors)
+  @memo.find(corridors)
+}
+
+pub fn Search.remember(edit self, corridors: [Corridor], bounds: Bounds, searched: Size) {
+  @memo.store(corridors, bounds, searched)
+}
+
 // Returns the gain of a position whose corridors and junctions have this many fields.
 pub fn Search.gain(edit self, corridors: [Corridor], fields: Int) -> Int fails GaveUp {
   var position = copy corridors, stack = stack_for(corridors), low = -fields, high = fields

@@ -73,3 +73,9 @@ test "a search of the largest empty grid that's allowed can be stopped" {
   game = Game.new(Grid { rows: 44, columns: 44 }.map())
   expect solver.solve(game, max_positions: 100) fails GaveUp {}
 }
+
+test "parts that are alike aren't searched in every order" {
+  var solver = Solver.new()
+  squares = FieldMap.new(16, List.filled_by(64, number => Fence.outer(number / 4)))
+  expect solver.solve(Game.new(squares), max_positions: 20_000).margin == 0
+}

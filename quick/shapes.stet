@@ -1,0 +1,44 @@
+// Lets the board's search use the general memo, which knows a position by its shape and not by its
+// pieces. That finds mirror images, parts that have changed places, and positions of other games.
+//
+// A lookup costs as much as working out several positions, so on most maps it's only worth it for
+// large ones. But a map with many parts that are alike needs it all the way down. So the least size
+// that's looked up falls with each hit, and rises with each miss.
+import ../solver/corridor { Corridor }
+import ../solver/memo { Bounds }
+import ../solver/search { Search }
+import ./board { Board, Position }
+import ./table { unbounded }
+
+// `level` is the least size, in fractions of a corridor.
+pub type Shapes { level: Int }
+
+const per_corridor = 64
+const lowest = 2 * per_corridor
+const highest = 24 * per_corridor
+const misses_per_hit = 6
+
+pub fn Shapes.new() -> Shapes { Shapes { level: highest } }
+
+pub inline fn Shapes.is_worth_asking(self, at: Position) -> Bool {
+  at.live.count_ones() * per_corridor >= @level
+}
+
+// Returns a position's key in the general memo, and what's known about it.
+pub fn Shapes.look_up(
+  edit self,
+  edit search: Search,
+  board: Board,
+  at: Position,
+) -> (List<Corridor>, Bounds) {
+  var corridors = List<Corridor>()
+  corridors.reserve(at.live.count_ones() + 8)
+  board.list(at, edit corridors)
+  at.key.pool.list(edit corridors)
+  known = search.recall(edit corridors)
+  (corridors, known else Bounds { low: -unbounded, high: unbounded })
+}
+
+pub fn Shapes.note(edit self, was_hit: Bool) {
+  @level = if was_hit { max(@level - misses_per_hit, lowest) } else { min(@level + 1, highest) }
+}
