@@ -1,8 +1,7 @@
 import random { Rng }
 import ../rules/game { Game }
-import ../solver/captures { take_all }
 import ../solver/opening { open }
-import ../solver/reduce { reduce }
+import ../tests/reference { reduce, take_all }
 import ../tests/samples { random_map }
 
 fn Board.expect_holds(self, at: Position, corridors: [Corridor]) {

@@ -1,7 +1,6 @@
 import random
-import ../solver/captures { take_all }
 import ../solver/corridor { Corridor, is_independent, outside, pack }
-import ../solver/reduce { reduce }
+import ../tests/reference { reduce, take_all }
 import ../tests/samples { random_tangle }
 
 fn loaded(corridors: [Corridor]) -> (Board, Position) {

@@ -1,69 +1,62 @@
 // Splits a position's corridors into the pieces of an earlier one, so that what was learned on one
 // turn of a game still has the same keys on the next.
-import ../rules/field_map { Fence }
-import ../rules/game { Game }
-import ../solver/corridor { Corridor, high_end, is_independent, length_of, low_end }
+import ../solver/corridor { Corridor, high_end, is_independent, low_end }
 import ../solver/reduce { Reduced }
-import ./board { only }
+import ../solver/sheet { Sheet }
+import ./board { each_slot, only, slot_count }
 
-// The fences of the earlier position's corridors, apart from its chains and loops.
-pub type Origin { fences: List<Member> }
+// `members` has an item for each fence, up to the last that's in a piece.
+pub type Origin { outside: Int, members: List<Member>, fence_counts: [Int; slot_count] }
 
-data Member { number: Int, fence: Fence, piece: u64 }
+// No fence has the same field on both of its sides on a sheet, so the default matches none.
+data Member { sides: (Int, Int) = (0, 0), piece: u64 = 0 }
 
-pub fn Origin.empty() -> Origin { Origin { fences: [] } }
+pub fn Origin.empty() -> Origin {
+  Origin { outside: 0, members: [], fence_counts: [0; slot_count] }
+}
 
 // A ring is two pieces, since it needs two slots.
 pub fn piece_count(corridor: Corridor) -> Int {
   if is_independent(corridor) { 0 } else { 1 + Int(low_end(corridor) == high_end(corridor)) }
 }
 
-// Makes each of the game's corridors a piece. There must be no more than a board has slots.
-pub fn Origin.of(game: Game, reduced: Reduced) -> Origin {
-  var firsts = List<Int>(), count = 0
-  for corridor in reduced.corridors {
-    firsts.push(count)
+// Makes a piece of each corridor at a junction. There must be no more than a board has slots.
+pub fn Origin.of(sheet: Sheet, reduced: Reduced) -> Origin {
+  var origin = Origin { ..Origin.empty(), outside: sheet.outside }, count = 0
+  for index, corridor in reduced.corridors {
+    if is_independent(corridor) { continue }
+
+    for at, fence in reduced.fences_of(index) {
+      slot = count + min(at, piece_count(corridor) - 1)
+      origin.members.grow_to(fence + 1, Member {})
+      origin.members[fence] = Member { sides: sheet.sides[fence], piece: only(slot) }
+      origin.fence_counts[slot] += 1
+    }
+
     count += piece_count(corridor)
   }
 
-  var fences = List<Member>()
-  for number in game.open_fences() {
-    index = reduced.corridor_of[number]
-    corridor = reduced.corridors[index]
-    if is_independent(corridor) { continue }
-
-    is_second = piece_count(corridor) == 2 and number == reduced.openings[index]
-    fences.push(Member {
-      number,
-      fence: game.map.fences[number],
-      piece: only(firsts[index] + Int(is_second)),
-    })
-  }
-
-  Origin { fences }
+  origin
 }
 
 // Returns the pieces of each corridor, or none unless those at junctions are made of whole pieces.
-// It compares the fences themselves, so the game may be any game on any map.
-pub fn Origin.split(self, game: Game, reduced: Reduced) -> List<u64>? {
+// It compares the fences' sides, so the game may be any game on any map.
+pub fn Origin.split(self, sheet: Sheet, reduced: Reduced) -> List<u64>? {
   var pieces = List.filled(reduced.corridors.size, u64(0))
-  var used = u64(0), unused = u64(0), matched = 0
-  for Member { number, fence, piece } in @fences {
-    if not game.is_open(number) or is_independent(reduced.corridors[reduced.corridor_of[number]]) {
-      unused |= piece
-    } else {
-      if game.map.fences[number] != fence { return none }
-      pieces[reduced.corridor_of[number]] |= piece
-      used |= piece
-      matched += 1
+  for index, corridor in reduced.corridors {
+    if is_independent(corridor) { continue }
+    if sheet.outside != @outside { return none }
+
+    for fence in reduced.fences_of(index) {
+      member = try @members.get(fence)
+      if member.sides != sheet.sides[fence] { return none }
+      pieces[index] |= member.piece
     }
+
+    var whole = 0
+    each_slot(pieces[index], slot => { whole += @fence_counts[slot] })
+    if whole != reduced.fences_of(index).size { return none }
   }
 
-  needed = reduced.corridors.sum(corridor => if is_independent(corridor) {
-    0
-  } else {
-    length_of(corridor) + 1
-  })
-
-  if matched == needed and used & unused == 0 { pieces } else { none }
+  pieces
 }

@@ -1,10 +1,10 @@
 // Searches a position that fits on a board. It asks the same questions as solver/search.stet, which
 // explains gains, targets and bounds, and it spends that search's allowance.
 import hint
-import ../rules/game { Game }
 import ../solver/corridor { Corridor, Offer, is_independent, offer_of }
 import ../solver/reduce { Reduced }
 import ../solver/search { GaveUp, Search }
+import ../solver/sheet { Sheet }
 import ./board { Board, Key, Position, Slot, Slots, each_slot, first_of, only, rest_of, slot_count }
 import ./choices { History, is_dominated }
 import ./control { Control }
@@ -40,21 +40,21 @@ pub fn Quick.new(max_bytes: Size) -> Quick {
 // The position that was last loaded. `tangle` leaves out its chains and loops.
 pub type Root { corridors: [Corridor], pieces: List<u64>, tangle: Position, fields: Int }
 
-// Puts a game's corridors on the board, or returns none if they don't fit.
-pub fn Quick.load(edit self, game: Game, reduced: Reduced, fields: Int) -> Root? {
+// Puts a position's corridors on the board, or returns none if they don't fit.
+pub fn Quick.load(edit self, sheet: Sheet, reduced: Reduced, fields: Int) -> Root? {
   if fields > max_fields or reduced.corridors.sum(piece_count) > slot_count { return none }
 
-  pieces = @origin.split(game, reduced) else @start_from(game, reduced)
+  pieces = @origin.split(sheet, reduced) else @start_from(sheet, reduced)
   tangle = @board.load(reduced.corridors, pieces)
   Root { corridors: reduced.corridors, pieces, tangle, fields }
 }
 
-fn Quick.start_from(edit self, game: Game, reduced: Reduced) -> List<u64> {
-  @origin = Origin.of(game, reduced)
+fn Quick.start_from(edit self, sheet: Sheet, reduced: Reduced) -> List<u64> {
+  @origin = Origin.of(sheet, reduced)
   @table.clear()
   @history = History.new()
   @control.clear()
-  @origin.split(game, reduced) else panic("a position is made of its own pieces")
+  @origin.split(sheet, reduced) else panic("a position is made of its own pieces")
 }
 
 fn Root.position(self, left_out: Int? = none) -> Position {

@@ -1,6 +1,7 @@
 import random { Rng }
-import ../solver/captures { take_all }
+import ../rules/game { Game }
 import ../solver/reduce { reduce }
+import ../tests/reference { take_all }
 import ../tests/samples { Sketch, random_tangle }
 
 // Plays at random, and compares the two searches on every turn.
@@ -8,9 +9,9 @@ fn Quick.expect_general_answers(edit self, take game: Game, edit rng: Rng) {
   var search = Search.new(1 << 30), general = Search.new(1 << 30)
   _ = take_all(edit game)
   while rng.choice(game.open_fences()) is some(fence) {
-    reduced = reduce(game)
+    reduced = reduce(Sheet.new(game))
     fields = game.map.field_count - game.scores.first - game.scores.second
-    root = @load(game, reduced, fields) else panic("it should fit")
+    root = @load(Sheet.new(game), reduced, fields) else panic("it should fit")
     gain = general.gain(reduced.corridors, fields)
     expect @gain(edit search, root) == gain
     expect @best_opening(edit search, root, gain)
@@ -53,5 +54,5 @@ test "a board can be filled to its last slot and its last field" {
 
   if each(false, true) { sketch.add_chain(1) } else { sketch.add_corridor(hub, none, 0) }
   game = sketch.game()
-  expect quick.load(game, reduce(game), game.map.field_count) is none
+  expect quick.load(Sheet.new(game), reduce(Sheet.new(game)), game.map.field_count) is none
 }

@@ -38,6 +38,7 @@ pub fn FenceSet.is_empty(self) -> Bool {
 // Returns the fences in increasing order.
 pub fn FenceSet.list(self) -> List<Int> {
   var fences = List<Int>()
+  fences.reserve(@words.sum(word => word.count_ones()))
   for at, word in @words {
     var left = word
     while left != 0 {

@@ -1,66 +1,69 @@
 // What to do when fields are there for the taking. Only two plans can be best: take them all and
 // then move elsewhere, or leave the last few so that the opponent has to.
 import ../rules/game { Game }
-import ./exits { Exits, across }
+import ./sheet { Sheet }
 
 // Fences in the order that they're drawn, and the fields that they close.
 pub data Run { moves: List<Int>, fields: List<Int> }
 
 // Closes fields for as long as it can, without drawing any of the spared fences.
-pub fn take_all(edit game: Game, spared: [Int] = []) -> Run {
-  var exits = Exits.new(game), run = Run { moves: [], fields: [] }
-  for start in 0..game.map.field_count {
-    var next: Int? = start
-    while next is some(field) and game.open_count(field) == 1 {
-      fence = exits.only(field)
+pub fn take_all(edit sheet: Sheet, spared: [Int] = []) -> Run {
+  var run = Run { moves: [], fields: [] }
+  run.moves.reserve(16)
+  run.fields.reserve(16)
+  for start in 0..sheet.outside {
+    var field = start
+    while sheet.open_count(field) == 1 {
+      fence = sheet.only_exit(field)
       if spared.has(fence) { break }
 
       run.moves.push(fence)
-      run.fields.append(draw_open(edit game, fence))
-      exits.toggle(game, fence)
-      next = across(game, fence, field)
+      sheet.draw(fence, edit run.fields)
+      field = sheet.across(fence, field)
     }
   }
 
   run
 }
 
-// Returns the turn that takes all but two fields, or else all but four, and ends with a fence that
-// closes nothing. There's none if every fence around those fields would close one.
-pub fn decline(game: Game) -> Run? {
-  var rest = game
-  taken = take_all(edit rest).moves
-  quiet = taken.filter(fence => closes_nothing(game, fence))
+// A fence that closes nothing, and cuts off a pair of fields on each side of it that would
+// otherwise be taken. That leaves two or four `fields`.
+pub data Refusal { fence: Int, fields: Int }
 
-  // The last fence cuts off a pair of fields on each side of it that would otherwise be taken.
-  last = try quiet.min_by(fence => closed_sides(rest, fence).size)
-  var spared: List<Int> = [last]
-  for field in closed_sides(rest, last) {
-    within_pair =
-      taken.first_where(fence => fence != last and game.map.fences[fence].borders(field))
+// Returns the cheapest way to decline some of what was taken from a game, which left `rest`.
+// There's none if every fence around those fields would close one.
+pub fn refusal(game: Game, rest: Sheet, taken: Run) -> Refusal? {
+  var best: Refusal? = none
+  for fence in taken.moves {
+    (first, second) = rest.sides[fence]
+    if game.open_count(first) == 1 or (second != rest.outside and game.open_count(second) == 1) {
+      continue
+    }
+
+    fields = 2 * (Int(rest.open_count(first) == 0) + Int(rest.open_count(second) == 0))
+    if fields < (best?.fields else Int.max_value()) { best = Refusal { fence, fields } }
+  }
+
+  best
+}
+
+// Puts back what was taken, and plays the turn that ends with the refusal instead.
+pub fn decline(edit sheet: Sheet, taken: Run, refusal: Refusal) -> Run {
+  var spared: List<Int> = [refusal.fence]
+  (first, second) = sheet.sides[refusal.fence]
+  for field in [first, second] {
+    if sheet.open_count(field) > 0 { continue }
+
+    within_pair = taken.moves.first_where(fence => {
+      fence != refusal.fence and (sheet.sides[fence].0 == field or sheet.sides[fence].1 == field)
+    })
+
     spared.push(within_pair else panic("a quiet fence isn't the last of its field"))
   }
 
-  var declined = game
-  var run = take_all(edit declined, spared)
-  run.moves.push(last)
+  for fence in taken.moves { sheet.rub_out(fence) }
+  var run = take_all(edit sheet, spared)
+  run.moves.push(refusal.fence)
+  sheet.draw(refusal.fence, edit run.fields)
   run
-}
-
-// Draws a fence that the solver found to be open.
-pub fn draw_open(edit game: Game, fence: Int) -> ignorable List<Int> {
-  game.draw(fence) catch error { panic("the solver chose a bad move: {error}") }
-}
-
-fn closes_nothing(game: Game, fence: Int) -> Bool {
-  sides(game, fence).all(field => game.open_count(field) > 1)
-}
-
-fn closed_sides(game: Game, fence: Int) -> List<Int> {
-  sides(game, fence).filter(field => game.is_closed(field))
-}
-
-fn sides(game: Game, fence: Int) -> List<Int> {
-  (first, second) = game.map.fences[fence].fields()
-  if second is some(field) { [first, field] } else { [first] }
 }

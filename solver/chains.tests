@@ -1,7 +1,7 @@
 import ../tests/plain { Plain }
+import ../tests/reference { reduce }
 import ../tests/samples { Sketch }
 import ./corridor { no_end, outside, pack }
-import ./reduce { reduce }
 
 fn gain_of(corridors: [Corridor]) -> Int {
   var chains = Chains.new()

@@ -1,9 +1,8 @@
 import random
 import ../rules/game { Game }
 import ../rules/grid { Grid }
+import ../tests/reference { reduce, take_all }
 import ../tests/samples { random_map }
-import ./captures { take_all }
-import ./reduce { reduce }
 
 fn normalized(game: Game) -> List<Corridor> {
   var corridors = reduce(game).corridors, labeler = Labeler.new()

@@ -1,8 +1,7 @@
 import random
+import ../tests/reference { decline, reduce, take_all }
 import ../tests/samples { each_position, random_map }
-import ./captures { decline, take_all }
 import ./corridor { is_independent, is_loop, outside }
-import ./reduce { reduce }
 
 fn opened(corridors: [Corridor], index: Int) -> (Offer, List<Corridor>) {
   var out = copy corridors

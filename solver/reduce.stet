@@ -1,7 +1,6 @@
 // Contracts a game's open fences into corridors.
-import ../rules/game { Game }
 import ./corridor { Corridor, End, first_junction, no_end, outside, pack }
-import ./exits { Exits, across }
+import ./sheet { Sheet }
 
 // The search goes one call deeper for each corridor, and a junction's label has to fit in an End.
 // Far smaller positions are usually out of reach anyway.
@@ -17,75 +16,93 @@ pub TooTangled is Shown {
 }
 
 // The corridors are sorted, and drawing `openings[i]` is the best way to open `corridors[i]`.
-// `corridor_of` has that index for each open fence.
-pub data Reduced { corridors: List<Corridor>, openings: List<Int>, corridor_of: List<Int> }
+pub type Reduced {
+  pub readonly corridors: List<Corridor>,
+  pub readonly openings: List<Int>,
+  // Each corridor's fences are a range of `trail`.
+  ranges: List<(Int, Int)>,
+  trail: List<Int>,
+}
 
-// A corridor on the map. An end is a junction's field, or none for the outside.
-type Path { length: Int, ends: (Int?, Int?), is_loop: Bool, opening: Int }
+pub fn Reduced.fences_of(self, index: Int) -> [Int] { @trail[@ranges[index].0..@ranges[index].1] }
+
+// A corridor on the map. An end is a junction's field or the outside, and a loop has none.
+type Path { range: (Int, Int), ends: (Int, Int)? }
 
 // No field may be left with just one open fence.
-pub fn reduce(game: Game) -> Reduced fails TooTangled {
-  var corridor_of = List.filled(game.map.fences.size, -1)
-  paths = find_paths(game, edit corridor_of)
-  if paths.size > max_corridors and paths.any(path => path.ends != (none, none)) {
+pub fn reduce(sheet: Sheet) -> Reduced fails TooTangled {
+  (paths, trail) = find_paths(sheet)
+  if paths.size > max_corridors
+      and paths.any(path => path.ends is some((a, b)) and min(a, b) != sheet.outside) {
     fail TooTangled { corridors: paths.size }
   }
 
-  var labels = Map<Int, End>(), moves = List<(Corridor, Int)>()
-  for path in paths {
-    a = if path.is_loop { no_end } else { label_of(edit labels, path.ends.0) }
-    b = if path.is_loop { no_end } else { label_of(edit labels, path.ends.1) }
-    moves.push((pack(path.length, a, b), path.opening))
+  // Junctions are labeled in the order that they're met.
+  var labels = List.filled(sheet.outside + 1, u16(outside)), next_label: End = first_junction
+  var moves = List<(Corridor, Int, Int)>()
+  moves.reserve(paths.size)
+  for index, path in paths {
+    (start, end) = path.range
+    var corridor = pack(end - start, no_end, no_end)
+    if path.ends is some((a, b)) {
+      for field in [a, b] {
+        if field != sheet.outside and labels[field] == outside {
+          labels[field] = u16(next_label)
+          next_label += 1
+        }
+      }
+
+      corridor = pack(end - start - 1, labels[a], labels[b])
+    }
+
+    moves.push((corridor, trail[(start + end) / 2], index))
   }
 
   moves.sort()
-  var places = List.filled(paths.size, 0)
-  for place, move in moves { places[corridor_of[move.1]] = place }
-  for fence in game.open_fences() { corridor_of[fence] = places[corridor_of[fence]] }
-  Reduced { corridors: moves.map(move => move.0), openings: moves.map(move => move.1), corridor_of }
+  Reduced {
+    corridors: moves.map(move => move.0),
+    openings: moves.map(move => move.1),
+    ranges: moves.map(move => paths[move.2].range),
+    trail,
+  }
 }
 
-fn label_of(edit labels: Map<Int, End>, end: Int?) -> End {
-  junction = end else return outside
-  unused = first_junction + labels.size
-  labels.get_or_insert(junction, unused)
-}
+fn find_paths(sheet: Sheet) -> (List<Path>, List<Int>) {
+  var is_left = copy sheet.is_open, paths = List<Path>(), trail = List<Int>()
+  paths.reserve(16)
+  trail.reserve(sheet.fences.size)
+  for fence in sheet.fences {
+    if not is_left[fence] { continue }
 
-fn find_paths(game: Game, edit path_of: [Int]) -> List<Path> {
-  exits = Exits.new(game)
-  var paths = List<Path>()
-  for start in game.open_fences() {
-    if path_of[start] >= 0 { continue }
+    start = trail.size
+    trail.push(fence)
+    (first, second) = sheet.sides[fence]
+    a = follow(sheet, fence, first, edit trail)
+    trail[start..].reverse()
+    ends = if sheet.open_count(a) == 2 {
+      none
+    } else {
+      some((a, follow(sheet, fence, second, edit trail)))
+    }
 
-    (first, second) = game.map.fences[start].fields()
-    var fences: List<Int> = [start]
-    a = follow(game, exits, first, edit fences)
-    is_loop = a is some(field) and game.open_count(field) == 2
-    fences.reverse()
-    b = if is_loop { none } else { follow(game, exits, second, edit fences) }
-    for fence in fences { path_of[fence] = paths.size }
-    paths.push(Path {
-      length: if is_loop { fences.size } else { fences.size - 1 },
-      ends: if is_loop { (none, none) } else { (a, b) },
-      is_loop,
-      opening: fences[fences.size / 2],
-    })
+    for crossed in trail[start..] { is_left[crossed] = false }
+    paths.push(Path { range: (start, trail.size), ends })
   }
 
-  paths
+  (paths, trail)
 }
 
-// Walks on from the last of the fences into a field, adding each fence that it crosses. Returns
-// where it stops: the outside, a junction, or the last field of a loop.
-fn follow(game: Game, exits: Exits, into: Int?, edit fences: List<Int>) -> Int? {
-  var at = into
-  while at is some(field) and game.open_count(field) == 2 {
-    exit = exits.other(field, fences[fences.size - 1])
-    if exit == fences[0] { break }
+// Walks from a fence into a field, adding each other fence that it crosses. Returns where it stops:
+// the outside, a junction, or the last field of a loop.
+inline fn follow(sheet: Sheet, from: Int, into: Int, edit trail: List<Int>) -> Int {
+  var fence = from, field = into
+  while sheet.open_count(field) == 2 {
+    fence = sheet.other_exit(field, fence)
+    if fence == from { break }
 
-    fences.push(exit)
-    at = across(game, exit, field)
+    trail.push(fence)
+    field = sheet.across(fence, field)
   }
 
-  at
+  field
 }

@@ -1,4 +1,5 @@
 import random
+import ../rules/game { Game }
 import ../rules/grid { Grid }
 import ../tests/plain { Plain }
 import ../tests/samples { Sketch, each_position, random_map }
@@ -10,7 +11,7 @@ test "chains and loops become one corridor each, and a chain of two is opened in
   sketch.add_chain(2)
   sketch.add_loop(4)
   sketch.add_loop(2)
-  reduced = reduce(sketch.game())
+  reduced = reduce(Sheet.new(sketch.game()))
   expect reduced.corridors
     == [pack(2, outside, outside), pack(2, no_end, no_end), pack(4, no_end, no_end)]
   expect reduced.openings[0] == 1
@@ -21,15 +22,15 @@ test "corridors end at junctions" {
   junction = sketch.add_field()
   sketch.add_corridor(junction, none, 0)
   sketch.add_corridor(junction, junction, 3)
-  expect reduce(sketch.game()).corridors == [pack(0, outside, 2), pack(3, 2, 2)]
+  expect reduce(Sheet.new(sketch.game())).corridors == [pack(0, outside, 2), pack(3, 2, 2)]
 }
 
 test "every open field is in one corridor or is a junction" (seed: u32) {
   var rng = random.new(seed)
   each_position(random_map(edit rng, 8), game => {
-    var rest = game
+    var rest = Sheet.new(game)
     _ = take_all(edit rest)
-    counts = List.filled_by(rest.map.field_count, field => rest.open_count(field))
+    counts = List.filled_by(game.map.field_count, field => rest.open_count(field))
     expect reduce(rest).corridors.sum(length_of) == counts.count(count => count == 2)
   })
 }
@@ -39,9 +40,9 @@ test "one of the corridors' openings is as good as any move" (seed: u32) {
   map = random_map(edit rng, 9)
   plain = Plain.new(map.field_count, map.fences)
   each_position(map, game => {
-    var rest = game
+    var rest = Sheet.new(game)
     _ = take_all(edit rest)
-    open = rest.open_fences()
+    open = rest.fences.filter(fence => rest.is_open[fence])
     best = reduce(rest).openings.map(fence => plain.gain_of_move(open, fence)).max()
     expect (best else 0) == plain.gain(open)
   })
@@ -50,8 +51,10 @@ test "one of the corridors' openings is as good as any move" (seed: u32) {
 test "there's a limit on corridors only if there are junctions" {
   var sketch = Sketch.new()
   for _ in 0..max_corridors + 1 { sketch.add_chain(1) }
-  expect reduce(sketch.game()).corridors.size == max_corridors + 1
-  expect reduce(Game.new(Grid { rows: 45, columns: 45 }.map())) fails TooTangled { corridors: 4140 }
+  expect reduce(Sheet.new(sketch.game())).corridors.size == max_corridors + 1
+  expect reduce(Sheet.new(Game.new(Grid { rows: 45, columns: 45 }.map()))) fails TooTangled {
+    corridors: 4140,
+  }
 }
 
 test "the most junctions that the limit allows all get labels" {
@@ -61,5 +64,5 @@ test "the most junctions that the limit allows all get labels" {
   for _ in 0..2 * rungs { _ = sketch.add_field() }
   for field in 0..2 * rungs { sketch.add_corridor(field, (field + 2) % (2 * rungs), 0) }
   for rung in 0..rungs { sketch.add_corridor(2 * rung, 2 * rung + 1, 0) }
-  expect reduce(sketch.game()).corridors.size == 3 * rungs
+  expect reduce(Sheet.new(sketch.game())).corridors.size == 3 * rungs
 }

@@ -3,9 +3,8 @@ import ../rules/field_map { FieldMap }
 import ../rules/game { Game }
 import ../rules/grid { Grid }
 import ../tests/plain { Plain }
+import ../tests/reference { reduce, take_all }
 import ../tests/samples { each_position, random_map }
-import ./captures { take_all }
-import ./reduce { reduce }
 
 fn Search.expect_plain_gains(edit self, map: FieldMap) {
   plain = Plain.new(map.field_count, map.fences)

@@ -1,9 +1,10 @@
 // Turns a game into a reduced position for the search, and the search's answer back into fences.
 import ../quick/quick { Quick }
 import ../rules/game { Game }
-import ./captures { Run, decline, draw_open, take_all }
+import ./captures { decline, refusal, take_all }
 import ./reduce { TooTangled, reduce }
 import ./search { GaveUp, Search }
+import ./sheet { Sheet }
 
 // What the player to move should do, and how the game ends if both play perfectly.
 pub data Advice {
@@ -47,11 +48,11 @@ pub fn Solver.positions_searched(self) -> Int { @search.searched }
 pub fn Solver.solve(edit self, game: Game, max_positions: Size? = none) -> Advice
     fails TooTangled | GaveUp {
   @search.allow(max_positions)
-  var rest = copy game
-  var taken = take_all(edit rest)
-  reduced = reduce(rest)
-  fields_left = game.map.field_count - rest.scores.first - rest.scores.second
-  loaded = @quick.load(rest, reduced, fields_left)
+  var sheet = Sheet.new(game)
+  var taken = take_all(edit sheet)
+  reduced = reduce(sheet)
+  fields_left = game.map.field_count - game.scores.first - game.scores.second - taken.fields.size
+  loaded = @quick.load(sheet, reduced, fields_left)
   later = match loaded {
     some(root) => @quick.gain(edit @search, root)
     none => @search.gain(reduced.corridors, fields_left)
@@ -59,32 +60,26 @@ pub fn Solver.solve(edit self, game: Game, max_positions: Size? = none) -> Advic
 
   lead = game.scores.of(game.turn) - game.scores.of(game.turn.opponent())
   greedy_margin = lead + taken.fields.size + later
-  if decline(game) is some(run) {
-    left = taken.fields.size - run.fields.size
-    margin = lead + run.fields.size - left - later
+  if refusal(game, sheet, taken) is some(left) {
+    margin = lead + taken.fields.size - 2 * left.fields - later
     if margin > greedy_margin {
-      fields = on_offer_after(game, run.moves)
-      fence = run.moves[run.moves.size - 1]
-      sacrifice = Sacrifice { fence, fields, advantage: margin - greedy_margin }
+      run = decline(edit sheet, taken, left)
+      fields = take_all(edit sheet).fields.sorted()
+      sacrifice = Sacrifice { fence: left.fence, fields, advantage: margin - greedy_margin }
       return Advice { moves: run.moves, margin, gives_away: fields, sacrifice }
     }
   }
 
-  if not rest.is_over() {
+  if fields_left > 0 {
     opening = match loaded {
       some(root) => @quick.best_opening(edit @search, root, later)
       none => @search.best_opening(reduced.corridors, fields_left, later)
     }
 
     taken.moves.push(reduced.openings[opening])
+    sheet.draw(reduced.openings[opening], edit taken.fields)
   }
 
-  gives_away = on_offer_after(game, taken.moves)
+  gives_away = take_all(edit sheet).fields.sorted()
   Advice { moves: taken.moves, margin: greedy_margin, gives_away, sacrifice: none }
-}
-
-fn on_offer_after(game: Game, moves: [Int]) -> List<Int> {
-  var after = copy game
-  for fence in moves { draw_open(edit after, fence) }
-  take_all(edit after).fields.sorted()
 }

@@ -1,9 +1,12 @@
 // Positions that are too large to check one by one, or for a plain search to solve at all.
 import fences { Fence, FieldMap, Game, GaveUp, Grid, Player, Solver }
 import random { Rng }
+import ../bench/maps { Shape }
 import ../solver/reduce { max_corridors }
+import ../solver/search { Search }
 import ./plain { Plain }
-import ./samples { Sketch, random_map }
+import ./reference { advise }
+import ./samples { Sketch, random_map, random_tangle }
 
 fn margin_for(game: Game, player: Player) -> Int {
   game.scores.of(player) - game.scores.of(player.opponent())
@@ -78,4 +81,39 @@ test "parts that are alike aren't searched in every order" {
   var solver = Solver.new()
   squares = FieldMap.new(16, List.filled_by(64, number => Fence.outer(number / 4)))
   expect solver.solve(Game.new(squares), max_positions: 20_000).margin == 0
+}
+
+// Takes turns among several games, so that the solver has to tell them apart.
+fn expect_untuned_advice(take games: List<Game>, edit rng: Rng) {
+  var solver = Solver.new(), search = Search.new(1 << 30)
+  while not games.all(game => game.is_over()) {
+    edit game = games[rng.below(games.size)]
+    advice = solver.solve(game)
+    expect advice == advise(edit search, game)
+    fence = (if rng.chance(0.3) { rng.choice(game.open_fences()) } else { advice.best_move() })
+      else continue
+    game.draw(fence)
+  }
+}
+
+test "the advice is the untuned solver's on random maps" (seed: u32) {
+  var rng = random.new(seed)
+  first = random_tangle(edit rng, 12)
+  second = Game.new(random_map(edit rng, 16))
+  expect_untuned_advice([first, second], edit rng)
+}
+
+test "the advice is the untuned solver's in an app's endgames" {
+  set_time_limit(120s)
+
+  var rng = random.new(each(0..3))
+  shape = each(none, some(Shape.triangles), some(Shape.hexagons), some(Shape.irregular))
+  map = if shape is some(kind) {
+    maps.random_map(edit rng, kind)
+  } else {
+    Grid { rows: 7, columns: 7 }.map()
+  }
+
+  game = Game.replay(map, maps.safe_opening(edit rng, map, none))
+  expect_untuned_advice([game], edit rng)
 }
