@@ -83,7 +83,6 @@ pub fn Quick.gain(edit self, edit search: Search, root: Root) -> Int fails GaveU
 // Returns the first of the corridors whose opening achieves the position's gain.
 pub fn Quick.best_opening(edit self, edit search: Search, root: Root, gain: Int) -> Int
     fails GaveUp {
-  search.spend(1)
   at = root.position()
   for index, corridor in root.corridors {
     if index > 0 and corridor == root.corridors[index - 1] { continue }

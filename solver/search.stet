@@ -79,7 +79,6 @@ pub fn Search.gain(edit self, corridors: [Corridor], fields: Int) -> Int fails G
 // Returns the shortest of the sorted corridors whose opening achieves the position's gain.
 pub fn Search.best_opening(edit self, corridors: [Corridor], fields: Int, gain: Int) -> Int
     fails GaveUp {
-  @spend(1)
   var stack = stack_for(corridors)
   count = @lister.list(corridors, edit stack)
   for index in stack[..count].map(index_of).sorted() {

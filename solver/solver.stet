@@ -1,6 +1,7 @@
 // Turns a game into a reduced position for the search, and the search's answer back into fences.
 import ../quick/quick { Quick }
 import ../rules/game { Game }
+import ./answers { Answers }
 import ./captures { decline, refusal, take_all }
 import ./reduce { TooTangled, reduce }
 import ./search { GaveUp, Search }
@@ -32,19 +33,29 @@ pub data Sacrifice {
 
 // A solver remembers the positions that it has seen, so keep one for as long as you can. It can be
 // used for any number of games and maps.
-pub type Solver { search: Search, quick: Quick }
+pub type Solver { search: Search, quick: Quick, gains: Answers, openings: Answers }
+
+// That's room for the hardest thousand or so.
+const max_answer_bytes = 128 << 10
 
 // The memo grows as it's needed, up to memo_bytes. After that the solver forgets its easiest
 // positions, which costs time but never changes an answer.
 pub fn Solver.new(memo_bytes: Size = 256 << 20) -> Solver {
-  Solver { search: Search.new(memo_bytes / 2), quick: Quick.new(memo_bytes / 2) }
+  (quick_bytes, answer_bytes) = (memo_bytes / 4, min(memo_bytes / 8, max_answer_bytes))
+  Solver {
+    search: Search.new(memo_bytes - quick_bytes - 2 * answer_bytes),
+    quick: Quick.new(quick_bytes),
+    gains: Answers.new(answer_bytes),
+    openings: Answers.new(answer_bytes),
+  }
 }
 
 // Returns how many positions this solver has had to work out, over all of its calls.
 pub fn Solver.positions_searched(self) -> Int { @search.searched }
 
 // The time that this takes can double with each few corridors that meet at junctions. To bound it,
-// pass max_positions. A call that gives up still remembers the positions that it finished.
+// pass max_positions. A call that gives up still remembers the positions that it finished,
+// though only the large ones outlast a search of another game.
 pub fn Solver.solve(edit self, game: Game, max_positions: Size? = none) -> Advice
     fails TooTangled | GaveUp {
   @search.allow(max_positions)
@@ -53,10 +64,10 @@ pub fn Solver.solve(edit self, game: Game, max_positions: Size? = none) -> Advic
   reduced = reduce(sheet)
   fields_left = game.map.field_count - game.scores.first - game.scores.second - taken.fields.size
   loaded = @quick.load(sheet, reduced, fields_left)
-  later = match loaded {
-    some(root) => @quick.gain(edit @search, root)
-    none => @search.gain(reduced.corridors, fields_left)
-  }
+  later = @gains.recall_or(edit @search, reduced.corridors, (edit search) => match loaded {
+    some(root) => @quick.gain(edit search, root)
+    none => search.gain(reduced.corridors, fields_left)
+  })
 
   lead = game.scores.of(game.turn) - game.scores.of(game.turn.opponent())
   greedy_margin = lead + taken.fields.size + later
@@ -71,10 +82,12 @@ pub fn Solver.solve(edit self, game: Game, max_positions: Size? = none) -> Advic
   }
 
   if fields_left > 0 {
-    opening = match loaded {
-      some(root) => @quick.best_opening(edit @search, root, later)
-      none => @search.best_opening(reduced.corridors, fields_left, later)
-    }
+    // Naming the best move counts as a position, even if it's remembered.
+    @search.spend(1)
+    opening = @openings.recall_or(edit @search, reduced.corridors, (edit search) => match loaded {
+      some(root) => @quick.best_opening(edit search, root, later)
+      none => search.best_opening(reduced.corridors, fields_left, later)
+    })
 
     taken.moves.push(reduced.openings[opening])
     sheet.draw(reduced.openings[opening], edit taken.fields)

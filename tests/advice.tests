@@ -167,6 +167,19 @@ test "a position that has been solved isn't searched again" {
 
   // The one position is the game's own, whose moves are looked through to name the best.
   expect solver.solve(game, max_positions: 1) == advice
+
+  _ = solver.solve(Game.new(Grid { rows: 1, columns: 4 }.map()))
+  expect solver.solve(game, max_positions: 1) == advice
+}
+
+test "a search that keeps giving up gets there in the end" {
+  game = Game.new(Grid { rows: 2, columns: 3 }.map())
+  var solver = Solver.new()
+  for _ in 0..200 {
+    _ = solver.solve(game, max_positions: 50) catch GaveUp {} {}
+  }
+
+  expect solver.solve(game, max_positions: 1) == solve(game)
 }
 
 test "the advice is perfect however little the solver can remember" (seed: u32) {
