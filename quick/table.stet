@@ -50,6 +50,7 @@ pub fn Table.clear(edit self) {
 // A table that's too large for the processor's caches is left to fill up, since working out a small
 // position again costs little more than fetching it.
 const cached_bytes = 8 << 20
+const reserving_bytes = 128 << 10
 
 fn room_in(bucket_count: Int) -> Int {
   entry_count = ways * bucket_count
@@ -114,6 +115,11 @@ simd fn Table.grow(edit self) {
   size = @buckets.size
   @room = room_in(2 * size)
   if 2 * size * bucket_bytes > @max_bytes { return }
+
+  // Room that's reserved costs nothing until it's used, whereas each move leaves a block behind.
+  if size * bucket_bytes == reserving_bytes {
+    @buckets.reserve_exact(min(cached_bytes, @max_bytes) / bucket_bytes - size)
+  }
 
   @buckets.grow_to(2 * size, Bucket {})
   @shift -= 1
