@@ -6,8 +6,8 @@ pub module
 import ./rules/field_map
 import ./rules/game
 import ./rules/grid
+import ./solver/budget
 import ./solver/reduce
-import ./solver/search
 import ./solver/solver
 
 pub type Fence = field_map.Fence
@@ -26,4 +26,4 @@ pub type Solver = solver.Solver
 pub type Advice = solver.Advice
 pub type Sacrifice = solver.Sacrifice
 pub type TooTangled = reduce.TooTangled
-pub type GaveUp = search.GaveUp
+pub type GaveUp = budget.GaveUp

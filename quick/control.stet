@@ -5,7 +5,6 @@
 // move wins, known as Nimstring, and that has a nimber: the player to move has control unless it's
 // 0. That's far quicker to find than a gain, as each cluster of short corridors has its own.
 import hint
-import ../solver/search { GaveUp, Search }
 import ./board { Board, Key, Passage, Position, Slots, each_slot, first_of, only, rest_of }
 import ./table { Table }
 
@@ -36,13 +35,7 @@ pub fn Control.clear(edit self) {
 // Each opening costs the player in control at most two fields, or four if it's of a loop, whether
 // they decline it or make it themselves. The last costs nothing, or else the one before it does.
 // A position's worth counts all of that, apart from the last opening and the loops still to form.
-pub inline fn Control.bound(
-  edit self,
-  edit search: Search,
-  edit board: Board,
-  at: Position,
-  target: Int,
-) -> Int? {
+pub inline fn Control.bound(edit self, edit board: Board, at: Position, target: Int) -> Int? {
   if at.key == Key {} { return 0 }
 
   // A bound below 0 would be true too, but it seldom settles enough to pay for finding it.
@@ -53,7 +46,7 @@ pub inline fn Control.bound(
   assured -= 8 * @most_loops_in(board, at.links & at.live, at.links)
   if assured < needed { return none }
 
-  nimber = try @nimber(edit search, edit board, at, at.short)
+  nimber = try @nimber(edit board, at, at.short)
   if nimber == at.key.pool.short_count() % 2 {
     return if -assured < target { -assured } else { none }
   }
@@ -63,13 +56,7 @@ pub inline fn Control.bound(
 }
 
 // Returns the nimber of some whole clusters.
-simd fn Control.nimber(
-  edit self,
-  edit search: Search,
-  edit board: Board,
-  at: Position,
-  short: Slots,
-) -> Int? fails GaveUp {
+simd fn Control.nimber(edit self, edit board: Board, at: Position, short: Slots) -> Int? {
   var total = 0, left = short
   while left != 0 {
     (cluster, pieces) = board.cluster(at, first_of(left))
@@ -79,7 +66,7 @@ simd fn Control.nimber(
     var nimber = @nimbers.find(Key { pieces }).low
     if nimber < 0 {
       // allow(may-not-terminate): each level has a smaller cluster.
-      nimber = @work_out_nimber(edit search, edit board, at, cluster)
+      nimber = @work_out_nimber(edit board, at, cluster)
       @nimbers.tighten(Key { pieces }, nimber, is_low: true)
     }
 
@@ -90,15 +77,8 @@ simd fn Control.nimber(
 }
 
 // A nimber is the least number that no move leads to.
-simd fn Control.work_out_nimber(
-  edit self,
-  edit search: Search,
-  edit board: Board,
-  at: Position,
-  cluster: Slots,
-) -> Int fails GaveUp {
+simd fn Control.work_out_nimber(edit self, edit board: Board, at: Position, cluster: Slots) -> Int {
   hint.no_inline()
-  search.spend(1)
   var reached: u64 = 0, left = cluster
   while left != 0 {
     slot = first_of(left)
@@ -106,8 +86,7 @@ simd fn Control.work_out_nimber(
     if board.offer(at, slot).decline_cost > 0 { continue }
 
     next = board.open(at, slot)
-    nimber = @nimber(edit search, edit board, next, next.short & cluster)
-      else panic("clusters only shrink")
+    nimber = @nimber(edit board, next, next.short & cluster) else panic("clusters only shrink")
     board.undo(slot)
 
     // A short chain that the move cuts off has a nimber of 1.

@@ -1,5 +1,6 @@
 import random
 import ../solver/corridor { Corridor, is_independent, outside, pack }
+import ../solver/search { Search }
 import ../tests/reference { reduce, take_all }
 import ../tests/samples { random_tangle }
 
@@ -12,8 +13,8 @@ fn loaded(corridors: [Corridor]) -> (Board, Position) {
 
 fn bound_of(corridors: [Corridor], target: Int) -> Int? {
   (start, at) = loaded(corridors)
-  var control = Control.new(1 << 20), search = Search.new(0), board = copy start
-  control.bound(edit search, edit board, at, target)
+  var control = Control.new(1 << 20), board = copy start
+  control.bound(edit board, at, target)
 }
 
 test "a safe move at a junction decides who has control" {

@@ -1,20 +1,21 @@
 import random { Rng }
 import ../rules/game { Game }
 import ../solver/reduce { reduce }
+import ../solver/search { Search }
 import ../tests/reference { take_all }
 import ../tests/samples { Sketch, random_tangle }
 
 // Plays at random, and compares the two searches on every turn.
 fn Quick.expect_general_answers(edit self, take game: Game, edit rng: Rng) {
-  var search = Search.new(1 << 30), general = Search.new(1 << 30)
+  var budget = Budget.new(), general = Search.new(1 << 30)
   _ = take_all(edit game)
   while rng.choice(game.open_fences()) is some(fence) {
     reduced = reduce(Sheet.new(game))
     fields = game.map.field_count - game.scores.first - game.scores.second
     root = @load(Sheet.new(game), reduced, fields) else panic("it should fit")
     gain = general.gain(reduced.corridors, fields)
-    expect @gain(edit search, root) == gain
-    expect @best_opening(edit search, root, gain)
+    expect @gain(edit budget, root) == gain
+    expect @best_opening(edit budget, root, gain)
       == general.best_opening(reduced.corridors, fields, gain)
     game.draw(fence)
     _ = take_all(edit game)
@@ -31,7 +32,7 @@ test "it agrees with the general search, whatever it remembers of other games" (
 
 test "it agrees with the general search when it looks up small positions by shape" (seed: u32) {
   var rng = random.new(seed), quick = Quick.new(0)
-  for _ in 0..1000 { quick.shapes.note(was_hit: true) }
+  for _ in 0..1000 { quick.searcher.shapes.note(was_hit: true) }
   game = random_tangle(edit rng, 12)
   quick.expect_general_answers(game, edit rng)
 }

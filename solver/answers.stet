@@ -17,9 +17,9 @@ pub fn Answers.recall_or<E>(
 ) -> Int {
   if @memo.find(corridors) is some(known) { return known.low }
 
-  searched_before = search.searched
+  searched_before = search.budget.searched
   answer = work_out(edit search)
-  searched = search.searched - searched_before
+  searched = search.budget.searched - searched_before
   if searched > 0 {
     @memo.store(corridors, Bounds { low: answer, high: answer }, searched)
   }

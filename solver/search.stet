@@ -5,6 +5,7 @@
 // settles. It answers with a bound: the gain is at least an answer that reaches the target, and at
 // most one that doesn't. Gains, targets and bounds all have the same parity as the number of
 // fields.
+import ./budget { Budget, GaveUp }
 import ./chains { Chains }
 import ./corridor { Corridor, is_independent }
 import ./labels { Labeler }
@@ -12,21 +13,12 @@ import ./memo { Bounds, Memo }
 import ./moves { MoveLister, index_of }
 import ./opening { open }
 
-// The search reached its limit before it had an answer.
-pub data GaveUp {}
-
-pub GaveUp is Shown {
-  fn text(self) -> Text { "the position wasn't solved within max_positions" }
-}
-
 pub type Search {
   memo: Memo,
   chains: Chains,
   labeler: Box<Labeler>,
   lister: Box<MoveLister>,
-  // How many positions have been worked out rather than remembered, and how many more may be.
-  pub readonly searched: Int,
-  allowance: Int?,
+  pub budget: Budget,
 }
 
 pub fn Search.new(memo_bytes: Size) -> Search {
@@ -35,30 +27,8 @@ pub fn Search.new(memo_bytes: Size) -> Search {
     chains: Chains.new(),
     labeler: Labeler.new(),
     lister: MoveLister.new(),
-    searched: 0,
-    allowance: none,
+    budget: Budget.new(),
   }
-}
-
-pub fn Search.allow(edit self, max_positions: Size?) { @allowance = max_positions }
-
-pub inline fn Search.spend(edit self, positions: Int) fails GaveUp {
-  if @allowance is some(left) {
-    if positions > left { fail GaveUp {} }
-    @allowance = left - positions
-  }
-
-  @searched += positions
-}
-
-// Puts corridors in the form that the memo knows them by, and returns what it has for them.
-pub fn Search.recall(edit self, edit corridors: [Corridor]) -> Bounds? {
-  @labeler.normalize(edit corridors)
-  @memo.find(corridors)
-}
-
-pub fn Search.remember(edit self, corridors: [Corridor], bounds: Bounds, searched: Size) {
-  @memo.store(corridors, bounds, searched)
 }
 
 // Returns the gain of a position whose corridors and junctions have this many fields.
@@ -109,14 +79,14 @@ fn Search.bound(
   if known.low >= target { return known.low }
   if known.high < target { return known.high }
 
-  searched_before = @searched
+  searched_before = @budget.searched
   var best = -fields
   if corridors.all(is_independent) {
-    @spend(@chains.load(corridors))
+    @budget.spend(@chains.load(corridors))
     best = @chains.gain()
     known = Bounds { low: best, high: best }
   } else {
-    @spend(1)
+    @budget.spend(1)
     count = @lister.list(corridors, edit stack)
     for at in 0..count {
       index = index_of(stack[at])
@@ -127,7 +97,7 @@ fn Search.bound(
     if best >= target { known.low = best } else { known.high = best }
   }
 
-  @memo.store(corridors, known, @searched - searched_before)
+  @memo.store(corridors, known, @budget.searched - searched_before)
   best
 }
 

@@ -2,9 +2,10 @@
 import ../quick/quick { Quick }
 import ../rules/game { Game }
 import ./answers { Answers }
+import ./budget { GaveUp }
 import ./captures { decline, refusal, take_all }
 import ./reduce { TooTangled, reduce }
-import ./search { GaveUp, Search }
+import ./search { Search }
 import ./sheet { Sheet }
 
 // What the player to move should do, and how the game ends if both play perfectly.
@@ -41,31 +42,32 @@ const max_answer_bytes = 128 << 10
 // The memo grows as it's needed, up to memo_bytes. After that the solver forgets its easiest
 // positions, which costs time but never changes an answer.
 pub fn Solver.new(memo_bytes: Size = 256 << 20) -> Solver {
-  (quick_bytes, answer_bytes) = (memo_bytes / 4, min(memo_bytes / 8, max_answer_bytes))
+  answer_bytes = min(memo_bytes / 8, max_answer_bytes)
+  third = (memo_bytes - 2 * answer_bytes) / 3
   Solver {
-    search: Search.new(memo_bytes - quick_bytes - 2 * answer_bytes),
-    quick: Quick.new(quick_bytes),
+    search: Search.new(third),
+    quick: Quick.new(2 * third),
     gains: Answers.new(answer_bytes),
     openings: Answers.new(answer_bytes),
   }
 }
 
 // Returns how many positions this solver has had to work out, over all of its calls.
-pub fn Solver.positions_searched(self) -> Int { @search.searched }
+pub fn Solver.positions_searched(self) -> Int { @search.budget.searched }
 
 // The time that this takes can double with each few corridors that meet at junctions. To bound it,
 // pass max_positions. A call that gives up still remembers the positions that it finished,
 // though only the large ones outlast a search of another game.
 pub fn Solver.solve(edit self, game: Game, max_positions: Size? = none) -> Advice
     fails TooTangled | GaveUp {
-  @search.allow(max_positions)
+  @search.budget.allow(max_positions)
   var sheet = Sheet.new(game)
   var taken = take_all(edit sheet)
   reduced = reduce(sheet)
   fields_left = game.map.field_count - game.scores.first - game.scores.second - taken.fields.size
   loaded = @quick.load(sheet, reduced, fields_left)
   later = @gains.recall_or(edit @search, reduced.corridors, (edit search) => match loaded {
-    some(root) => @quick.gain(edit search, root)
+    some(root) => @quick.gain(edit search.budget, root)
     none => search.gain(reduced.corridors, fields_left)
   })
 
@@ -83,9 +85,9 @@ pub fn Solver.solve(edit self, game: Game, max_positions: Size? = none) -> Advic
 
   if fields_left > 0 {
     // Naming the best move counts as a position, even if it's remembered.
-    @search.spend(1)
+    @search.budget.spend(1)
     opening = @openings.recall_or(edit @search, reduced.corridors, (edit search) => match loaded {
-      some(root) => @quick.best_opening(edit search, root, later)
+      some(root) => @quick.best_opening(edit search.budget, root, later)
       none => search.best_opening(reduced.corridors, fields_left, later)
     })
 

@@ -1,0 +1,218 @@
+// Searches the positions of one board. It answers with bounds, as solver/search.stet explains.
+import hint
+import ../solver/budget { Budget, GaveUp }
+import ../solver/corridor { Offer }
+import ../solver/memo { Bounds }
+import ./board { Board, Key, Position, Slot, Slots, each_slot, first_of, only, rest_of, slot_count }
+import ./choices { History, is_dominated }
+import ./control { Control }
+import ./shapes { Shapes }
+import ./table { Table, unbounded }
+
+pub type Searcher {
+  pub board: Board,
+  pub readonly budget: Budget,
+  table: Table,
+  control: Control,
+  pub shapes: Shapes,
+  history: History,
+  // Scratch space for the keys of one position's moves.
+  keys: [Key; slot_count],
+}
+
+pub fn Searcher.new(max_bytes: Size) -> Searcher {
+  Searcher {
+    board: Board.new(),
+    budget: Budget.new(),
+    table: Table.new(max_bytes / 4),
+    control: Control.new(max_bytes / 8),
+    shapes: Shapes.new(max_bytes / 8 * 5),
+    history: History.new(),
+    keys: [Key {}; slot_count],
+  }
+}
+
+// Forgets whatever depends on the pieces.
+pub fn Searcher.clear(edit self) {
+  @table.clear()
+  @control.clear()
+  @history = History.new()
+}
+
+// Asks whether a move reaches the target, if it makes this offer and leaves `next`.
+pub data Question { offer: Offer, next: Position, target: Int }
+
+// Returns a bound, or none if that takes more than max_positions. It leaves the board as it was.
+pub fn Searcher.attempt(edit self, question: Question, max_positions: Int) -> Int? {
+  @budget = Budget.new(max_positions)
+  @bound_after(question.offer, question.next, question.target) catch GaveUp {} { return none }
+}
+
+inline fn Searcher.bound(edit self, at: Position, target: Int) -> Int {
+  known = @table.find(at.key)
+  if known.low >= target { return known.low }
+  if known.high < target { return known.high }
+
+  // allow(may-not-terminate): each level has fewer corridors, and a board limits their number.
+  if @shapes.is_worth_asking(at) { return @recall_or_work_out(at, target) }
+  @work_out(at, target)
+}
+
+simd fn Searcher.recall_or_work_out(edit self, at: Position, target: Int) -> Int fails GaveUp {
+  hint.no_inline()
+  (shape, known) = @shapes.look_up(@board, at)
+  is_settled = known.low >= target or known.high < target
+  @shapes.note(is_settled)
+  if is_settled {
+    bound = if known.low >= target { known.low } else { known.high }
+    @table.tighten(at.key, bound, is_low: bound >= target)
+    return bound
+  }
+
+  searched_before = @budget.searched
+  best = @work_out(at, target)
+  bounds = if best >= target {
+    Bounds { ..known, low: best }
+  } else {
+    Bounds { ..known, high: best }
+  }
+
+  @shapes.remember(shape, bounds, @budget.searched - searched_before)
+  best
+}
+
+// `simd` is for the instructions that count and find bits.
+simd fn Searcher.work_out(edit self, at: Position, target: Int) -> Int fails GaveUp {
+  best = @control.bound(edit @board, at, target) else @try_moves(at, target)
+  @table.tighten(at.key, best, is_low: best >= target)
+  best
+}
+
+inline fn Searcher.try_moves(edit self, at: Position, target: Int) -> Int {
+  @budget.spend(1)
+  best = @try_short_corridors(at, target)
+  if best >= target { best } else { max(best, @try_the_rest(at, target)) }
+}
+
+// All of these moves are looked up before any is made, since one may be known to be good enough.
+// The processor can then also wait for all of their entries at once.
+inline fn Searcher.try_short_corridors(edit self, at: Position, target: Int) -> Int {
+  var best = -unbounded, untried: Slots = 0, left = at.short & ~at.rings
+  if at.key.pool.open_short() is some((_, pool)) {
+    @table.prefetch(Key { pieces: at.key.pieces, pool })
+  }
+
+  var ranks = [u16(0); slot_count], first = u16.max_value()
+  each_slot(left, slot => {
+    key = @board.key_after(at, slot)
+    @table.prefetch(key)
+    @keys[slot] = key
+    ranks[slot] = @history.rank(@board, at, slot)
+  })
+
+  while left != 0 {
+    slot = first_of(left)
+    left = rest_of(left)
+    length = Int(@board.passages[slot].length)
+    known = @table.find(@keys[slot])
+    (least, most) = (-length - known.high, -length - known.low)
+    if least >= target { return least }
+
+    best = max(best, if most < target { most } else { -unbounded })
+    untried |= u64(Int(most >= target)) << slot
+    first = min(first, if most < target { u16.max_value() } else { ranks[slot] })
+  }
+
+  while untried != 0 {
+    slot = Int(first % slot_count)
+    untried ^= only(slot)
+    if not is_dominated(@board, at, slot) {
+      length = Int(@board.passages[slot].length)
+      next = @board.open(at, slot)
+      later = @bound(next, 2 - target - length) catch GaveUp {} { @abandon(slot) }
+      @board.undo(slot)
+      best = max(best, -length - later)
+      @history.note(slot, best >= target)
+      if best >= target { break }
+    }
+
+    first = u16.max_value()
+    each_slot(untried, other => { first = min(first, ranks[other]) })
+  }
+
+  best
+}
+
+inline fn Searcher.try_the_rest(edit self, at: Position, target: Int) -> Int {
+  // Opening a chain of three or more always loses, so it's only tried for a target below 0.
+  var best = if target >= 0 { (target & 1) - 2 } else { -unbounded }
+  if at.key.pool.open_short() is some((offer, pool)) {
+    later = @bound(at.after_offer(offer, pool), 2 - target - offer.fields)
+    best = max(best, -offer.fields - later)
+  }
+
+  var left = (at.short & at.rings) | (if target < 0 { at.live & ~at.short } else { 0 })
+  while left != 0 and best < target {
+    slot = first_of(left)
+    left = rest_of(left)
+    if not is_dominated(@board, at, slot) { best = max(best, @bound_by_opening(at, slot, target)) }
+  }
+
+  if best < target < 0 and at.key.pool.open_chain() is some((offer, pool)) {
+    best = max(best, @bound_after(offer, at.after_offer(offer, pool), target))
+  }
+
+  if best < target and at.key.pool.open_loop() is some((offer, pool)) {
+    best = max(best, @bound_after(offer, at.after_offer(offer, pool), target))
+  }
+
+  best
+}
+
+// Given a choice, the opponent does at least as well as the average of the two plans. The target is
+// only here for its parity.
+inline fn ceiling(offer: Offer, target: Int) -> Int {
+  if offer.decline_cost == 0 { return unbounded }
+  offer.decline_cost - offer.fields - ((target + offer.fields) & 1)
+}
+
+inline fn Searcher.bound_by_opening(edit self, at: Position, slot: Slot, target: Int) -> Int {
+  offer = @board.offer(at, slot)
+  if ceiling(offer, target) < target { return ceiling(offer, target) }
+
+  next = @board.open(at, slot)
+  bound = @bound_after(offer, next, target) catch GaveUp {} { @abandon(slot) }
+  @board.undo(slot)
+  bound
+}
+
+fn Searcher.abandon(edit self, slot: Slot) -> never fails GaveUp {
+  @board.undo(slot)
+  fail GaveUp {}
+}
+
+// Bounds the gain of one move. To reach the target, it has to do so whether the opponent declines
+// the offer or takes it all.
+simd fn Searcher.bound_after(edit self, offer: Offer, next: Position, target: Int) -> Int
+    fails GaveUp {
+  if ceiling(offer, target) < target { return ceiling(offer, target) }
+
+  too_much = 2 - target - offer.fields
+  if offer.decline_cost == 0 { return -offer.fields - @bound(next, too_much) }
+
+  lost = offer.fields - 2 * offer.decline_cost
+  known = @table.find(next.key)
+  if known.high - lost < target { return known.high - lost }
+  if known.low >= too_much { return -offer.fields - known.low }
+
+  // The opponent's likelier plan comes first, since the other isn't needed if it works.
+  var worst = unbounded, takes = next.short != 0 or next.key.pool.open_short() is not none
+  for _ in 0..2 {
+    later = @bound(next, if takes { too_much } else { target + lost })
+    worst = min(worst, if takes { -offer.fields - later } else { later - lost })
+    if worst < target { break }
+    takes = not takes
+  }
+
+  worst
+}

@@ -1,0 +1,24 @@
+// Counts the positions that have been worked out rather than remembered, and limits them.
+
+// The search reached its limit before it had an answer.
+pub data GaveUp {}
+
+pub GaveUp is Shown {
+  fn text(self) -> Text { "the position wasn't solved within max_positions" }
+}
+
+// `limit` is the most that `searched` may reach.
+pub type Budget { pub readonly searched: Int, limit: Int }
+
+pub fn Budget.new(limit: Int = Int.max_value()) -> Budget { Budget { searched: 0, limit } }
+
+pub fn Budget.allow(edit self, max_positions: Size?) {
+  @limit = if max_positions is some(count) { @searched + count } else { Int.max_value() }
+}
+
+pub fn Budget.left(self) -> Int { @limit - @searched }
+
+pub inline fn Budget.spend(edit self, positions: Int) fails GaveUp {
+  if positions > @left() { fail GaveUp {} }
+  @searched += positions
+}
