@@ -42,7 +42,8 @@ pub fn Searcher.clear(edit self) {
 // Asks whether a move reaches the target, if it makes this offer and leaves `next`.
 pub data Question { offer: Offer, next: Position, target: Int }
 
-// Returns a bound, or none if that takes more than max_positions. It leaves the board as it was.
+// Returns a bound, or none if that takes more than max_positions. The board then has to be loaded
+// again.
 pub fn Searcher.attempt(edit self, question: Question, max_positions: Int) -> Int? {
   @budget = Budget.new(max_positions)
   @bound_after(question.offer, question.next, question.target) catch GaveUp {} { return none }
@@ -129,7 +130,7 @@ inline fn Searcher.try_short_corridors(edit self, at: Position, target: Int) -> 
     if not is_dominated(@board, at, slot) {
       length = Int(@board.passages[slot].length)
       next = @board.open(at, slot)
-      later = @bound(next, 2 - target - length) catch GaveUp {} { @abandon(slot) }
+      later = @bound(next, 2 - target - length)
       @board.undo(slot)
       best = max(best, -length - later)
       @history.note(slot, best >= target)
@@ -181,14 +182,9 @@ inline fn Searcher.bound_by_opening(edit self, at: Position, slot: Slot, target:
   if ceiling(offer, target) < target { return ceiling(offer, target) }
 
   next = @board.open(at, slot)
-  bound = @bound_after(offer, next, target) catch GaveUp {} { @abandon(slot) }
+  bound = @bound_after(offer, next, target)
   @board.undo(slot)
   bound
-}
-
-fn Searcher.abandon(edit self, slot: Slot) -> never fails GaveUp {
-  @board.undo(slot)
-  fail GaveUp {}
 }
 
 // Bounds the gain of one move. To reach the target, it has to do so whether the opponent declines

@@ -25,16 +25,14 @@ type Bound = Int where -unbounded <= it <= unbounded
 const finished = u64((bias << bound_bits) + bias)
 const unknown = u64((bias + unbounded) << bound_bits)
 
-const least_bits = 4
+// This is just under a power of two, so that a large table doesn't spill into one more huge page.
+const least_buckets = 15
 
-// A bucket's place is a hash that's shifted right by `shift`. The table doubles once it has been
-// given `room` more keys.
-pub type Table { buckets: List<Bucket>, shift: Shift, room: Int, max_bytes: Size }
-
-type Shift = Int where 0 <= it < 64
+// The table doubles once it has been given `room` more keys.
+pub type Table { buckets: List<Bucket>, room: Int, max_bytes: Size }
 
 pub fn Table.new(max_bytes: Size) -> Table {
-  var table = Table { buckets: [], shift: 0, room: 0, max_bytes }
+  var table = Table { buckets: [], room: 0, max_bytes }
   table.clear()
   table
 }
@@ -42,15 +40,14 @@ pub fn Table.new(max_bytes: Size) -> Table {
 // It starts small again, so that a short search has little to clear, and stays in the cache.
 pub fn Table.clear(edit self) {
   @buckets.clear()
-  @buckets.grow_to(1 << least_bits, Bucket {})
-  @shift = 64 - least_bits
+  @buckets.grow_to(least_buckets, Bucket {})
   @room = room_in(@buckets.size)
 }
 
 // A table that's too large for the processor's caches is left to fill up, since working out a small
 // position again costs little more than fetching it.
-const cached_bytes = 8 << 20
-const reserving_bytes = 128 << 10
+const cached_bytes = 15 << 19
+const reserving_bytes = 120 << 10
 
 fn room_in(bucket_count: Int) -> Int {
   entry_count = ways * bucket_count
@@ -106,10 +103,12 @@ inline fn Bucket.smallest(self) -> Int {
 }
 
 inline fn Table.place_of(self, pieces: u64, pool: u64) -> Int {
-  Int((pieces *% 0x9e37_79b9_7f4a_7c15 +% pool *% 0xd6e8_feb8_6659_fd93) >> @shift)
+  Int(
+    (pieces *% 0x9e37_79b9_7f4a_7c15 +% pool *% 0xd6e8_feb8_6659_fd93).mul_high(u64(@buckets.size))
+  )
 }
 
-// An entry's place is the top bits of its hash, so it moves to twice its old place, or one more.
+// An entry's place is its hash's share of the table, so it moves to twice as far, or one more.
 simd fn Table.grow(edit self) {
   hint.no_inline()
   size = @buckets.size
@@ -122,7 +121,6 @@ simd fn Table.grow(edit self) {
   }
 
   @buckets.grow_to(2 * size, Bucket {})
-  @shift -= 1
   for place in reverse 0..size {
     Bucket { pieces, rest } = copy @buckets[place]
     @buckets[2 * place] = Bucket {}

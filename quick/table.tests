@@ -25,7 +25,7 @@ test "a key gets its own bounds or none, however small the table is" {
     if found == bounds_for(number) { kept += 1 } else { expect found == nothing_known }
   }
 
-  expect table.buckets.size <= max(max_bytes / bucket_bytes, 1 << least_bits)
+  expect table.buckets.size <= max(max_bytes / bucket_bytes, least_buckets)
   expect max_bytes < 1 << 20 or kept > 2500
   table.clear()
   expect table.find(numbered(5000)) == nothing_known
