@@ -4,7 +4,6 @@ import ../solver/corridor {
   Corridor, Offer, ends_used, first_junction, high_end, is_independent, is_loop, length_of, low_end,
   offer_of, outside, pack,
 }
-import hint
 import ./pool { Pool }
 
 pub const slot_count = 64
@@ -171,7 +170,6 @@ pub inline fn Board.open(edit self, at: Position, slot: Slot) -> Position {
 
   var other_end = far
   if near == far {
-    hint.cold_path()
     other_end = outside
     if @at_end(near, next.live).count_ones() == 1 {
       stem = @passages[first_of(@at_end(near, next.live))]
@@ -230,7 +228,6 @@ inline fn Board.join_at(edit self, edit at: Position, junction: End, saved_at: I
   }
 
   if pair & at.rings != 0 {
-    hint.cold_path()
     at.lasting_worth -= if a.length >= 3 { 8 } else { Int(a.length) + 1 }
     at.key = Key { pieces: at.key.pieces ^ a.pieces, pool: at.key.pool.with_loop(a.length + 1) }
     return
@@ -240,7 +237,6 @@ inline fn Board.join_at(edit self, edit at: Position, junction: End, saved_at: I
   (saved.a_slot, saved.end, saved.around) = (u8(a_slot), b_end, @around[b_end])
   var slots = pair ^ rest_of(pair)
   if a_end == b_end {
-    hint.cold_path()
     (saved.b_slot, saved.b) = (u8(b_slot), @passages[b_slot])
     @passages[b_slot] = joined
     at.rings |= pair

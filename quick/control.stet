@@ -4,7 +4,6 @@
 // such an offer has it, since they choose who moves next. Until then it's a game in which the last
 // move wins, known as Nimstring, and that has a nimber: the player to move has control unless it's
 // 0. That's far quicker to find than a gain, as each cluster of short corridors has its own.
-import hint
 import ./board { Board, Key, Passage, Position, Slots, each_slot, first_of, only, rest_of }
 import ./table { Table }
 
@@ -78,7 +77,6 @@ simd fn Control.nimber(edit self, edit board: Board, at: Position, short: Slots)
 
 // A nimber is the least number that no move leads to.
 simd fn Control.work_out_nimber(edit self, edit board: Board, at: Position, cluster: Slots) -> Int {
-  hint.no_inline()
   var reached: u64 = 0, left = cluster
   while left != 0 {
     slot = first_of(left)
@@ -117,8 +115,6 @@ inline fn Control.most_loops_in(edit self, board: Board, links: Slots, pieces: u
 }
 
 simd fn Control.count_loops(edit self, board: Board, links: Slots) -> Int {
-  hint.no_inline()
-
   // A dead end can't be part of a loop.
   var core = links, unchecked = links
   while unchecked != 0 {

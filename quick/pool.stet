@@ -4,7 +4,6 @@
 //   other.
 // - Two chains of at least four are worth one that's four shorter than both together. Declining the
 //   first would cost just those four. The same goes for loops of at least eight.
-import arrays
 import ../solver/corridor { Corridor, Offer, no_end, outside, pack }
 
 // The most fields that a pool, or a position that has one, may have. Each part below is wide enough
@@ -99,9 +98,8 @@ pub inline fn Pool.short_count(self) -> Int { (@bits % (1 << threes_at)).count_o
 // Returns their share of a position's worth.
 pub inline fn Pool.short_worth(self) -> Int { short_worths[Int(@bits % (1 << threes_at))] }
 
-const short_worths = arrays.map([0, 1, 2, 3, 4, 5, 6, 7], bits => {
-  (bits & 1) * (1 - 4) + (bits >> 1 & 1) * (2 - 4) + (bits >> 2) * (3 - 8)
-})
+// The offers of one and two cost four each, and the loop of three costs eight.
+const short_worths = [0, -3, -2, -5, -5, -8, -7, -10]
 
 inline fn Pool.long_chain(self) -> Int { Int((@bits >> long_chain_at) % 256) }
 inline fn Pool.long_loop(self) -> Int { Int(@bits >> long_loop_at) }

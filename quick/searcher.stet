@@ -1,5 +1,4 @@
 // Searches the positions of one board. It answers with bounds, as solver/search.stet explains.
-import hint
 import ../solver/budget { Budget, GaveUp }
 import ../solver/corridor { Offer }
 import ../solver/memo { Bounds }
@@ -60,7 +59,6 @@ inline fn Searcher.bound(edit self, at: Position, target: Int) -> Int {
 }
 
 simd fn Searcher.recall_or_work_out(edit self, at: Position, target: Int) -> Int fails GaveUp {
-  hint.no_inline()
   (shape, known) = @shapes.look_up(@board, at)
   is_settled = known.low >= target or known.high < target
   @shapes.note(is_settled)

@@ -1,7 +1,6 @@
 // Remembers the bounds of positions that are made of the same pieces. An entry holds its whole key,
 // so it's never mistaken for another. Each key belongs in one bucket, which is one line of the
 // processor's cache, and a full bucket forgets its smallest position.
-import hint
 import ../solver/memo { Bounds }
 import ./board { Key }
 
@@ -110,7 +109,6 @@ inline fn Table.place_of(self, pieces: u64, pool: u64) -> Int {
 
 // An entry's place is its hash's share of the table, so it moves to twice as far, or one more.
 simd fn Table.grow(edit self) {
-  hint.no_inline()
   size = @buckets.size
   @room = room_in(2 * size)
   if 2 * size * bucket_bytes > @max_bytes { return }
