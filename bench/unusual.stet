@@ -1,4 +1,4 @@
-// Times maps that are unlike a game app's: tiny ones, and ones with many parts that are alike.
+// Times maps that are unlike a game app's: tiny or lopsided ones, and ones with many like parts.
 import fences { Fence, FieldMap, Game, Grid, Solver }
 
 fn time(label: Str, map: FieldMap, rounds: Int = 1) {
@@ -23,6 +23,13 @@ fn dominoes(count: Int) -> FieldMap {
   }))
 }
 
+fn beside_chain(map: FieldMap, length: Int) -> FieldMap {
+  (first, last) = (map.field_count, map.field_count + length - 1)
+  var borders = map.fences + [Fence.outer(first), Fence.outer(last)]
+  for field in first..last { borders.push(:between(field, field + 1)) }
+  FieldMap.new(last + 1, borders)
+}
+
 fn main() {
   time("1 by 1, with a new solver", Grid { rows: 1, columns: 1 }.map(), 10_000)
   time("2 by 2, with a new solver", Grid { rows: 2, columns: 2 }.map(), 1000)
@@ -34,4 +41,6 @@ fn main() {
   )
   time("8 separate dominoes", dominoes(8))
   time("10 separate dominoes", dominoes(10))
+  time("3 by 3 and a chain of 140", beside_chain(Grid { rows: 3, columns: 3 }.map(), 140))
+  time("3 by 3 and a chain of 1,000", beside_chain(Grid { rows: 3, columns: 3 }.map(), 1000))
 }

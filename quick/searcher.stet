@@ -19,13 +19,18 @@ pub type Searcher {
   keys: [Key; slot_count],
 }
 
+// The table has first call on memory. A search that outgrows this much relies on the shapes.
+const max_table_bytes = 64 << 20
+
 pub fn Searcher.new(max_bytes: Size) -> Searcher {
+  table_bytes = min(max_bytes / 4 * 3, max_table_bytes)
+  control_bytes = max_bytes / 16
   Searcher {
     board: Board.new(),
     budget: Budget.new(),
-    table: Table.new(max_bytes / 4),
-    control: Control.new(max_bytes / 8),
-    shapes: Shapes.new(max_bytes / 8 * 5),
+    table: Table.new(table_bytes),
+    control: Control.new(control_bytes),
+    shapes: Shapes.new(max_bytes - table_bytes - control_bytes),
     history: History.new(),
     keys: [Key {}; slot_count],
   }

@@ -42,11 +42,11 @@ const max_answer_bytes = 128 << 10
 // The memo grows as it's needed, up to memo_bytes. After that the solver forgets its easiest
 // positions, which costs time but never changes an answer.
 pub fn Solver.new(memo_bytes: Size = 256 << 20) -> Solver {
-  answer_bytes = min(memo_bytes / 8, max_answer_bytes)
-  third = (memo_bytes - 2 * answer_bytes) / 3
+  answer_bytes = min(memo_bytes / 32, max_answer_bytes)
+  quarter = (memo_bytes - 2 * answer_bytes) / 4
   Solver {
-    search: Search.new(third),
-    quick: Quick.new(2 * third),
+    search: Search.new(quarter),
+    quick: Quick.new(3 * quarter),
     gains: Answers.new(answer_bytes),
     openings: Answers.new(answer_bytes),
   }
