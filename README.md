@@ -40,7 +40,7 @@ demo/main.stet plays out an endgame on a square grid. Build it with
 | `Game.resume(map, drawn, scores, turn)` | Takes up a game from its drawn fences, in any order. |
 | `game.draw(fence)` | Makes a move, and returns the fields that it closes. |
 | `game.scores`, `turn`, `open_fences()`, `is_open(fence)`, `is_closed(field)`, `is_over()` | Describe the position. |
-| `Solver.new(memo_bytes)` | Makes a solver. Keep it, since what it remembers helps with any later game. Its memo grows to 256 MiB by default. |
+| `Solver.new(memo_bytes)` | Makes a solver. Keep it, since what it remembers makes a game's later turns quick, and can help with other games. It takes memory as it needs it, up to 256 MiB by default. |
 | `solver.solve(game, max_positions)` | Returns `Advice` for the player to move. If it would have to search more than `max_positions`, it fails with `GaveUp`. By default there's no limit. |
 
 | In `Advice` | What it is |
@@ -55,25 +55,39 @@ demo/main.stet plays out an endgame on a square grid. Build it with
 A game keeps its open fences in a bitmask, of any length. The solver sets aside the fields that can
 be taken now, and contracts each run of fields with two open fences into one *corridor*, packed in a
 word. A corridor is a chain, a loop, or a link to a *junction*, which is a field with three or more.
-Chains and loops alone are solved by a table. Otherwise the solver searches, a corridor at a time,
-and remembers each reduced position that it meets.
+The solver searches a corridor at a time, and remembers the reduced positions that it meets. It
+compares them in full, and never by a hash alone. It has two searches, which give the same answers:
+- **quick/** takes a position with at most 64 corridors at junctions and 159 open fields. A corridor
+  from a junction back to itself counts as two. A position is two words: a bitmask of corridors, and
+  its chains and loops. Many are settled with no search, by working out who keeps control and the
+  least that this is worth. It searches about three million positions a second.
+- **solver/search.stet** takes any other, at about a million a second. It solves chains and loops
+  alone by a table.
 
-A map can be any size, but the search grows exponentially with the corridors at junctions, so an app
-that mustn't wait should pass `max_positions`. It searches about a million positions a second in the
-games below. These times are from bench/main.stet, on one core.
+bench/app.stet plays 2,410 endgames as an app would, with one solver, and asks for advice on all
+31,000 turns. On one core that takes 2.1 s and 10 MiB, nearly all of it on each game's first turn.
 
-| Grid of fields | Position | Mean | Slowest |
-|-|-|-:|-:|
-| 5 by 5 | No safe move left | 0.01 ms | 0.2 ms |
-| 5 by 5 | 26 of 60 fences drawn | 0.6 ms | 3 ms |
-| 5 by 5 | 22 of 60 fences drawn | 40 ms | 130 ms |
-| 8 by 8 | No safe move left | 1 ms | 7 ms |
-| 10 by 10 | No safe move left | 150 ms | 3.4 s |
-| 3 by 3 | Empty | 35 ms | |
-| 3 by 4 | Empty | 3.5 s | |
-| 1000 by 1000 | All chains and loops | 150 ms | |
+| Games | Map | From | Time for a whole game |
+|-:|-|-|-:|
+| 60 | 5 by 5 | 20 to 24 of 60 fences drawn | 30 ms |
+| 20 | 7 by 7 | 50 of 112 fences drawn | 5 ms |
+| 2,000 | 5 by 5 to 8 by 8 | No safe move left | 0.06 ms |
+| 30 | 10 by 10 | No safe move left | 2 ms |
+| 300 | 30 to 60 triangles, hexagons or irregular fields | No safe move left | 0.13 ms |
 
-An empty 4 by 4 grid didn't finish in six minutes. A position that has any junctions and more than
+Those are means, and one game can take dozens of times as long. A map can be any size, but the
+search grows exponentially with the corridors at junctions, so an app that mustn't wait should pass
+`max_positions`. These times are for one answer, from bench/main.stet and bench/unusual.stet.
+
+| Grid of fields | Position | Time |
+|-|-|-:|
+| 1 by 1 | Empty, with a new solver | 0.01 ms |
+| 3 by 3 | Empty | 30 ms |
+| 1 by 12 | Empty | 0.6 s |
+| 3 by 4 | Empty | 3 s |
+| 1000 by 1000 | All chains and loops | 170 ms |
+
+An empty 4 by 4 grid is far too slow to wait for. A position that has any junctions and more than
 4,096 corridors fails with `TooTangled`, since the search goes one call deeper for each.
 
 ## What's proved
@@ -92,8 +106,10 @@ On every map:
   margin, the moves and the sacrifice are compared with a plain search of every fence, in every
   position of small random maps, and all through games of 13 fences. The margin is compared through
   games of 17. In larger games, following the advice has to get the margin that it promised.
+- That the quick search and its shortcuts change no answer. The whole advice is compared with that
+  of the untuned solver in tests/reference.tests, on random maps and in an app's endgames.
 - That the memo's contents and size never change a margin, and that the search stops at its limit.
 - The numbering of grids, the list from `open_fences()`, and which scores `Game.resume` accepts.
 
-Each move that the solver advises is drawn on a copy of the game first, so that it's checked to be
-legal on every call.
+Each move that the solver advises is drawn on a scratch copy of the open fences first, so it's
+checked to be open on every call.

@@ -54,14 +54,14 @@ pub data Passage { pieces: u64 = 0, length: u32 = 0, near: End = 0, far: End = 0
 // A junction takes at least three ends of corridors, so there are fewer junctions than slots.
 pub type End = u16 where it < slot_count
 
-// `around` has the slots that end at each junction, and none for the outside. It may have slots
-// that are no longer live. `touching` is the same, but has the pieces that were loaded. There's a
-// spare passage, so that the first of no slots can be read too.
-// `saved` has an item for each end of each slot.
 pub type Board {
+  // The last is a spare, for `undo`.
   pub readonly passages: [Passage; slot_count + 1],
+  // The slots that end at each junction, even if they're no longer live. The outside has none.
   around: [Slots; slot_count],
+  // The pieces of the corridors that ended at each junction when the board was loaded.
   touching: [u64; slot_count],
+  // An item for each end of each slot.
   saved: [Saved; 2 * slot_count],
 }
 
@@ -81,6 +81,8 @@ pub fn Board.load(edit self, corridors: [Corridor], pieces: [u64]) -> Position {
   used = ends_used(corridors)
   @around[..used].fill(0)
   @touching[..used].fill(0)
+
+  // A junction is one field, and saves one opening.
   at.lasting_worth = 5 * (used - first_junction)
 
   for index, corridor in corridors {
@@ -217,6 +219,7 @@ inline fn Board.join_at(edit self, edit at: Position, junction: End, saved_at: I
     far: min(a_end, b_end),
   }
 
+  // Two ways to the outside make a chain, and the two ends of a ring make a loop.
   if pair & at.links == 0 {
     at.lasting_worth += (4 - Int(joined.length)) * Int(joined.length < 3)
     at.key = Key {
@@ -247,6 +250,8 @@ inline fn Board.join_at(edit self, edit at: Position, junction: End, saved_at: I
   @around[b_end] |= slots
   @around[outside] = 0
   at.live |= slots
+
+  // These multiply, since a branch would often be mispredicted.
   at.short &= ~(slots * u64(Int(joined.length >= 3)))
   at.links &= ~(joined.pieces * u64(Int(joined.far == outside)))
 }

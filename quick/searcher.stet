@@ -58,7 +58,7 @@ inline fn Searcher.bound(edit self, at: Position, target: Int) -> Int {
   if known.low >= target { return known.low }
   if known.high < target { return known.high }
 
-  // allow(may-not-terminate): each level has fewer corridors, and a board limits their number.
+  // allow(may-not-terminate): each level has one opening fewer, and a board limits their number.
   if @shapes.is_worth_asking(at) { return @recall_or_work_out(at, target) }
   @work_out(at, target)
 }
