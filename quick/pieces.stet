@@ -3,17 +3,15 @@
 import ../solver/corridor { Corridor, high_end, is_independent, low_end }
 import ../solver/reduce { Reduced }
 import ../solver/sheet { Sheet }
-import ./board { each_slot, only, slot_count }
+import ./board { only }
 
 // `members` has an item for each fence, up to the last that's in a piece.
-pub type Origin { outside: Int, members: List<Member>, fence_counts: [Int; slot_count] }
+pub type Origin { outside: Int, members: List<Member> }
 
 // No fence has the same field on both of its sides on a sheet, so the default matches none.
 data Member { sides: (Int, Int) = (0, 0), piece: u64 = 0 }
 
-pub fn Origin.empty() -> Origin {
-  Origin { outside: 0, members: [], fence_counts: [0; slot_count] }
-}
+pub fn Origin.empty() -> Origin { Origin { outside: 0, members: [] } }
 
 // A ring is two pieces, since it needs two slots.
 pub fn piece_count(corridor: Corridor) -> Int {
@@ -30,7 +28,6 @@ pub fn Origin.of(sheet: Sheet, reduced: Reduced) -> Origin {
       slot = count + min(at, piece_count(corridor) - 1)
       origin.members.grow_to(fence + 1, Member {})
       origin.members[fence] = Member { sides: sheet.sides[fence], piece: only(slot) }
-      origin.fence_counts[slot] += 1
     }
 
     count += piece_count(corridor)
@@ -40,7 +37,8 @@ pub fn Origin.of(sheet: Sheet, reduced: Reduced) -> Origin {
 }
 
 // Returns the pieces of each corridor, or none unless those at junctions are made of whole pieces.
-// It compares the fences' sides, so the game may be any game on any map.
+// It compares the fences' sides, so the game may be any game on any map. If they all match, the
+// pieces are whole, since part of one would end at a field that could be taken.
 pub fn Origin.split(self, sheet: Sheet, reduced: Reduced) -> List<u64>? {
   var pieces = List.filled(reduced.corridors.size, u64(0))
   for index, corridor in reduced.corridors {
@@ -52,10 +50,6 @@ pub fn Origin.split(self, sheet: Sheet, reduced: Reduced) -> List<u64>? {
       if member.sides != sheet.sides[fence] { return none }
       pieces[index] |= member.piece
     }
-
-    var whole = 0
-    each_slot(pieces[index], slot => { whole += @fence_counts[slot] })
-    if whole != reduced.fences_of(index).size { return none }
   }
 
   pieces
