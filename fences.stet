@@ -6,6 +6,7 @@ pub module
 import ./rules/field_map
 import ./rules/game
 import ./rules/grid
+import ./rules/layout
 import ./solver/budget
 import ./solver/reduce
 import ./solver/solver
@@ -21,6 +22,9 @@ pub type Player = game.Player
 pub type Scores = game.Scores
 pub type MoveError = game.MoveError
 pub type WrongScores = game.WrongScores
+
+// Only claims can use this.
+pub type Layout = layout.Layout
 
 pub type Solver = solver.Solver
 pub type Advice = solver.Advice

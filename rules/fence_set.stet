@@ -37,17 +37,37 @@ pub fn FenceSet.is_empty(self) -> Bool {
 
 // Returns the fences in increasing order.
 pub fn FenceSet.list(self) -> List<Int> {
+  claim every fence: Int { result.has(fence) == @has(fence) }
+  claim is_increasing(result)
+
   var fences = List<Int>()
   fences.reserve(@words.sum(word => word.count_ones()))
   for at, word in @words {
+    invariant is_increasing(fences)
+    invariant every fence: Int { fences.has(fence) == (@has(fence) and fence < 64 * at) }
+
     var left = word
+    spec var next = 0
     while left != 0 {
+      invariant 0 <= next <= 64 and is_increasing(fences)
+      invariant every bit in 0..64 { is_set(left, bit) == (is_set(word, bit) and bit >= next) }
+      invariant every fence: Int {
+        fences.has(fence) == (@has(fence) and fence < 64 * at + next)
+      }
+
       fences.push(64 * at + lowest_bit(left))
-      left &= left - 1
+      spec next = lowest_bit(left) + 1
+      left = without_lowest_bit(left)
     }
   }
 
   fences
+}
+
+pub spec fn is_increasing(numbers: [Int]) -> Bool {
+  every at, number in numbers {
+    every earlier in 0..at { numbers[earlier] < number }
+  }
 }
 
 inline fn is_set(word: u64, bit: Int) -> Bool {
@@ -75,6 +95,16 @@ inline fn without_bit(word: u64, removed: Int) -> u64 {
 inline fn lowest_bit(word: u64) -> Int {
   require word != 0
   claim 0 <= result < 64 and is_set(word, result) by bits
+  claim every bit in 0..64 { bit >= result or not is_set(word, bit) } by bits
 
   word.trailing_zeros()
+}
+
+inline fn without_lowest_bit(word: u64) -> u64 {
+  require word != 0
+  claim every bit in 0..64 {
+    is_set(result, bit) == (bit != lowest_bit(word) and is_set(word, bit))
+  } by bits
+
+  word & (word - 1)
 }

@@ -1,7 +1,8 @@
 // The rules. Players take turns to draw a fence. One that closes any fields scores them, and its
 // player has to draw again.
-import ./fence_set { FenceSet }
-import ./field_map { Fence, FieldMap }
+import ./fence_set { FenceSet, is_increasing }
+import ./field_map { FieldMap }
+import ./layout { Layout }
 
 pub type Player = first | second
 
@@ -56,20 +57,30 @@ pub type Game {
     if @open.has(fence) { 0 <= fence < @map.fences.size }
   }
   claim @open_counts.size == @map.field_count
-  claim every field, count in @open_counts { count == count_open(@map.fences, @open, field) }
+  claim every field, count in @open_counts { count == layout_of(@map, @open).open_count(field) }
   claim @scores.first >= 0 and @scores.second >= 0
   claim @scores.first + @scores.second == @open_counts.count(count => count == 0)
 
 pub Game is Equal
 
-spec fn count_open(fences: [Fence], open: FenceSet, field: Int) -> Int {
-  range_list(0, fences.size).count(fence => open.has(fence) and fences[fence].borders(field))
+pub spec fn Game.layout(self) -> Layout {
+  claim identical(result.map, @map.value)
+  claim every fence: Int { result.is_open(fence) == @is_open(fence) }
+  claim every field in 0..@map.field_count { result.open_count(field) == @open_count(field) }
+  claim result.closed_count() == @scores.first + @scores.second
+
+  layout_of(@map, @open)
+}
+
+spec fn layout_of(map: FieldMap, open: FenceSet) -> Layout {
+  Layout { map, open: range_list(0, map.fences.size).map(fence => open.has(fence)) }
 }
 
 // Starts a game in which nothing is drawn, and the first player is to move.
 pub fn Game.new(take map: FieldMap) -> Game {
   claim identical(result.map.value, old map)
   claim every fence: Int { result.is_open(fence) == (0 <= fence < old map.fences.size) }
+  claim identical(result.layout(), Layout.blank(old map))
   claim result.scores == Scores { first: 0, second: 0 } and result.turn == :first
 
   open = FenceSet.full(map.fences.size)
@@ -102,8 +113,24 @@ pub fn Game.replay(take map: FieldMap, moves: [Int]) -> Game fails MoveError {
     every fence in 0..old map.fences.size { result.is_open(fence) == not moves.has(fence) }
   }
 
+  claim if succeeds {
+    identical(result.layout(), Layout.blank(old map).after(moves))
+  }
+
+  claim if succeeds {
+    standing = standing_after(old map, moves)
+    result.scores.first == standing.first
+      and result.scores.second == standing.second
+      and result.turn == standing.turn
+  }
+
   var game = Game.new(map)
   for at, move in moves {
+    spec standing = standing_after(old map, moves[..at])
+
+    invariant identical(game.layout(), Layout.blank(old map).after(moves[..at]))
+    invariant game.scores.first == standing.first and game.scores.second == standing.second
+    invariant game.turn == standing.turn
     invariant are_distinct_fences(moves[..at], old map.fences.size)
     invariant every fence in 0..old map.fences.size {
       game.is_open(fence) == not moves[..at].has(fence)
@@ -115,6 +142,21 @@ pub fn Game.replay(take map: FieldMap, moves: [Int]) -> Game fails MoveError {
   game
 }
 
+spec data Standing { first: Int, second: Int, turn: Player }
+
+// Each fence scores the fields that it closes, and passes the turn only if there are none.
+spec fn standing_after(map: FieldMap, moves: [Int]) -> Standing {
+  last = moves.last() else return Standing { first: 0, second: 0, turn: :first }
+  earlier = moves[..moves.size - 1]
+  before = standing_after(map, earlier)
+  closed = Layout.blank(map).after(earlier).closes(last)
+  if closed == 0 { return Standing { ..before, turn: before.turn.opponent() } }
+  match before.turn {
+    :first => Standing { ..before, first: before.first + closed }
+    :second => Standing { ..before, second: before.second + closed }
+  }
+}
+
 spec fn are_distinct_fences(moves: [Int], fence_count: Int) -> Bool {
   every at, move in moves { 0 <= move < fence_count and not moves[..at].has(move) }
 }
@@ -122,6 +164,11 @@ spec fn are_distinct_fences(moves: [Int], fence_count: Int) -> Bool {
 // Takes up a game whose fences are known, but not the order in which they were drawn.
 pub fn Game.resume(take map: FieldMap, drawn: [Int], scores: Scores, turn: Player) -> Game
     fails MoveError | WrongScores {
+  claim succeeds
+    == (are_distinct_fences(drawn, old map.fences.size)
+      and scores.first >= 0
+      and scores.second >= 0
+      and scores.first + scores.second == Layout.blank(old map).after(drawn).closed_count())
   claim if succeeds { identical(result.map.value, old map) }
   claim if succeeds { result.scores == scores and result.turn == turn }
   claim if succeeds {
@@ -140,7 +187,12 @@ pub fn Game.resume(take map: FieldMap, drawn: [Int], scores: Scores, turn: Playe
 pub fn Game.is_open(self, fence: Int) -> Bool { @open.has(fence) }
 
 // Returns the fences that can still be drawn, in increasing order.
-pub fn Game.open_fences(self) -> List<Int> { @open.list() }
+pub fn Game.open_fences(self) -> List<Int> {
+  claim every fence: Int { result.has(fence) == @is_open(fence) }
+  claim is_increasing(result)
+
+  @open.list()
+}
 
 // Returns how many more fences a field needs before it's closed.
 pub fn Game.open_count(self, field: Int) -> Int {
@@ -175,6 +227,9 @@ pub fn Game.draw(edit self, fence: Int) -> ignorable List<Int> fails MoveError {
     @is_open(other) == (other != fence and (old self).is_open(other))
   }
 
+  claim identical(@layout(), (old self).layout().draw(fence))
+  claim if succeeds { result.size == (old self).layout().closes(fence) }
+
   // The result lists each field that this fence closed, once, and nothing else.
   claim if succeeds {
     every field in 0..@map.field_count {
@@ -198,7 +253,7 @@ pub fn Game.draw(edit self, fence: Int) -> ignorable List<Int> fails MoveError {
   if not @open.has(fence) { fail :already_drawn(fence) }
 
   @open.remove(fence)
-  proof counts_after_removing(@map.fences, old @open, @open, fence)
+  prove identical(layout_of(@map, @open), (old self).layout().draw(fence))
 
   var closed = List<Int>()
   (first, second) = @map.fences[fence].fields()
@@ -216,20 +271,4 @@ pub fn Game.draw(edit self, fence: Int) -> ignorable List<Int> fails MoveError {
 
   if closed.is_empty() { @turn = @turn.opponent() }
   closed
-}
-
-proof fn counts_after_removing(fences: [Fence], before: FenceSet, after: FenceSet, drawn: Int) {
-  require 0 <= drawn < fences.size, before.has(drawn)
-  require every other: Int { after.has(other) == (other != drawn and before.has(other)) }
-  claim every field: Int {
-    count_open(fences, after, field)
-      == count_open(fences, before, field) - Int(fences[drawn].borders(field))
-  } by {
-    count_differs_at(
-      range_list(0, fences.size),
-      drawn,
-      fence => after.has(fence) and fences[fence].borders(field),
-      fence => before.has(fence) and fences[fence].borders(field),
-    )
-  }
 }

@@ -54,6 +54,12 @@ test "a replay works out the scores and the turn" {
   expect game.is_closed(0) and not game.is_closed(1)
 }
 
+test "a replay follows the turn through a fence that closes two fields" {
+  map = FieldMap.new(4, [:outer(0), :between(0, 1), :outer(1), :between(2, 3), :outer(3)])
+  game = Game.replay(map, [0, 2, 4, 1])
+  expect game.scores == Scores { first: 0, second: 2 } and game.turn == :second
+}
+
 test "a game is resumed with the scores and the turn that are given" {
   scores = Scores { first: 1, second: 0 }
   turn = each(Player.all)
@@ -80,4 +86,10 @@ test "drawn fences that are repeated or off the map are refused" {
     Scores { first: 0, second: 0 },
     :first,
   ) fails MoveError.no_such_fence(9)
+}
+
+test "a refusal says what was wrong" {
+  expect "{MoveError.no_such_fence(9)}" == "the map has no fence 9"
+  expect "{MoveError.already_drawn(1)}" == "fence 1 is already drawn"
+  expect "{WrongScores { closed: 3 }}".starts_with("the scores must add up to 3,")
 }
