@@ -16,6 +16,22 @@ pub spec fn Layout.is_exit(self, fence: Int, field: Int) -> Bool {
   @is_open(fence) and @map.fences[fence].borders(field)
 }
 
+// The outside has the number after the last field. No fence borders it, so it never closes.
+pub spec fn Layout.outside(self) -> Int { @map.field_count }
+
+// Returns what's on the two sides of a fence. One that borders just one field leads to the outside.
+pub spec fn Layout.sides(self, fence: Int) -> (Int, Int) {
+  require 0 <= fence < @open.size
+  claim 0 <= result.0 < @outside() and 0 <= result.1 <= @outside() and result.0 != result.1
+  claim every field: Int {
+    @map.fences[fence].borders(field)
+      == (field != @outside() and (field == result.0 or field == result.1))
+  }
+
+  (first, second) = @map.fences[fence].fields()
+  (first, second else @outside())
+}
+
 pub spec fn Layout.open_count(self, field: Int) -> Int {
   opaque
 
@@ -59,6 +75,31 @@ pub spec fn Layout.closes(self, fence: Int) -> Int {
   @draw(fence).closed_count() - @closed_count()
 }
 
+// Returns the fields that drawing an open fence would close.
+pub spec fn Layout.closed_by(self, fence: Int) -> [Int] {
+  require @is_open(fence)
+
+  (first, second) = @sides(fence)
+  (if @open_count(first) == 1 { [first] } else { [] })
+    + (if @open_count(second) == 1 { [second] } else { [] })
+}
+
+// Returns whether each of the moves, in turn, is open and closes a field.
+pub spec fn Layout.are_captures(self, moves: [Int]) -> Bool {
+  last = moves.last() else return true
+  earlier = moves[..moves.size - 1]
+  @are_captures(earlier) and @after(earlier).is_open(last) and @after(earlier).closes(last) > 0
+}
+
+// Returns whether these are the fields that are closed in a later layout but not in this one.
+pub spec fn Layout.are_closed_by(self, fields: [Int], later: Layout) -> Bool {
+  fields.size == later.closed_count() - @closed_count()
+    and (every field in fields { @open_count(field) > 0 and later.open_count(field) == 0 })
+    and every field in 0..@outside() {
+      if @open_count(field) > 0 and later.open_count(field) == 0 { fields.has(field) }
+    }
+}
+
 pub proof fn counts_after_drawing(layout: Layout, fence: Int, field: Int) {
   about layout.draw(fence).open_count(field)
   claim layout.draw(fence).open_count(field)
@@ -72,4 +113,52 @@ pub proof fn counts_after_drawing(layout: Layout, fence: Int, field: Int) {
       other => layout.is_exit(other, field),
     )
   }
+}
+
+pub proof fn counts_only_fall(layout: Layout, moves: [Int], field: Int) {
+  about layout.after(moves).open_count(field)
+  claim layout.after(moves).open_count(field) <= layout.open_count(field)
+}
+
+pub proof fn closes_at_sides(layout: Layout, fence: Int) {
+  about layout.closes(fence)
+
+  require layout.is_open(fence)
+
+  claim layout.closes(fence)
+    == Int(layout.open_count(layout.sides(fence).0) == 1)
+      + Int(layout.open_count(layout.sides(fence).1) == 1)
+
+  (first, second) = layout.sides(fence)
+  fields = range_list(0, layout.map.field_count)
+  after = layout.draw(fence)
+  unfold layout.closes(fence)
+  unfold layout.closed_count()
+  unfold after.closed_count()
+  count_differs_at(
+    fields,
+    first,
+    field => layout.open_count(field) == 0,
+    field => (if field == first { after } else { layout }).open_count(field) == 0,
+  )
+
+  if second != layout.outside() {
+    count_differs_at(
+      fields,
+      second,
+      field => (if field == first { after } else { layout }).open_count(field) == 0,
+      field => after.open_count(field) == 0,
+    )
+  }
+}
+
+pub proof fn same_fences(a: Layout, b: Layout) {
+  require identical(a.map, b.map), every fence: Int { a.is_open(fence) == b.is_open(fence) }
+  claim identical(a, b)
+
+  prove every fence, is_open in a.open {
+    is_open == a.is_open(fence) and b.open[fence] == b.is_open(fence)
+  }
+
+  prove a.open == b.open
 }
