@@ -11,6 +11,10 @@ pub spec fn Layout.blank(map: FieldMap) -> Layout {
 
 pub spec fn Layout.is_open(self, fence: Int) -> Bool { 0 <= fence < @open.size and @open[fence] }
 
+pub spec fn Layout.is_over(self) -> Bool {
+  every fence: Int { not @is_open(fence) }
+}
+
 // Returns whether a fence is open and borders a field.
 pub spec fn Layout.is_exit(self, fence: Int, field: Int) -> Bool {
   @is_open(fence) and @map.fences[fence].borders(field)
@@ -89,6 +93,14 @@ pub spec fn Layout.are_captures(self, moves: [Int]) -> Bool {
   last = moves.last() else return true
   earlier = moves[..moves.size - 1]
   @are_captures(earlier) and @after(earlier).is_open(last) and @after(earlier).closes(last) > 0
+}
+
+// Returns whether the moves are one whole turn: fences that each close a field, and then one that
+// closes none, unless no fence is left.
+pub spec fn Layout.is_one_turn(self, moves: [Int]) -> Bool {
+  if @are_captures(moves) { return @after(moves).is_over() }
+  (earlier, last) = (moves[..moves.size - 1], moves[moves.size - 1])
+  @are_captures(earlier) and @after(earlier).is_open(last) and @after(earlier).closes(last) == 0
 }
 
 // Returns whether these are the fields that are closed in a later layout but not in this one.

@@ -4,6 +4,10 @@ part proofs/captures
 
 import ../rules/game { Game }
 import ../rules/layout { Layout, same_fences }
+import ../theory/declining {
+  can_decline_with, cannot_decline, cost_of, is_cheapest, is_gift, is_inner, only_pairs_are_left,
+}
+import ../theory/taking { after_taking_all, captures_leave_the_rest, same_rest }
 import ./sheet { Sheet }
 
 // Fences in the order that they're drawn, and the fields that they close.
@@ -17,6 +21,12 @@ pub spec fn run_leads_to(before: Layout, run: Run, after: Layout) -> Bool {
     and before.are_closed_by(run.fields, after)
 }
 
+// Returns whether a run has taken all that it could from the sheet's game.
+pub spec fn took_all(sheet: Sheet, run: Run) -> Bool {
+  run_leads_to(sheet.start(), run, sheet.layout())
+    and identical(sheet.layout(), after_taking_all(sheet.start()))
+}
+
 // Returns whether a field can't be taken, except by a spared fence.
 spec fn is_left_alone(layout: Layout, field: Int, spared: [Int]) -> Bool {
   layout.open_count(field) != 1 or any fence in spared { layout.is_exit(fence, field) }
@@ -28,6 +38,7 @@ pub fn take_all(edit sheet: Sheet, spared: [Int] = []) -> Run {
 
   claim run_leads_to(before, result, sheet.layout())
   claim every fence in spared { not result.moves.has(fence) }
+  claim if spared.is_empty() { identical(sheet.layout(), after_taking_all(before)) }
   claim every field in 0..sheet.outside { is_left_alone(sheet.layout(), field, spared) }
   claim identical(sheet.start(), (old sheet).start())
 
@@ -58,6 +69,11 @@ pub fn take_all(edit sheet: Sheet, spared: [Int] = []) -> Run {
     }
   }
 
+  proof {
+    captures_leave_the_rest(before, run.moves)
+    same_rest(sheet.layout(), before)
+  }
+
   run
 }
 
@@ -68,14 +84,36 @@ pub data Refusal { fence: Int, fields: Int }
 // Returns the cheapest way to decline some of what was taken from a game, which left `rest`.
 // There's none if every fence around those fields would close one.
 pub fn refusal(game: Game, rest: Sheet, taken: Run) -> Refusal? {
+  spec start = game.layout()
+
+  proved require identical(rest.start(), start) and took_all(rest, taken)
+  claim match result {
+    some(left) => is_cheapest(start, left.fence) and left.fields == cost_of(start, left.fence)
+    none => cannot_decline(start)
+  }
+
+  proof captures_are_distinct(start, taken.moves)
   var best: Refusal? = none
-  for fence in taken.moves {
+  for at, fence in taken.moves {
+    invariant if best is some(left) {
+      can_decline_with(start, left.fence) and left.fields == cost_of(start, left.fence)
+    }
+
+    invariant every other in taken.moves[..at] {
+      if can_decline_with(start, other) {
+        best is some(left) and left.fields <= cost_of(start, other)
+      }
+    }
+
     (first, second) = rest.sides[fence]
+    prove start.is_open(fence) and (first, second) == start.sides(fence)
+    prove not after_taking_all(start).is_open(fence)
     if game.open_count(first) == 1 or (second != rest.outside and game.open_count(second) == 1) {
       continue
     }
 
     fields = 2 * (Int(rest.open_count(first) == 0) + Int(rest.open_count(second) == 0))
+    prove fields == cost_of(start, fence)
     if fields < (best?.fields else Int.max_value()) { best = Refusal { fence, fields } }
   }
 
@@ -84,25 +122,45 @@ pub fn refusal(game: Game, rest: Sheet, taken: Run) -> Refusal? {
 
 // Puts back what was taken, and plays the turn that ends with the refusal instead.
 pub fn decline(edit sheet: Sheet, taken: Run, refusal: Refusal) -> Run {
-  proved require run_leads_to(sheet.start(), taken, sheet.layout())
+  spec start = (old sheet).start()
 
-  var spared: List<Int> = [refusal.fence]
+  proved require took_all(sheet, taken) and is_cheapest(start, refusal.fence)
+  claim result.moves.last() == refusal.fence and start.is_one_turn(result.moves)
+  claim identical(sheet.layout(), start.after(result.moves))
+  claim is_gift(start, sheet.layout(), cost_of(start, refusal.fence))
+
   (first, second) = sheet.sides[refusal.fence]
-  for field in [first, second] {
-    if sheet.open_count(field) > 0 { continue }
-
-    within_pair = taken.moves.first_where(fence => {
-      fence != refusal.fence and (sheet.sides[fence].0 == field or sheet.sides[fence].1 == field)
-    })
-
-    spared.push(within_pair else panic("a quiet fence isn't the last of its field"))
+  left = inner_fence(sheet, taken, refusal.fence, first)
+  right = inner_fence(sheet, taken, refusal.fence, second)
+  put_back(edit sheet, taken)
+  var run = take_all(edit sheet, [refusal.fence, left, right])
+  proof {
+    captures_leave_the_rest(start, run.moves)
+    only_pairs_are_left(start, sheet.layout(), refusal.fence, left, right)
   }
 
-  put_back(edit sheet, taken)
-  var run = take_all(edit sheet, spared)
   run.moves.push(refusal.fence)
   sheet.draw(refusal.fence, edit run.fields)
   run
+}
+
+// Returns the fence inside the pair that's left on one side of the fence that declines. If that
+// side wasn't taken, there's no pair, and it returns the same fence.
+fn inner_fence(rest: Sheet, taken: Run, declining: Int, side: Int) -> Int {
+  spec start = rest.start()
+
+  proved require took_all(rest, taken) and can_decline_with(start, declining)
+  proved require side == start.sides(declining).0 or side == start.sides(declining).1
+  claim is_inner(start, declining, side, result)
+
+  if rest.open_count(side) > 0 { return declining }
+
+  proof captures_are_distinct(start, taken.moves)
+  inner = taken.moves.first_where(fence => {
+    fence != declining and (rest.sides[fence].0 == side or rest.sides[fence].1 == side)
+  })
+
+  inner else panic("a quiet fence isn't the last of its field")
 }
 
 inline fn put_back(edit sheet: Sheet, taken: Run) {
