@@ -36,6 +36,11 @@ pub spec fn Layout.sides(self, fence: Int) -> (Int, Int) {
   (first, second else @outside())
 }
 
+// Returns whether a fence is open, and has a field or the outside on one of its sides.
+pub spec fn Layout.leads_to(self, fence: Int, side: Int) -> Bool {
+  @is_open(fence) and (@sides(fence).0 == side or @sides(fence).1 == side)
+}
+
 pub spec fn Layout.open_count(self, field: Int) -> Int {
   opaque
 
@@ -173,4 +178,17 @@ pub proof fn same_fences(a: Layout, b: Layout) {
   }
 
   prove a.open == b.open
+}
+
+pub proof fn over_when_all_closed(layout: Layout) {
+  claim layout.closed_count() <= layout.outside()
+  claim layout.is_over() == (layout.closed_count() == layout.outside())
+
+  unfold layout.closed_count()
+  prove every fence in 0..layout.open.size {
+    if layout.is_open(fence) { layout.closed_count() < layout.outside() }
+  } by {
+    field = layout.sides(fence).0
+    prove layout.is_exit(fence, field) and range_list(0, layout.outside())[field] == field
+  }
 }

@@ -29,8 +29,14 @@ pub fn Reduced.fences_of(self, index: Int) -> [Int] { @trail[@ranges[index].0..@
 // A corridor on the map. An end is a junction's field or the outside, and a loop has none.
 type Path { range: (Int, Int), ends: (Int, Int)? }
 
+spec fn are_open(sheet: Sheet, fences: [Int]) -> Bool {
+  every fence in fences { sheet.layout().is_open(fence) }
+}
+
 // No field may be left with just one open fence.
 pub fn reduce(sheet: Sheet) -> Reduced fails TooTangled {
+  claim if succeeds { are_open(sheet, result.openings) }
+
   (paths, trail) = find_paths(sheet)
   if paths.size > max_corridors
       and paths.any(path => path.ends is some((a, b)) and min(a, b) != sheet.outside) {
@@ -42,6 +48,8 @@ pub fn reduce(sheet: Sheet) -> Reduced fails TooTangled {
   var moves = List<(Corridor, Int, Int)>()
   moves.reserve(paths.size)
   for index, path in paths {
+    invariant every move in moves { sheet.layout().is_open(move.1) }
+
     (start, end) = path.range
     var corridor = pack(end - start, no_end, no_end)
     if path.ends is some((a, b)) {
@@ -68,10 +76,15 @@ pub fn reduce(sheet: Sheet) -> Reduced fails TooTangled {
 }
 
 fn find_paths(sheet: Sheet) -> (List<Path>, List<Int>) {
+  claim are_open(sheet, result.1)
+
   var is_left = copy sheet.is_open, paths = List<Path>(), trail = List<Int>()
   paths.reserve(16)
   trail.reserve(sheet.fences.size)
   for fence in sheet.fences {
+    invariant are_open(sheet, trail) and is_left.size == sheet.is_open.size
+    invariant every other, is_open in sheet.is_open { is_open or not is_left[other] }
+
     if not is_left[fence] { continue }
 
     start = trail.size
@@ -95,8 +108,13 @@ fn find_paths(sheet: Sheet) -> (List<Path>, List<Int>) {
 // Walks from a fence into a field, adding each other fence that it crosses. Returns where it stops:
 // the outside, a junction, or the last field of a loop.
 inline fn follow(sheet: Sheet, from: Int, into: Int, edit trail: List<Int>) -> Int {
+  proved require sheet.layout().leads_to(from, into) and are_open(sheet, trail)
+  claim are_open(sheet, trail)
+
   var fence = from, field = into
   while sheet.open_count(field) == 2 {
+    invariant sheet.layout().leads_to(fence, field) and are_open(sheet, trail)
+
     fence = sheet.other_exit(field, fence)
     if fence == from { break }
 

@@ -111,11 +111,12 @@ pub inline fn Sheet.across(self, fence: Int, field: Int) -> Int {
 pub inline fn Sheet.draw(edit self, fence: Int, edit closed: List<Int>) {
   spec before = (old self).layout()
 
-  claim before.is_open(fence) and identical(@layout(), before.draw(fence))
+  proved require before.is_open(fence)
+  claim identical(@layout(), before.draw(fence))
   claim identical(@start(), (old self).start())
   claim closed == old closed + before.closed_by(fence)
 
-  if not replace(edit @is_open[fence], false) { panic("the solver chose a fence that's drawn") }
+  @is_open[fence] = false
   (first, second) = @sides[fence]
   for side in [first, second] {
     edit field = @fields[side]

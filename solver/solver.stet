@@ -1,6 +1,9 @@
 // Turns a game into a reduced position for the search, and the search's answer back into fences.
 import ../quick/quick { Quick }
 import ../rules/game { Game }
+import ../rules/layout { Layout, over_when_all_closed }
+import ../theory/declining { a_side_ends_closed }
+import ../theory/taking { a_settled_part_has_no_capture, after_taking_all }
 import ./answers { Answers }
 import ./budget { GaveUp }
 import ./captures { decline, refusal, take_all }
@@ -60,6 +63,20 @@ pub fn Solver.positions_searched(self) -> Int { @search.budget.searched }
 // though only the large ones outlast a search of another game.
 pub fn Solver.solve(edit self, game: Game, max_positions: Size? = none) -> Advice
     fails TooTangled | GaveUp {
+  spec start = game.layout()
+
+  claim if succeeds { start.is_one_turn(result.moves) }
+  claim if succeeds {
+    lists_what_can_be_taken(start.after(result.moves), result.gives_away)
+  }
+
+  claim if succeeds {
+    match result.sacrifice {
+      some(sacrifice) => is_real_sacrifice(start, result, sacrifice)
+      none => takes_everything(start, result.moves)
+    }
+  }
+
   @search.budget.allow(max_positions)
   var sheet = Sheet.new(game)
   var taken = take_all(edit sheet)
@@ -76,13 +93,15 @@ pub fn Solver.solve(edit self, game: Game, max_positions: Size? = none) -> Advic
   if refusal(game, sheet, taken) is some(left) {
     margin = lead + taken.fields.size - 2 * left.fields - later
     if margin > greedy_margin {
+      proof a_side_ends_closed(start, left.fence)
       run = decline(edit sheet, taken, left)
-      fields = take_all(edit sheet).fields.sorted()
+      fields = on_offer(edit sheet)
       sacrifice = Sacrifice { fence: left.fence, fields, advantage: margin - greedy_margin }
       return Advice { moves: run.moves, margin, gives_away: fields, sacrifice }
     }
   }
 
+  proof over_when_all_closed(sheet.layout())
   if fields_left > 0 {
     // Naming the best move counts as a position, even if it's remembered.
     @search.budget.spend(1)
@@ -91,10 +110,37 @@ pub fn Solver.solve(edit self, game: Game, max_positions: Size? = none) -> Advic
       none => search.best_opening(reduced.corridors, fields_left, later)
     })
 
-    taken.moves.push(reduced.openings[opening])
-    sheet.draw(reduced.openings[opening], edit taken.fields)
+    fence = reduced.openings[opening]
+    proof a_settled_part_has_no_capture(sheet.layout(), sheet.layout(), fence)
+    taken.moves.push(fence)
+    sheet.draw(fence, edit taken.fields)
   }
 
-  gives_away = take_all(edit sheet).fields.sorted()
+  gives_away = on_offer(edit sheet)
   Advice { moves: taken.moves, margin: greedy_margin, gives_away, sacrifice: none }
+}
+
+fn on_offer(edit sheet: Sheet) -> List<Int> {
+  claim lists_what_can_be_taken((old sheet).layout(), result)
+
+  take_all(edit sheet).fields.sorted()
+}
+
+// Returns whether these are all the fields that the player to move could take, in order.
+spec fn lists_what_can_be_taken(layout: Layout, fields: [Int]) -> Bool {
+  layout.are_closed_by(fields, after_taking_all(layout)) and fields.is_sorted()
+}
+
+// A sacrifice gives away just the fields that it names. Once the opponent has taken them, they have
+// to move in the position where taking everything would have left this player.
+spec fn is_real_sacrifice(start: Layout, advice: Advice, sacrifice: Sacrifice) -> Bool {
+  sacrifice.advantage > 0
+    and advice.moves.last() == sacrifice.fence
+    and sacrifice.fields == advice.gives_away
+    and (sacrifice.fields.size == 2 or sacrifice.fields.size == 4)
+    and identical(after_taking_all(start.after(advice.moves)), after_taking_all(start))
+}
+
+spec fn takes_everything(start: Layout, moves: [Int]) -> Bool {
+  start.after(moves).closed_count() == after_taking_all(start).closed_count()
 }

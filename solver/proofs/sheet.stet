@@ -8,10 +8,6 @@ spec fn are_tallied(fields: [Field], layout: Layout) -> Bool {
   }
 }
 
-spec fn leads_to(layout: Layout, fence: Int, side: Int) -> Bool {
-  layout.is_open(fence) and (layout.sides(fence).0 == side or layout.sides(fence).1 == side)
-}
-
 // Counts the fences below `end` that lead to a field or to the outside.
 spec fn ways(layout: Layout, side: Int, end: Int) -> Int {
   claim result >= 0
@@ -22,7 +18,7 @@ spec fn ways(layout: Layout, side: Int, end: Int) -> Int {
   if end <= 0 {
     0
   } else {
-    ways(layout, side, end - 1) + Int(leads_to(layout, end - 1, side))
+    ways(layout, side, end - 1) + Int(layout.leads_to(end - 1, side))
   }
 }
 
@@ -32,11 +28,11 @@ spec fn exits(layout: Layout, side: Int, end: Int) -> Int {
 
   if end <= 0 { return 0 }
   earlier = exits(layout, side, end - 1)
-  if leads_to(layout, end - 1, side) { earlier ^ (end - 1) } else { earlier }
+  if layout.leads_to(end - 1, side) { earlier ^ (end - 1) } else { earlier }
 }
 
 proof fn tally_after_drawing(layout: Layout, fence: Int, side: Int, end: Int) {
-  spec is_counted = leads_to(layout, fence, side) and fence < end
+  spec is_counted = layout.leads_to(fence, side) and fence < end
 
   claim ways(layout.draw(fence), side, end) == ways(layout, side, end) - Int(is_counted)
   claim exits(layout.draw(fence), side, end)
@@ -53,7 +49,7 @@ proof fn tally_after_drawing(layout: Layout, fence: Int, side: Int, end: Int) {
 proof fn tallies_change(with_it: [Field], without: [Field], layout: Layout, fence: Int) {
   require layout.is_open(fence), with_it.size == without.size
   require every side, field in with_it {
-    if leads_to(layout, fence, side) {
+    if layout.leads_to(fence, side) {
       without[side].open_count == field.open_count - 1
         and without[side].exits == field.exits ^ fence
     } else {
@@ -77,7 +73,7 @@ proof fn tallies_change(with_it: [Field], without: [Field], layout: Layout, fenc
 
 proof fn one_exit(layout: Layout, side: Int, end: Int) {
   claim if ways(layout, side, end) == 0 { exits(layout, side, end) == 0 }
-  claim if ways(layout, side, end) == 1 { leads_to(layout, exits(layout, side, end), side) }
+  claim if ways(layout, side, end) == 1 { layout.leads_to(exits(layout, side, end), side) }
 
   if end > 0 { one_exit(layout, side, end - 1) }
 }
