@@ -1,13 +1,15 @@
 // Turns a game into a reduced position for the search, and the search's answer back into fences.
-import ../quick/quick { Quick }
+import ../quick/quick { Quick, Root }
 import ../rules/game { Game }
 import ../rules/layout { Layout, over_when_all_closed }
 import ../theory/declining { a_side_ends_closed }
+import ../theory/offers { gain_by_taking, take_all_or_decline, take_all_unless_declining }
+import ../theory/plain
 import ../theory/taking { a_settled_part_has_no_capture, after_taking_all }
 import ./answers { Answers }
 import ./budget { GaveUp }
 import ./captures { decline, refusal, take_all }
-import ./reduce { TooTangled, reduce }
+import ./reduce { Reduced, TooTangled, reduce }
 import ./search { Search }
 import ./sheet { Sheet }
 
@@ -77,24 +79,36 @@ pub fn Solver.solve(edit self, game: Game, max_positions: Size? = none) -> Advic
     }
   }
 
+  // The search only has to be right about what's left once everything is taken.
+  claim if succeeds {
+    any Solver.gain_of returned later {
+      if later == plain.gain(after_taking_all(start)) { is_plain_verdict(game, result) }
+    }
+  }
+
   @search.budget.allow(max_positions)
   var sheet = Sheet.new(game)
   var taken = take_all(edit sheet)
   reduced = reduce(sheet)
   fields_left = game.map.field_count - game.scores.first - game.scores.second - taken.fields.size
   loaded = @quick.load(sheet, reduced, fields_left)
-  later = @gains.recall_or(edit @search, reduced.corridors, (edit search) => match loaded {
-    some(root) => @quick.gain(edit search.budget, root)
-    none => search.gain(reduced.corridors, fields_left)
-  })
+  later = @gain_of(reduced, loaded, fields_left)
 
   lead = game.scores.of(game.turn) - game.scores.of(game.turn.opponent())
   greedy_margin = lead + taken.fields.size + later
-  if refusal(game, sheet, taken) is some(left) {
+  cheapest = refusal(game, sheet, taken)
+  proof if cheapest is some(left) {
+    take_all_or_decline(start, left.fence)
+  } else {
+    take_all_unless_declining(start)
+  }
+
+  if cheapest is some(left) {
     margin = lead + taken.fields.size - 2 * left.fields - later
     if margin > greedy_margin {
       proof a_side_ends_closed(start, left.fence)
       run = decline(edit sheet, taken, left)
+      proof take_all_unless_declining(sheet.layout())
       fields = on_offer(edit sheet)
       sacrifice = Sacrifice { fence: left.fence, fields, advantage: margin - greedy_margin }
       return Advice { moves: run.moves, margin, gives_away: fields, sacrifice }
@@ -103,14 +117,7 @@ pub fn Solver.solve(edit self, game: Game, max_positions: Size? = none) -> Advic
 
   proof over_when_all_closed(sheet.layout())
   if fields_left > 0 {
-    // Naming the best move counts as a position, even if it's remembered.
-    @search.budget.spend(1)
-    opening = @openings.recall_or(edit @search, reduced.corridors, (edit search) => match loaded {
-      some(root) => @quick.best_opening(edit search.budget, root, later)
-      none => search.best_opening(reduced.corridors, fields_left, later)
-    })
-
-    fence = reduced.openings[opening]
+    fence = reduced.openings[@best_opening(reduced, loaded, fields_left, later)]
     proof a_settled_part_has_no_capture(sheet.layout(), sheet.layout(), fence)
     taken.moves.push(fence)
     sheet.draw(fence, edit taken.fields)
@@ -118,6 +125,24 @@ pub fn Solver.solve(edit self, game: Game, max_positions: Size? = none) -> Advic
 
   gives_away = on_offer(edit sheet)
   Advice { moves: taken.moves, margin: greedy_margin, gives_away, sacrifice: none }
+}
+
+// Returns the gain of a position in which there's nothing to take.
+fn Solver.gain_of(edit self, reduced: Reduced, loaded: Root?, fields: Int) -> Int {
+  @gains.recall_or(edit @search, reduced.corridors, (edit search) => match loaded {
+    some(root) => @quick.gain(edit search.budget, root)
+    none => search.gain(reduced.corridors, fields)
+  })
+}
+
+// Returns the first of its corridors whose opening achieves that gain.
+fn Solver.best_opening(edit self, reduced: Reduced, loaded: Root?, fields: Int, gain: Int) -> Int {
+  // Naming the best move counts as a position, even if it's remembered.
+  @search.budget.spend(1)
+  @openings.recall_or(edit @search, reduced.corridors, (edit search) => match loaded {
+    some(root) => @quick.best_opening(edit search.budget, root, gain)
+    none => search.best_opening(reduced.corridors, fields, gain)
+  })
 }
 
 fn on_offer(edit sheet: Sheet) -> List<Int> {
@@ -143,4 +168,16 @@ spec fn is_real_sacrifice(start: Layout, advice: Advice, sacrifice: Sacrifice) -
 
 spec fn takes_everything(start: Layout, moves: [Int]) -> Bool {
   start.after(moves).closed_count() == after_taking_all(start).closed_count()
+}
+
+// The margin is the plain search's. There's a sacrifice exactly when taking everything does worse,
+// and then its moves get that margin against any reply.
+spec fn is_plain_verdict(game: Game, advice: Advice) -> Bool {
+  (start, lead) = (game.layout(), game.scores.of(game.turn) - game.scores.of(game.turn.opponent()))
+  (end, advantage) = (start.after(advice.moves), plain.gain(start) - gain_by_taking(start))
+  advice.margin == lead + plain.gain(start) and match advice.sacrifice {
+    some(sacrifice) => sacrifice.advantage == advantage
+      and advice.margin == lead + end.closed_count() - start.closed_count() - plain.gain(end)
+    none => advantage == 0
+  }
 }
