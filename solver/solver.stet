@@ -4,7 +4,7 @@ import ../rules/game { Game }
 import ../rules/layout { Layout, over_when_all_closed }
 import ../theory/declining { a_side_ends_closed }
 import ../theory/offers { gain_by_taking, take_all_or_decline, take_all_unless_declining }
-import ../theory/plain
+import ../theory/minimax
 import ../theory/taking { a_settled_part_has_no_capture, after_taking_all }
 import ./answers { Answers }
 import ./budget { GaveUp }
@@ -82,7 +82,7 @@ pub fn Solver.solve(edit self, game: Game, max_positions: Size? = none) -> Advic
   // The search only has to be right about what's left once everything is taken.
   claim if succeeds {
     any Solver.gain_of returned later {
-      if later == plain.gain(after_taking_all(start)) { is_plain_verdict(game, result) }
+      if later == minimax.gain(after_taking_all(start)) { is_plain_verdict(game, result) }
     }
   }
 
@@ -174,10 +174,10 @@ spec fn takes_everything(start: Layout, moves: [Int]) -> Bool {
 // and then its moves get that margin against any reply.
 spec fn is_plain_verdict(game: Game, advice: Advice) -> Bool {
   (start, lead) = (game.layout(), game.scores.of(game.turn) - game.scores.of(game.turn.opponent()))
-  (end, advantage) = (start.after(advice.moves), plain.gain(start) - gain_by_taking(start))
-  advice.margin == lead + plain.gain(start) and match advice.sacrifice {
+  (end, advantage) = (start.after(advice.moves), minimax.gain(start) - gain_by_taking(start))
+  advice.margin == lead + minimax.gain(start) and match advice.sacrifice {
     some(sacrifice) => sacrifice.advantage == advantage
-      and advice.margin == lead + end.closed_count() - start.closed_count() - plain.gain(end)
+      and advice.margin == lead + end.closed_count() - start.closed_count() - minimax.gain(end)
     none => advantage == 0
   }
 }

@@ -62,7 +62,7 @@ pub proof fn a_side_ends_closed(start: Layout, fence: Int) {
 }
 
 // If just one field can be taken, it starts a chain, whose last fence declines two.
-proof fn a_lone_chain_costs_two(start: Layout, part: Layout, field: Int) {
+pub proof fn a_lone_chain_costs_two(start: Layout, part: Layout, field: Int) {
   require is_part_of(part, start), start.open_count(field) >= 2, part.open_count(field) == 1
   require is_part_of(after_taking_all(start), part)
   require every other: Int { other == field or part.open_count(other) != 1 }

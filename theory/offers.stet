@@ -5,7 +5,7 @@ import ./declining {
   a_side_ends_closed, across, can_decline_with, cannot_decline, cost_of, costs_at_least,
   ends_closed, is_cheapest, is_inner, only_pairs_are_left,
 }
-import ./plain { a_best_move, gain, gain_of_move, no_move_does_better }
+import ./minimax { a_best_move, gain, gain_of_move, no_move_does_better }
 import ./taking {
   a_capture, a_part_has_fewer, a_settled_part_has_no_capture, after_taking_all, exit_of, is_part_of,
   open_total, same_rest,
@@ -131,7 +131,7 @@ pub proof fn no_other_plan(layout: Layout, bound: Int) {
   }
 }
 
-proof fn a_capture_adds_no_plan(layout: Layout, capture: Int) {
+pub proof fn a_capture_adds_no_plan(layout: Layout, capture: Int) {
   spec next = layout.draw(capture)
 
   require layout.is_open(capture), layout.closes(capture) > 0
