@@ -38,7 +38,9 @@ pub fn play_a_turn(edit solver: Solver, edit game: Game, edit oracle: Oracle, ed
   advice = solver.solve(game)
   expect_best(advice, game, edit oracle)
   if rng.chance(0.5) and rng.choice(game.open_fences()) is some(fence) {
-    game.draw(fence)
+    // The oracle has only tried the first of any fences that are alike.
+    alike = game.open_fences().filter(other => game.map.fences[other] == game.map.fences[fence])
+    game.draw(alike[0])
   } else {
     for fence in advice.moves { game.draw(fence) }
   }

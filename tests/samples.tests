@@ -36,6 +36,18 @@ pub fn Sketch.add_loop(edit self, length: Int) {
   @add_corridor(field, field, length - 1)
 }
 
+// Adds corridors among some new junctions, from each of them in turn.
+pub fn Sketch.add_tangle(edit self, edit rng: Rng, hub_count: Int, count: Int, lengths: [Int]) {
+  hubs = List.filled_by(hub_count, _ => @add_field())
+  outer_share = rng.float() * 0.8
+  for at in 0..count {
+    to = if rng.chance(outer_share) { none } else { rng.choice(hubs) }
+    @add_corridor(hubs[at % hub_count], to, one_of(edit rng, lengths))
+  }
+}
+
+pub fn one_of(edit rng: Rng, numbers: [Int]) -> Int { numbers[rng.below(numbers.size)] }
+
 fn Sketch.add_fence(edit self, from: Int?, to: Int) {
   @fences.push(if from is some(field) { :between(field, to) } else { :outer(to) })
 }

@@ -1,28 +1,16 @@
 // Games of dozens of fences, each kind made to reach one of the quick search's shortcuts.
-import random { Rng }
+import random
 import ./judge { expect_best_in_games }
-import ./samples { Sketch, random_tangle }
-
-fn length_from(edit rng: Rng, lengths: [Int]) -> Int { lengths[rng.below(lengths.size)] }
-
-// Adds corridors among some new junctions, from each of them in turn.
-fn add_tangle(edit sketch: Sketch, edit rng: Rng, hub_count: Int, count: Int, lengths: [Int]) {
-  hubs = List.filled_by(hub_count, _ => sketch.add_field())
-  outer_share = rng.float() * 0.8
-  for at in 0..count {
-    to = if rng.chance(outer_share) { none } else { rng.choice(hubs) }
-    sketch.add_corridor(hubs[at % hub_count], to, length_from(edit rng, lengths))
-  }
-}
+import ./samples { Sketch, one_of, random_tangle }
 
 test "merging long chains and loops changes no advice" (seed: u32) {
   var rng = random.new(seed), sketch = Sketch.new()
-  add_tangle(edit sketch, edit rng, rng.between(1, 2), 4, [0, 1, 2, 3, 4, 7])
+  sketch.add_tangle(edit rng, rng.between(1, 2), 4, [0, 1, 2, 3, 4, 7])
   for _ in 0..5 {
     if rng.chance(0.5) {
-      sketch.add_chain(length_from(edit rng, [1, 2, 3, 3, 4, 4, 5, 6, 9]))
+      sketch.add_chain(one_of(edit rng, [1, 2, 3, 3, 4, 4, 5, 6, 9]))
     } else {
-      sketch.add_loop(length_from(edit rng, [2, 3, 4, 4, 5, 6, 7, 8, 8, 9, 12]))
+      sketch.add_loop(one_of(edit rng, [2, 3, 4, 4, 5, 6, 7, 8, 8, 9, 12]))
     }
   }
 
@@ -31,14 +19,14 @@ test "merging long chains and loops changes no advice" (seed: u32) {
 
 test "the bound from control changes no advice" (seed: u32) {
   var rng = random.new(seed), sketch = Sketch.new()
-  add_tangle(edit sketch, edit rng, rng.between(2, 4), 9, [0, 1, 2, 3, 4, 5, 6, 8])
+  sketch.add_tangle(edit rng, rng.between(2, 4), 9, [0, 1, 2, 3, 4, 5, 6, 8])
   if rng.chance(0.7) { sketch.add_chain(rng.between(3, 20)) }
   expect_best_in_games(sketch.game(), 6, edit rng)
 }
 
 test "skipping corridors that can't be better changes no advice" (seed: u32) {
   var rng = random.new(seed), sketch = Sketch.new()
-  add_tangle(edit sketch, edit rng, rng.between(1, 3), 8, [0, 0, 1, 1, 2, 3, 4, 5])
+  sketch.add_tangle(edit rng, rng.between(1, 3), 8, [0, 0, 1, 1, 2, 3, 4, 5])
   sketch.add_chain(rng.between(0, 3))
   sketch.add_chain(rng.between(0, 9))
   expect_best_in_games(sketch.game(), 6, edit rng)

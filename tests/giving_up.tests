@@ -1,0 +1,92 @@
+// A search that gives up leaves its board halfway through a move, and its tables half filled.
+import fences { Advice, Game, GaveUp, Solver }
+import random { Rng }
+import ../quick/pool { max_fields }
+import ./judge { expect_best }
+import ./oracle { Oracle }
+import ./samples { Sketch }
+
+// Some of these have too many fields for the quick search.
+fn endgame(edit rng: Rng, is_large: Bool) -> Game {
+  var sketch = Sketch.new()
+  sketch.add_tangle(edit rng, rng.between(2, 3), 8, [0, 0, 1, 1, 2, 3, 5])
+  sketch.add_chain(if is_large { max_fields } else { rng.below(6) })
+  sketch.game()
+}
+
+// Returns the advice, or none if the solver gave up. Either way it has to keep to its limit.
+fn advice_within(edit solver: Solver, game: Game, limit: Size) -> Advice? {
+  searched_before = solver.positions_searched()
+  advice = some(solver.solve(game, max_positions: limit)) catch GaveUp {} { none }
+  expect 0 <= solver.positions_searched() - searched_before <= limit
+  advice
+}
+
+test "wherever it gives up, it can search another game and come back" {
+  set_time_limit(120s)
+
+  var rng = random.new(each(0..4))
+  game = endgame(edit rng, is_large: each(false, true))
+  other = endgame(edit rng, is_large: each(false, true))
+  var oracle = Oracle.new(game), other_oracle = Oracle.new(other), limit: Size = 0
+  loop {
+    var solver = Solver.new()
+    if advice_within(edit solver, game, limit) is not none { break }
+
+    expect_best(solver.solve(other), other, edit other_oracle)
+    expect_best(solver.solve(game), game, edit oracle)
+    limit += 1 + limit / 8
+  }
+
+  expect limit > 4
+}
+
+test "after it gives up, the same game can go on from any move" (seed: u32, is_large: Bool) {
+  var rng = random.new(seed)
+  start = endgame(edit rng, is_large)
+  var oracle = Oracle.new(start)
+  for limit in [1, 3, 10, 30] {
+    var solver = Solver.new(), game = copy start
+    _ = advice_within(edit solver, game, limit)
+    game.draw(rng.below(game.map.fences.size))
+    expect_best(solver.solve(game), game, edit oracle)
+    expect_best(solver.solve(start), start, edit oracle)
+  }
+}
+
+test "games that share a solver and keep giving up all get perfect advice" (seed: u32) {
+  var rng = random.new(seed)
+  var solver = Solver.new(memo_bytes: rng.choice([0, 20_000, 1 << 20]) else 0)
+  starts = [endgame(edit rng, is_large: false), endgame(edit rng, rng.chance(0.3))]
+  var oracles = starts.map(Oracle.new)
+
+  // Two are on the same map, so that one's tables may or may not fit the other.
+  var games = [starts[0], starts[1], starts[0]]
+  while not games.all(game => game.is_over()) {
+    at = rng.below(games.size)
+
+    // With no room to remember anything, only a high limit ever gets an answer.
+    limit = if rng.chance(0.1) { 1 << 30 } else { 1 << rng.below(8) }
+    advice = advice_within(edit solver, games[at], limit) else continue
+    expect_best(advice, games[at], edit oracles[at % 2])
+    fence = (if rng.chance(0.5) { rng.choice(games[at].open_fences()) } else { advice.best_move() })
+      else continue
+    games[at].draw(fence)
+  }
+}
+
+test "calls that give up on an endgame carry on from each other" {
+  var rng = random.new(each(0..4)), solver = Solver.new(), unlimited = Solver.new()
+  game = endgame(edit rng, is_large: each(false, true))
+  advice = unlimited.solve(game)
+  limit = Size(unlimited.positions_searched() / 2)
+  expect advice_within(edit solver, game, limit) is none
+  expect any _ in 0..20 { advice_within(edit solver, game, limit) == advice }
+}
+
+test "a limit doesn't outlast its call" {
+  var rng = random.new(1), solver = Solver.new()
+  game = endgame(edit rng, is_large: each(false, true))
+  expect solver.solve(game, max_positions: 0) fails GaveUp {}
+  expect solver.solve(game) succeeds
+}

@@ -1,0 +1,77 @@
+// Games at the limits of the quick search. Each begins beyond one, and is handed over as it goes
+// on.
+import fences { Game, Solver }
+import random { Rng }
+import ../quick/board { slot_count }
+import ../quick/pieces { piece_count }
+import ../quick/pool { max_fields }
+import ./judge { expect_best_in_games, play_a_turn }
+import ./oracle { Oracle }
+import ./reference { reduce, take_all }
+import ./samples { Sketch }
+
+// Returns the slots and the fields that the search would be given.
+fn size_of(game: Game) -> (Int, Int) {
+  var rest = copy game
+  _ = take_all(edit rest)
+  fields = game.map.field_count - rest.scores.first - rest.scores.second
+  (reduce(rest).corridors.sum(piece_count), fields)
+}
+
+// Plays a game out twice with one solver, so that it crosses a limit in both directions. Returns
+// the sizes that it was asked about.
+fn sizes_in_checked_games(start: Game, edit rng: Rng) -> List<(Int, Int)> {
+  var solver = Solver.new(), oracle = Oracle.new(start), sizes = List<(Int, Int)>()
+  for _ in 0..2 {
+    var game = copy start
+    while not game.is_over() {
+      sizes.push(size_of(game))
+      play_a_turn(edit solver, edit game, edit oracle, edit rng)
+    }
+  }
+
+  sizes
+}
+
+test "a game is followed across the limit on corridors" (seed: u32) {
+  var rng = random.new(seed), sketch = Sketch.new()
+  sketch.add_tangle(edit rng, 2, 5, [0, 1, 2, 3, 4])
+  sketch.add_chain(rng.below(6))
+
+  // These are alike, so that the oracle only has to count them.
+  to = if rng.chance(0.5) { some(1) } else { none }
+  for _ in 0..slot_count + 1 { sketch.add_corridor(0, to, 0) }
+
+  sizes = sizes_in_checked_games(sketch.game(), edit rng)
+  expect sizes[0].0 > slot_count and sizes.any(size => slot_count - 3 <= size.0 <= slot_count)
+}
+
+// Adds a chain or a loop that brings the map to this many fields.
+fn fill(edit sketch: Sketch, edit rng: Rng, field_count: Int) {
+  length = field_count - sketch.game().map.field_count
+  if rng.chance(0.7) { sketch.add_chain(length) } else { sketch.add_loop(length) }
+}
+
+test "a game is followed across the limit on fields" (seed: u32) {
+  var rng = random.new(seed), sketch = Sketch.new()
+  sketch.add_tangle(edit rng, rng.between(1, 3), 7, [0, 1, 1, 2, 2, 3, 20])
+  sketch.add_chain(1)
+  fill(edit sketch, edit rng, max_fields + rng.between(1, 3))
+  sizes = sizes_in_checked_games(sketch.game(), edit rng)
+  expect sizes[0].1 > max_fields and sizes.any(size => 0 < size.1 <= max_fields)
+}
+
+// One long corridor gives the widest margins, and so the widest bounds that a table has to hold.
+test "the advice is perfect with the most fields that the quick search takes" (seed: u32) {
+  var rng = random.new(seed), sketch = Sketch.new()
+  sketch.add_tangle(edit rng, rng.between(1, 3), 6, [0, 1, 2, 2, 4, 12])
+  for _ in 0..rng.below(3) { sketch.add_loop(rng.between(2, 9)) }
+  if rng.chance(0.5) {
+    fill(edit sketch, edit rng, max_fields)
+  } else {
+    length = max_fields - sketch.game().map.field_count
+    sketch.add_corridor(0, if rng.chance(0.5) { some(0) } else { none }, length)
+  }
+
+  expect_best_in_games(sketch.game(), 2, edit rng)
+}
