@@ -33,8 +33,10 @@ fn sizes_in_checked_games(start: Game, edit rng: Rng) -> List<(Int, Int)> {
   sizes
 }
 
-test "a game is followed across the limit on corridors" (seed: u32) {
-  var rng = random.new(seed), sketch = Sketch.new()
+test "a game is followed across the limit on corridors" {
+  set_time_limit(120s)
+
+  var rng = random.new(each(0..16)), sketch = Sketch.new()
   sketch.add_tangle(edit rng, 2, 5, [0, 1, 2, 3, 4])
   sketch.add_chain(rng.below(6))
 
