@@ -3,12 +3,25 @@
 // processor's cache, and a full bucket forgets its smallest position.
 import ../solver/memo { Bounds }
 import ./board { Key }
+import ./pool { Pool, max_fields, pool_bits }
 
 const ways = 4
 const bucket_bytes = 16 * ways
 
 // An item of `rest` has the pool, then the high bound, and then the low one.
 data Bucket { pieces: [u64; ways] = [0; ways], rest: [u64; ways] = [finished; ways] }
+
+spec fn Bucket.key_at(self, way: Int) -> Key {
+  require 0 <= way < ways
+
+  Key { pieces: @pieces[way], pool: Pool { bits: @rest[way] >> pool_at } }
+}
+
+spec fn has_only(bucket: Bucket, history: [Told]) -> Bool {
+  every way in 0..ways {
+    are_own(bucket.key_at(way), unpacked(bucket.rest[way]), history)
+  }
+}
 
 const bound_bits = 9
 const bound_mask = u64((1 << bound_bits) - 1)
@@ -20,6 +33,9 @@ pub const unbounded = bias - 1
 
 type Bound = Int where -unbounded <= it <= unbounded
 
+// An entry has room for any pool, and for any gain of a position that has one.
+claim pool_at + pool_bits <= 64 and max_fields < unbounded
+
 // An unused entry says that the empty position has a gain of 0, which is true.
 const finished = u64((bias << bound_bits) + bias)
 const unknown = u64((bias + unbounded) << bound_bits)
@@ -28,16 +44,39 @@ const unknown = u64((bias + unbounded) << bound_bits)
 const least_buckets = 15
 
 // The table doubles once it has been given `room` more keys.
-pub type Table { buckets: List<Bucket>, room: Int, max_bytes: Size }
+pub type Table { buckets: List<Bucket>, room: Int, max_bytes: Size, told: ProofOnly<List<Told>> }
+  claim every bucket in @buckets { has_only(bucket, @told) }
+
+// A bound that the table has been given since it was last cleared.
+pub data Told { key: Key, bound: Int, is_low: Bool }
+
+pub spec fn Table.history(self) -> [Told] { @told }
+
+// Returns whether each of a key's bounds was given for that same key, or else says nothing.
+pub spec fn are_own(key: Key, bounds: Bounds, history: [Told]) -> Bool {
+  is_own(Told { key, bound: bounds.low, is_low: true }, history)
+    and is_own(Told { key, bound: bounds.high, is_low: false }, history)
+}
+
+spec fn is_own(told: Told, history: [Told]) -> Bool {
+  history.has(told)
+    or told.bound == (if told.is_low { -bias } else { unbounded })
+    or (told.key == Key {} and told.bound == 0)
+}
 
 pub fn Table.new(max_bytes: Size) -> Table {
-  var table = Table { buckets: [], room: 0, max_bytes }
+  claim result.history().is_empty()
+
+  var table = Table { buckets: [], room: 0, max_bytes, told: proof_only([]) }
   table.clear()
   table
 }
 
 // It starts small again, so that a short search has little to clear, and stays in the cache.
 pub fn Table.clear(edit self) {
+  claim @history().is_empty()
+
+  @told = proof_only([])
   @buckets.clear()
   @buckets.grow_to(least_buckets, Bucket {})
   @room = room_in(@buckets.size)
@@ -58,33 +97,70 @@ pub inline fn Table.prefetch(self, key: Key) {
 }
 
 pub inline fn Table.find(self, key: Key) -> Bounds {
+  claim are_own(key, result, @history())
+
   bucket = @buckets[@place_of(key.pieces, key.pool.bits)]
   found = bucket.ways_with(key)
 
   // This is read either way, since a branch here would be mispredicted half of the time.
   stored = bucket.rest[found.trailing_zeros() % ways]
-  rest = if found != 0 { stored } else { unknown }
+  unpacked(if found != 0 { stored } else { unknown })
+}
+
+inline fn unpacked(rest: u64) -> Bounds {
   Bounds { low: Int(rest & bound_mask) - bias, high: Int((rest >> bound_bits) & bound_mask) - bias }
 }
 
 // Replaces one of a key's bounds, and keeps the other.
 pub inline fn Table.tighten(edit self, key: Key, bound: Bound, is_low: Bool) {
+  claim @history() == (old self).history() + [Told { key, bound, is_low }]
+  claim bound == if is_low { @find(key).low } else { @find(key).high }
+
   if @room == 0 { @grow() }
   edit bucket = @buckets[@place_of(key.pieces, key.pool.bits)]
+  spec before = bucket
   found = bucket.ways_with(key)
   @room -= Int(found == 0)
 
   smallest = bucket.smallest()
   way = if found != 0 { found.trailing_zeros() % ways } else { smallest }
   (stored, fresh) = (bucket.rest[way], (key.pool.bits << pool_at) | unknown)
-  rest = if found != 0 { stored } else { fresh }
-  at = if is_low { 0 } else { bound_bits }
   bucket.pieces[way] = key.pieces
-  bucket.rest[way] = (rest & ~(bound_mask << at)) | (u64(bound + bias) << at)
+  bucket.rest[way] = with_bound(if found != 0 { stored } else { fresh }, bound, is_low)
+  proof {
+    told = Told { key, bound, is_low }
+    prove has_only(before, @told)
+    prove bucket.key_at(way) == key
+    prove are_own(key, unpacked(if found != 0 { stored } else { fresh }), @told)
+    prove are_own(key, unpacked(bucket.rest[way]), @told + [told])
+    prove every other in 0..ways { other >= way or bucket.key_at(other) != key }
+    prove has_only(bucket, @told + [told])
+    prove every other: Bucket {
+      if has_only(other, @told) { has_only(other, @told + [told]) }
+    }
+  }
+
+  @told = proof_only(@told + [Told { key, bound, is_low }])
+}
+
+inline fn with_bound(rest: u64, bound: Bound, is_low: Bool) -> u64 {
+  claim result >> pool_at == rest >> pool_at by bits
+  claim unpacked(result).low == if is_low { bound } else { unpacked(rest).low } by bits
+  claim unpacked(result).high == if is_low { unpacked(rest).high } else { bound } by bits
+
+  at = if is_low { 0 } else { bound_bits }
+  (rest & ~(bound_mask << at)) | (u64(bound + bias) << at)
 }
 
 // Returns a bit for each entry that has the key.
 inline fn Bucket.ways_with(self, key: Key) -> u32 {
+  claim (result == 0) == every way in 0..ways { @key_at(way) != key }
+  claim if result != 0 {
+    result.trailing_zeros() < ways
+      and @key_at(result.trailing_zeros()) == key
+      and every way in 0..result.trailing_zeros() { @key_at(way) != key }
+  }
+
   var found: u32 = 0
   for way in 0..ways {
     differences = (@pieces[way] ^ key.pieces) | ((@rest[way] >> pool_at) ^ key.pool.bits)
@@ -109,6 +185,8 @@ inline fn Table.place_of(self, pieces: u64, pool: u64) -> Int {
 
 // An entry's place is its hash's share of the table, so it moves to twice as far, or one more.
 simd fn Table.grow(edit self) {
+  claim @history() == (old self).history()
+
   size = @buckets.size
   @room = room_in(2 * size)
   if 2 * size * bucket_bytes > @max_bytes { return }
@@ -120,10 +198,14 @@ simd fn Table.grow(edit self) {
 
   @buckets.grow_to(2 * size, Bucket {})
   for place in reverse 0..size {
+    invariant every bucket in @buckets { has_only(bucket, @told) }
+
     Bucket { pieces, rest } = copy @buckets[place]
     @buckets[2 * place] = Bucket {}
     @buckets[2 * place + 1] = Bucket {}
     for way in 0..ways {
+      invariant every bucket in @buckets { has_only(bucket, @told) }
+
       edit half = @buckets[2 * place + @place_of(pieces[way], rest[way] >> pool_at) % 2]
       half.pieces[way] = pieces[way]
       half.rest[way] = rest[way]
