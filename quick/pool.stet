@@ -4,7 +4,10 @@
 //   other.
 // - Two chains of at least four are worth one that's four shorter than both together. Declining the
 //   first would cost just those four. The same goes for loops of at least eight.
+part proofs/pool
+
 import ../solver/corridor { Corridor, Offer, no_end, outside, pack }
+import ./parts { Parts }
 
 // The most fields that a pool, or a position that has one, may have. Each part below is wide enough
 // for that many.
@@ -21,9 +24,55 @@ const long_chain_at = 9
 const loops_at = [17, 23, 28, 33]
 const long_loop_at = 38
 
+pub spec fn Pool.parts(self) -> Parts {
+  Parts {
+    ones: Int(@bits & 1),
+    twos: Int((@bits >> 1) & 1),
+    triangles: Int((@bits >> 2) & 1),
+    threes: Int((@bits >> 3) & 63),
+    long_chain: Int((@bits >> 9) & 255),
+    fours: Int((@bits >> 17) & 63),
+    fives: Int((@bits >> 23) & 31),
+    sixes: Int((@bits >> 28) & 31),
+    sevens: Int((@bits >> 33) & 31),
+    long_loop: Int(@bits >> 38),
+  }
+}
+
+// No part overflows as long as there are no more than max_fields, in chains and loops of any
+// length.
+pub proof fn there_is_room(pool: Pool, length: Int) {
+  require length >= 1, pool.parts().fields() + length <= max_fields
+  claim pool.with_chain(length) returns _ and pool.with_loop(length) returns _
+  claim pool.with_chain(length).parts().fields() <= pool.parts().fields() + length
+  claim pool.with_loop(length).parts().fields() <= pool.parts().fields() + length
+
+  room_for_a_chain(pool, length)
+  room_for_a_loop(pool, length)
+}
+
 pub inline fn Pool.with_chain(self, length: Int) -> Pool {
+  claim result.parts() == @parts().with_chain(length)
+
   step = chain_steps[length]
-  Pool { bits: (@bits ^ step.flipped) + step.added[Int(@long_chain() > 0)] }
+  proof what_a_step_does(self, length)
+  plus(@bits ^ step.flipped, step.added[Int(@long_chain() > 0)])
+}
+
+// The lowest bit of each part that another could carry into, and the bit above the last.
+const part_starts = u64(1 << long_chain_at)
+  | loops_at.sum(at => u64(1) << at)
+  | (1 << long_loop_at)
+  | (1 << pool_bits)
+
+inline fn plus(bits: u64, added: u64) -> Pool {
+  claim if added % 8 == 0 {
+    result.parts() == Pool { bits }.parts().plus(Pool { bits: added }.parts())
+  } by bits
+
+  sum = bits + added
+  if (sum ^ bits ^ added) & part_starts != 0 { panic("a pool has more than max_fields") }
+  Pool { bits: sum }
 }
 
 // What a chain of each length does to a pool. What it adds depends on whether there's a long chain.
@@ -37,18 +86,27 @@ const chain_steps: List<Step> = List.filled_by(max_fields + 1, length => match l
 })
 
 pub inline fn Pool.with_loop(self, length: Int) -> Pool {
+  claim result.parts() == @parts().with_loop(length)
+
   if length < 4 { return Pool { bits: @bits ^ (u64(1) << (length - 1)) } }
-  if length < 8 {
-    return Pool { bits: @bits + (u64(1) << loops_at[length - 4]) }
-  }
+  if length < 8 { return plus(@bits, u64(1) << loops_at[length - 4]) }
 
   added = if @long_loop() > 0 { length - 8 } else { length }
-  Pool { bits: @bits + (u64(added) << long_loop_at) }
+  plus(@bits, u64(added) << long_loop_at)
 }
 
 // Each of these three opens the shortest of one kind, which is the only one worth trying, as
 // chains.stet explains. It returns the offer and what's left.
 pub inline fn Pool.open_short(self) -> (Offer, Pool)? {
+  spec parts = @parts()
+
+  claim (result is none) == (parts.ones + parts.twos + parts.triangles == 0)
+  claim if result is some((offer, left)) {
+    offer.decline_cost == 0
+      and offer.fields == (if parts.ones > 0 { 1 } else if parts.twos > 0 { 2 } else { 3 })
+      and left.parts() == parts.with_loop(offer.fields)
+  }
+
   if @bits % (1 << threes_at) == 0 { return none }
   (
     Offer { fields: @bits.trailing_zeros() + 1, decline_cost: 0 },
@@ -57,6 +115,20 @@ pub inline fn Pool.open_short(self) -> (Offer, Pool)? {
 }
 
 pub inline fn Pool.open_chain(self) -> (Offer, Pool)? {
+  spec parts = @parts()
+
+  claim (result is none) == (parts.threes + parts.long_chain == 0)
+  claim if result is some((offer, left)) {
+    offer.decline_cost == 2
+      and offer.fields == (if parts.threes > 0 { 3 } else { parts.long_chain })
+      and left.parts()
+        == if parts.threes > 0 {
+          Parts { ..parts, threes: parts.threes - 1 }
+        } else {
+          Parts { ..parts, long_chain: 0 }
+        }
+  }
+
   if (@bits % (1 << long_chain_at)) >> threes_at != 0 {
     return (Offer { fields: 3, decline_cost: 2 }, Pool { bits: @bits - (1 << threes_at) })
   }
@@ -67,6 +139,14 @@ pub inline fn Pool.open_chain(self) -> (Offer, Pool)? {
 }
 
 pub inline fn Pool.open_loop(self) -> (Offer, Pool)? {
+  claim match @parts().without_shortest_loop() {
+    some((length, parts)) => result is some((offer, left))
+      and offer.fields == length
+      and offer.decline_cost == 4
+      and left.parts() == parts
+    none => result is none
+  }
+
   loops = @bits >> loops_at[0]
   if loops == 0 { return none }
 

@@ -1,0 +1,74 @@
+// Why adding to one of a pool's parts leaves the others alone.
+part of pool
+
+proof fn what_a_step_does(pool: Pool, length: Int) {
+  spec step = chain_steps[length]
+  spec added = step.added[Int(pool.long_chain() > 0)]
+
+  require 0 <= length <= max_fields
+
+  claim added % 8 == 0
+  claim Pool { bits: pool.bits ^ step.flipped }.parts().plus(Pool { bits: added }.parts())
+    == pool.parts().with_chain(length)
+
+  prove step.flipped == if length < 3 { length } else { 0 }
+  prove step.added[0] == if length < 3 { 0 } else if length == 3 { 8 } else { 512 * length }
+  prove step.added[1] == if length < 3 { 0 } else if length == 3 { 8 } else { 512 * (length - 4) }
+  prove pool.long_chain() == pool.parts().long_chain
+  flipping(pool.bits, step.flipped)
+  if length >= 4 {
+    a_long_chain(if pool.long_chain() > 0 { length - 4 } else { length })
+  }
+
+  cases length == 0, length == 1, length == 2, length == 3
+}
+
+proof fn flipping(bits: u64, flipped: u64) {
+  spec parts = Pool { bits }.parts()
+
+  require flipped < 3
+
+  claim Pool { bits: bits ^ flipped }.parts() == Parts {
+    ..parts,
+    ones: if flipped == 1 { 1 - parts.ones } else { parts.ones },
+    twos: if flipped == 2 { 1 - parts.twos } else { parts.twos },
+  } by bits
+}
+
+proof fn a_long_chain(length: Int) {
+  require 0 <= length <= max_fields
+  claim Pool { bits: u64(512 * length) }.parts()
+    == Parts { ..Pool {}.parts(), long_chain: length } by bits
+}
+
+proof fn nothing_carries(bits: u64, added: u64) {
+  spec sum = Pool { bits }.parts().plus(Pool { bits: added }.parts())
+
+  require added % 8 == 0, sum.threes < 64, sum.long_chain < 256, sum.long_loop < 256
+  require sum.fours < 64, sum.fives < 32, sum.sixes < 32, sum.sevens < 32
+
+  claim bits + added < 1 << pool_bits
+    and (u64(bits + added) ^ bits ^ added) & part_starts == 0 by bits
+}
+
+proof fn room_for_a_chain(pool: Pool, length: Int) {
+  require length >= 1, pool.parts().fields() + length <= max_fields
+  claim pool.with_chain(length) returns _
+
+  step = chain_steps[length]
+  what_a_step_does(pool, length)
+  nothing_carries(pool.bits ^ step.flipped, step.added[Int(pool.long_chain() > 0)])
+}
+
+proof fn room_for_a_loop(pool: Pool, length: Int) {
+  require length >= 1, pool.parts().fields() + length <= max_fields
+  claim pool.with_loop(length) returns _
+
+  if 4 <= length < 8 { nothing_carries(pool.bits, u64(1) << loops_at[length - 4]) }
+  if length >= 8 {
+    nothing_carries(
+      pool.bits,
+      u64(if pool.long_loop() > 0 { length - 8 } else { length }) << long_loop_at,
+    )
+  }
+}
