@@ -35,7 +35,18 @@ fn Board.expect_plain_moves(edit self, at: Position, corridors: [Corridor], edit
     (offer, size) = open(corridors, index, edit out)
     expect @offer(at, slot) == offer
 
+    // A loop can only form from a ring or from corridors with the same ends, and so can a chain
+    // through both ends.
+    others = at.live ^ only(slot)
+    (at_near, at_far) = (@at_end(near, others), @at_end(far, others))
+    is_plain = at_near & at_far == 0 and (at_near | at_far) & at.rings == 0
+    key = if near == far { none } else { some(@key_after(at, slot)) }
+
     next = @open(at, slot)
+    if key is some(foreseen) {
+      expect foreseen == next.key or (not is_plain and foreseen.pieces != next.key.pieces)
+    }
+
     @expect_holds(next, out[..size])
     if followed == slot { @expect_plain_moves(next, out[..size], edit rng) }
     @undo(slot)

@@ -2,6 +2,7 @@ import random { Rng }
 import ../rules/game { Game }
 import ../solver/reduce { reduce }
 import ../solver/search { Search }
+import ../tests/oracle { Oracle }
 import ../tests/reference { take_all }
 import ../tests/samples { Sketch, random_tangle }
 
@@ -35,6 +36,47 @@ test "it agrees with the general search when it looks up small positions by shap
   for _ in 0..1000 { quick.searcher.shapes.note(was_hit: true) }
   game = random_tangle(edit rng, 12)
   quick.expect_general_answers(game, edit rng)
+}
+
+// The gain only takes a few targets, so it could hide a bound that's wrong for another.
+fn Quick.expect_true_bounds(edit self, game: Game, gain: Int, edit rng: Rng) {
+  reduced = reduce(Sheet.new(game))
+  fields = game.map.field_count - game.scores.first - game.scores.second
+  root = @load(Sheet.new(game), reduced, fields) else panic("it should fit")
+  var budget = Budget.new(), targets = [-6, -4, -2, 0, 0, 2, 2, 4, 6].map(step => step - gain)
+  rng.shuffle(edit targets)
+  for target in targets {
+    question = Question {
+      offer: Offer { fields: 0, decline_cost: 0 },
+      next: root.position(),
+      target,
+    }
+
+    bound = @ask(edit budget, question)
+    expect if bound >= target { -gain >= bound } else { -gain <= bound }
+  }
+}
+
+test "each bound is true, whether it's worked out or found by its pieces or its shape" (
+  seed: u32,
+  uses_shapes: Bool,
+) {
+  var rng = random.new(seed), quick = Quick.new(1 << 30)
+  start = random_tangle(edit rng, 9)
+  var oracle = Oracle.new(start)
+
+  // A new game clears the table but not the shapes, so the later ones find what the first stored.
+  for _ in 0..3 {
+    var game = copy start
+    _ = take_all(edit game)
+    quick.origin = Origin.empty()
+    while rng.choice(game.open_fences()) is some(fence) {
+      for _ in 0..1000 { quick.searcher.shapes.note(was_hit: uses_shapes) }
+      quick.expect_true_bounds(game, oracle.gain(game), edit rng)
+      game.draw(fence)
+      _ = take_all(edit game)
+    }
+  }
 }
 
 test "the shortest of three corridors between two junctions isn't always the best" {

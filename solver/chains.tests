@@ -25,6 +25,14 @@ test "keeping control of long chains costs four fields for each but the last" {
   expect gain_of(List.filled(1000, chain(7))) == -(7000 - 4 * 999)
 }
 
+test "loading counts each position of the table, so that a limit can refuse it" {
+  (short, long, loops) = (each(0..3), each(0..3), each(0..3))
+  corridors =
+    List.filled(short, chain(2)) + List.filled(long, chain(3)) + List.filled(loops, ring(4))
+  var chains = Chains.new()
+  expect chains.load(corridors) == (short + 1) * (long + 1) * (loops + 1)
+}
+
 type Part = chain(Short) | ring(Short)
 type Short = Int where 1 <= it <= 6
 

@@ -84,6 +84,16 @@ test "calls that give up on an endgame carry on from each other" {
   expect any _ in 0..20 { advice_within(edit solver, game, limit) == advice }
 }
 
+test "a limit that's just enough gets the advice, and one less doesn't" {
+  var rng = random.new(each(0..4)), unlimited = Solver.new()
+  game = endgame(edit rng, is_large: each(false, true))
+  advice = unlimited.solve(game)
+  needed = Size(unlimited.positions_searched())
+  var enough = Solver.new(), too_few = Solver.new()
+  expect advice_within(edit enough, game, needed) == advice
+  expect advice_within(edit too_few, game, needed - 1) is none
+}
+
 test "a limit doesn't outlast its call" {
   var rng = random.new(1), solver = Solver.new()
   game = endgame(edit rng, is_large: each(false, true))
