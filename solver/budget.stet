@@ -8,9 +8,14 @@ pub GaveUp is Shown {
 }
 
 // `limit` is the most that `searched` may reach.
-pub type Budget { pub readonly searched: Int, limit: Int }
+pub type Budget { pub readonly searched: Int, pub readonly limit: Int }
+  claim @searched <= @limit
 
-pub fn Budget.new(limit: Int = Int.max_value()) -> Budget { Budget { searched: 0, limit } }
+pub fn Budget.new(limit: Int = Int.max_value()) -> Budget {
+  require limit >= 0
+
+  Budget { searched: 0, limit }
+}
 
 pub fn Budget.allow(edit self, max_positions: Size?) {
   @limit = if max_positions is some(count) { @searched + count } else { Int.max_value() }

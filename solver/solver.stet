@@ -79,6 +79,10 @@ pub fn Solver.solve(edit self, game: Game, max_positions: Size? = none) -> Advic
     }
   }
 
+  claim if max_positions is some(limit) {
+    @positions_searched() <= (old self).positions_searched() + limit
+  }
+
   // The search only has to be right about what's left once everything is taken.
   claim if succeeds {
     any Solver.gain_of returned later {
