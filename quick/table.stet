@@ -134,10 +134,6 @@ pub inline fn Table.tighten(edit self, key: Key, bound: Bound, is_low: Bool) {
     prove are_own(key, unpacked(if found != 0 { stored } else { fresh }), @told)
     prove are_own(key, unpacked(bucket.rest[way]), @told + [told])
     prove every other in 0..ways { other >= way or bucket.key_at(other) != key }
-    prove has_only(bucket, @told + [told])
-    prove every other: Bucket {
-      if has_only(other, @told) { has_only(other, @told + [told]) }
-    }
   }
 
   @told = proof_only(@told + [Told { key, bound, is_low }])
@@ -204,8 +200,6 @@ simd fn Table.grow(edit self) {
     @buckets[2 * place] = Bucket {}
     @buckets[2 * place + 1] = Bucket {}
     for way in 0..ways {
-      invariant every bucket in @buckets { has_only(bucket, @told) }
-
       edit half = @buckets[2 * place + @place_of(pieces[way], rest[way] >> pool_at) % 2]
       half.pieces[way] = pieces[way]
       half.rest[way] = rest[way]

@@ -131,10 +131,6 @@ pub fn Game.replay(take map: FieldMap, moves: [Int]) -> Game fails MoveError {
     invariant identical(game.layout(), Layout.blank(old map).after(moves[..at]))
     invariant game.scores.first == standing.first and game.scores.second == standing.second
     invariant game.turn == standing.turn
-    invariant are_distinct_fences(moves[..at], old map.fences.size)
-    invariant every fence in 0..old map.fences.size {
-      game.is_open(fence) == not moves[..at].has(fence)
-    }
 
     game.draw(move)
   }

@@ -172,19 +172,12 @@ pub proof fn closes_at_sides(layout: Layout, fence: Int) {
 pub proof fn same_fences(a: Layout, b: Layout) {
   require identical(a.map, b.map), every fence: Int { a.is_open(fence) == b.is_open(fence) }
   claim identical(a, b)
-
-  prove every fence, is_open in a.open {
-    is_open == a.is_open(fence) and b.open[fence] == b.is_open(fence)
-  }
-
-  prove a.open == b.open
 }
 
 pub proof fn over_when_all_closed(layout: Layout) {
   claim layout.closed_count() <= layout.outside()
   claim layout.is_over() == (layout.closed_count() == layout.outside())
 
-  unfold layout.closed_count()
   prove every fence in 0..layout.open.size {
     if layout.is_open(fence) { layout.closed_count() < layout.outside() }
   } by {

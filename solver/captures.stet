@@ -3,7 +3,7 @@
 part proofs/captures
 
 import ../rules/game { Game }
-import ../rules/layout { Layout, same_fences }
+import ../rules/layout { Layout }
 import ../theory/declining {
   can_decline_with, cannot_decline, cost_of, is_cheapest, is_gift, is_inner, only_pairs_are_left,
 }
@@ -64,7 +64,11 @@ pub fn take_all(edit sheet: Sheet, spared: [Int] = []) -> Run {
       spec (earlier, run_before) = (sheet.layout(), run)
       run.moves.push(fence)
       sheet.draw(fence, edit run.fields)
-      proof one_more_capture(before, run_before, earlier, fence, run)
+      proof {
+        one_more_capture(before, run_before, earlier, fence, run)
+        others_stay_alone(earlier, fence, spared)
+      }
+
       field = sheet.across(fence, field)
     }
   }
@@ -113,7 +117,6 @@ pub fn refusal(game: Game, rest: Sheet, taken: Run) -> Refusal? {
     }
 
     fields = 2 * (Int(rest.open_count(first) == 0) + Int(rest.open_count(second) == 0))
-    prove fields == cost_of(start, fence)
     if fields < (best?.fields else Int.max_value()) { best = Refusal { fence, fields } }
   }
 
@@ -171,13 +174,10 @@ inline fn put_back(edit sheet: Sheet, taken: Run) {
 
   proof captures_are_distinct(start, taken.moves)
   for at, fence in taken.moves {
-    invariant identical(sheet.start(), start)
     invariant every other: Int {
       sheet.layout().is_open(other) == (start.is_open(other) and not taken.moves[at..].has(other))
     }
 
     sheet.rub_out(fence)
   }
-
-  proof same_fences(sheet.layout(), start)
 }

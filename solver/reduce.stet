@@ -3,7 +3,7 @@ import ../rules/layout { Layout }
 import ../theory/corridors {
   is_corridor, leads_from, one_more_step, the_middle_is_best, walks_join,
 }
-import ../theory/minimax { a_best_move, gain, gain_of_move, no_move_does_better }
+import ../theory/minimax { a_best_move, gain, gain_of_move }
 import ../theory/taking { is_settled }
 import ./corridor { Corridor, End, first_junction, no_end, outside, pack }
 import ./sheet { Sheet }
@@ -115,7 +115,6 @@ fn find_paths(sheet: Sheet) -> (List<Path>, List<Int>) {
   trail.reserve(sheet.fences.size)
   for at, fence in sheet.fences {
     invariant are_open(sheet, trail) and is_left.size == sheet.is_open.size
-    invariant every other, is_open in sheet.is_open { is_open or not is_left[other] }
     invariant every path in paths { 0 <= path.range.0 < path.range.1 <= trail.size }
     invariant every other in sheet.fences[..at] { not is_left[other] }
     invariant if is_settled(layout) and a_best_move(layout) is some(best) and not is_left[best] {
@@ -124,11 +123,9 @@ fn find_paths(sheet: Sheet) -> (List<Path>, List<Int>) {
 
     if not is_left[fence] { continue }
 
-    spec (was_left, trail_before) = (is_left, trail)
+    spec was_left = is_left
     path = trace_path(sheet, fence, edit trail)
-    prove every other in paths { middle_of(other, trail) == middle_of(other, trail_before) }
     for done, crossed in trail[path.range.0..] {
-      invariant is_left.size == was_left.size
       invariant every other, is_still_left in is_left {
         is_still_left == (was_left[other] and not trail[path.range.0..][..done].has(other))
       }

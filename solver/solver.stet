@@ -3,8 +3,8 @@ import ../quick/quick { Quick, Root }
 import ../rules/game { Game }
 import ../rules/layout { Layout, over_when_all_closed }
 import ../theory/declining { a_side_ends_closed }
-import ../theory/offers { gain_by_taking, take_all_or_decline, take_all_unless_declining }
 import ../theory/minimax
+import ../theory/offers { gain_by_taking, take_all_or_decline, take_all_unless_declining }
 import ../theory/taking { a_settled_part_has_no_capture, after_taking_all }
 import ./answers { Answers }
 import ./budget { GaveUp }
@@ -101,6 +101,8 @@ pub fn Solver.solve(edit self, game: Game, max_positions: Size? = none) -> Advic
   lead = game.scores.of(game.turn) - game.scores.of(game.turn.opponent())
   greedy_margin = lead + taken.fields.size + later
   cheapest = refusal(game, sheet, taken)
+
+  // No other plan can do better than these two.
   proof if cheapest is some(left) {
     take_all_or_decline(start, left.fence)
   } else {

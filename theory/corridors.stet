@@ -1,16 +1,14 @@
 // When there's nothing to take, it's enough to try one fence of each corridor: the middle one.
 import ../rules/layout { Layout, same_fences }
 import ./declining {
-  a_lone_chain_costs_two, a_side_ends_closed, across, can_decline_with, cost_of, costs_at_least,
-  ends_closed, is_cheapest,
+  a_lone_chain_costs_two, a_side_ends_closed, across, can_decline_with, cost_of, ends_closed,
+  is_cheapest,
 }
 import ./offers {
   a_capture_adds_no_plan, gain_by_declining, no_other_plan, take_all_or_decline, taking_is_possible,
 }
 import ./minimax { gain, gain_of_move }
-import ./taking {
-  a_part_has_fewer, a_settled_part_has_no_capture, after_taking_all, exit_of, is_settled, same_rest,
-}
+import ./taking { a_part_has_fewer, after_taking_all, exit_of, is_settled }
 
 // Returns whether these are the only two open fences of some field.
 pub spec fn are_linked(layout: Layout, a: Int, b: Int) -> Bool {
@@ -59,11 +57,6 @@ pub proof fn one_more_step(layout: Layout, into: Int, fences: [Int], end: Int, n
   require leads_from(layout, into, fences, end), layout.open_count(end) == 2
   require layout.is_exit(next, end), fences.last() != next
   claim leads_from(layout, into, fences + [next], across(layout, next, end))
-
-  last = fences[fences.size - 1]
-  prove layout.is_exit(last, end) and are_linked(layout, last, next)
-  prove fences.size == 1 or is_midway(layout, last)
-  prove is_walk(layout, fences + [next])
 }
 
 // Two walks that set out from one fence make a longer one.
@@ -71,19 +64,6 @@ pub proof fn walks_join(layout: Layout, back: [Int], on: [Int]) {
   require is_walk(layout, back), is_walk(layout, on), back.size > 0, on.first() == back[0]
   require back.size == 1 or on.size == 1 or is_midway(layout, back[0])
   claim is_walk(layout, back.reversed() + on[1..])
-
-  all = back.reversed() + on[1..]
-  prove every at, fence in all {
-    fence == if at < back.size { back[back.size - 1 - at] } else { on[at - back.size + 1] }
-  }
-
-  prove every at in 1..all.size { are_linked(layout, all[at - 1], all[at]) } by {
-    if at < back.size {
-      prove are_linked(layout, back[back.size - at - 1], back[back.size - at])
-    } else {
-      prove are_linked(layout, on[at - back.size], on[at - back.size + 1])
-    }
-  }
 }
 
 pub proof fn the_middle_is_best(layout: Layout, fences: [Int], at: Int) {
@@ -141,8 +121,6 @@ proof fn same_offer(layout: Layout, a: Int, shared: Int, b: Int) {
   a_capture_adds_no_plan(layout.draw(a), b)
   a_capture_adds_no_plan(layout.draw(b), a)
   same_fences(layout.draw(a).draw(b), layout.draw(b).draw(a))
-  unfold layout.closes(a)
-  unfold layout.closes(b)
 }
 
 spec fn can_decline_for(layout: Layout, most: Int) -> Bool {

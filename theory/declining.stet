@@ -1,7 +1,7 @@
 // The ways to decline fields that could be taken, and what the cheapest of them leaves.
 import ../rules/layout { Layout }
 import ./taking {
-  a_part_has_fewer, a_settled_part_is_never_taken, after_taking_all, exit_of, is_part_of,
+  a_capture, a_part_has_fewer, a_settled_part_is_never_taken, after_taking_all, exit_of, is_part_of,
   is_settled, open_total, same_rest,
 }
 
@@ -51,8 +51,7 @@ pub proof fn a_side_ends_closed(start: Layout, fence: Int) {
   decreases open_total(start)
   claim ends_closed(start, start.sides(fence).0) or ends_closed(start, start.sides(fence).1)
 
-  unfold after_taking_all(start)
-  if taking.a_capture(start) is some(first) {
+  if a_capture(start) is some(first) {
     if first == fence {
       a_part_has_fewer(after_taking_all(start), start.draw(fence))
     } else {
@@ -220,6 +219,4 @@ proof fn two_pairs_are_left(start: Layout, at: Layout, fence: Int, left: Int, ri
   same_rest(bare, start)
   same_rest(gift, start)
   prove gift.closes(left) == 2 and gift.closes(right) == 2 and gift.draw(left).closes(right) == 2
-  unfold gift.closes(left)
-  unfold gift.draw(left).closes(right)
 }

@@ -58,7 +58,6 @@ pub proof fn no_move_does_better(layout: Layout, fence: Int) {
   claim gain_of_move(layout, fence) <= gain(layout)
 
   best_so_far(layout, layout.open.size, fence)
-  unfold gain(layout)
 }
 
 proof fn best_so_far(layout: Layout, end: Int, fence: Int) {

@@ -2,8 +2,8 @@
 // are cheapest to decline. So the plain search's gain follows from that of what would be left.
 import ../rules/layout { Layout, same_fences }
 import ./declining {
-  a_side_ends_closed, across, can_decline_with, cannot_decline, cost_of, costs_at_least,
-  ends_closed, is_cheapest, is_inner, only_pairs_are_left,
+  across, can_decline_with, cannot_decline, cost_of, costs_at_least, ends_closed, is_cheapest,
+  is_inner, only_pairs_are_left,
 }
 import ./minimax { a_best_move, gain, gain_of_move, no_move_does_better }
 import ./taking {
@@ -64,11 +64,9 @@ pub proof fn taking_is_possible(layout: Layout) {
   decreases open_total(layout)
   claim gain(layout) >= gain_by_taking(layout)
 
-  unfold after_taking_all(layout)
   if a_capture(layout) is some(fence) {
     taking_is_possible(layout.draw(fence))
     no_move_does_better(layout, fence)
-    unfold layout.closes(fence)
   }
 }
 
@@ -96,12 +94,10 @@ proof fn declining_is_possible(start: Layout, at: Layout, fence: Int, left: Int,
 
     declining_is_possible(start, at.draw(next), fence, left, right)
     no_move_does_better(at, next)
-    unfold at.closes(next)
   } else {
     only_pairs_are_left(start, at, fence, left, right)
     no_other_plan(at.draw(fence), gain_by_taking(at.draw(fence)))
     no_move_does_better(at, fence)
-    unfold at.closes(fence)
   }
 }
 
@@ -116,7 +112,6 @@ pub proof fn no_other_plan(layout: Layout, bound: Int) {
   decreases open_total(layout)
   claim gain(layout) <= bound
 
-  unfold after_taking_all(layout)
   if a_capture(layout) is some(capture) and a_best_move(layout) is some(best) {
     first = if layout.closes(best) > 0 { best } else { capture }
     a_capture_adds_no_plan(layout, first)
@@ -150,7 +145,6 @@ pub proof fn a_capture_adds_no_plan(layout: Layout, capture: Int) {
   rest = after_taking_all(layout)
   if rest.is_open(capture) { a_settled_part_has_no_capture(rest, layout, capture) }
   same_rest(next, layout)
-  unfold layout.closes(capture)
 }
 
 // If a move would still close nothing after a capture, it's better to make the capture first.
@@ -158,8 +152,6 @@ proof fn take_first(layout: Layout, capture: Int, move: Int) {
   require layout.is_open(capture), layout.closes(capture) > 0
   require layout.is_open(move), layout.closes(move) == 0, layout.draw(capture).closes(move) == 0
   claim gain_of_move(layout, move) <= gain_of_move(layout, capture)
-
-  prove layout.draw(move).closes(capture) > 0
 
   no_move_does_better(layout.draw(move), capture)
   no_move_does_better(layout.draw(capture), move)

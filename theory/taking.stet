@@ -1,6 +1,6 @@
 // What's left once every field that can be taken has been. It's the same in whatever order they're
 // taken: the largest part of the layout in which no field has just one open fence.
-import ../rules/layout { Layout, same_fences }
+import ../rules/layout { Layout }
 
 // Returns whether there's no field to take.
 pub spec fn is_settled(layout: Layout) -> Bool {
@@ -62,10 +62,7 @@ pub spec fn after_taking_all(layout: Layout) -> Layout {
 
 pub proof fn a_part_has_fewer(part: Layout, whole: Layout) {
   require is_part_of(part, whole)
-  claim every field: Int { part.open_count(field) <= whole.open_count(field) } by {
-    unfold part.open_count(field)
-    unfold whole.open_count(field)
-  }
+  claim every field: Int { part.open_count(field) <= whole.open_count(field) }
 }
 
 pub proof fn a_settled_part_has_no_capture(part: Layout, whole: Layout, fence: Int) {
@@ -74,7 +71,6 @@ pub proof fn a_settled_part_has_no_capture(part: Layout, whole: Layout, fence: I
 
   a_part_has_fewer(part, whole)
   prove part.is_exit(fence, part.sides(fence).0)
-  prove part.sides(fence).1 == part.outside() or part.is_exit(fence, part.sides(fence).1)
 }
 
 pub proof fn a_settled_part_is_never_taken(part: Layout, whole: Layout) {
@@ -82,7 +78,6 @@ pub proof fn a_settled_part_is_never_taken(part: Layout, whole: Layout) {
   decreases open_total(whole)
   claim is_part_of(part, after_taking_all(whole))
 
-  unfold after_taking_all(whole)
   if a_capture(whole) is some(fence) {
     if part.is_open(fence) { a_settled_part_has_no_capture(part, whole, fence) }
     a_settled_part_is_never_taken(part, whole.draw(fence))
@@ -97,8 +92,6 @@ pub proof fn same_rest(part: Layout, whole: Layout) {
 
   a_settled_part_is_never_taken(after_taking_all(whole), part)
   a_settled_part_is_never_taken(after_taking_all(part), whole)
-  same_fences(after_taking_all(part), after_taking_all(whole))
-  unfold after_taking_all(part)
 }
 
 pub proof fn captures_leave_the_rest(start: Layout, moves: [Int]) {

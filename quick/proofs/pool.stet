@@ -14,13 +14,7 @@ proof fn what_a_step_does(pool: Pool, length: Int) {
   prove step.flipped == if length < 3 { length } else { 0 }
   prove step.added[0] == if length < 3 { 0 } else if length == 3 { 8 } else { 512 * length }
   prove step.added[1] == if length < 3 { 0 } else if length == 3 { 8 } else { 512 * (length - 4) }
-  prove pool.long_chain() == pool.parts().long_chain
   flipping(pool.bits, step.flipped)
-  if length >= 4 {
-    a_long_chain(if pool.long_chain() > 0 { length - 4 } else { length })
-  }
-
-  cases length == 0, length == 1, length == 2, length == 3
 }
 
 proof fn flipping(bits: u64, flipped: u64) {
@@ -33,12 +27,6 @@ proof fn flipping(bits: u64, flipped: u64) {
     ones: if flipped == 1 { 1 - parts.ones } else { parts.ones },
     twos: if flipped == 2 { 1 - parts.twos } else { parts.twos },
   } by bits
-}
-
-proof fn a_long_chain(length: Int) {
-  require 0 <= length <= max_fields
-  claim Pool { bits: u64(512 * length) }.parts()
-    == Parts { ..Pool {}.parts(), long_chain: length } by bits
 }
 
 proof fn nothing_carries(bits: u64, added: u64) {

@@ -19,3 +19,12 @@ proof fn captures_are_distinct(start: Layout, moves: [Int]) {
 
   if moves.size > 0 { captures_are_distinct(start, moves[..moves.size - 1]) }
 }
+
+proof fn others_stay_alone(layout: Layout, fence: Int, spared: [Int]) {
+  require layout.is_open(fence)
+  claim every field: Int {
+    if is_left_alone(layout, field, spared) and not layout.leads_to(fence, field) {
+      is_left_alone(layout.draw(fence), field, spared)
+    }
+  }
+}
