@@ -23,8 +23,10 @@
   gives nothing away if a move that gives nothing is as good.
 - If taking everything and declining give the same margin, it takes everything.
 - A sacrifice is reported all through the turn that ends with it, and not only on its last move.
-- After a call gives up, the next call about that game carries on from what it finished. If another
-  game is searched in between, only the large positions and the finished answers are kept.
+- After a call gives up, the next call about that game carries on from what it finished, as far as
+  `memo_bytes` had room for it. With too little room, calls with the same limit may never get there.
+  If another game is searched in between, only the large positions and the finished answers are
+  kept.
 - `memo_bytes` is shared among the solver's tables, each of which takes about a kilobyte at least.
 - A fence with the same field on both sides counts once toward that field, like an outer fence.
 - A map with no fields is a game that's already over, at 0 to 0.

@@ -91,25 +91,66 @@ An empty 4 by 4 grid is far too slow to wait for. A position that has any juncti
 4,096 corridors fails with `TooTangled`, since the search goes one call deeper for each.
 
 ## What's proved
-On every map:
+These hold on every map, for each call that returns. rules/layout.stet states the rules for the
+proofs, and theory/minimax.stet states the *plain search*, which tries every fence.
+
+**The game**
 - A fence scores each field that it closes, once, for the player who drew it. That player moves
   again if it closed any, whether one or two, and otherwise the turn passes.
 - When no fence is open, the two scores add up to exactly the number of fields.
 - A move is accepted exactly when its fence is open, and draws only that fence. One that's refused
-  changes nothing.
+  changes nothing. `open_fences()` lists just the open ones, in order.
 - A map is accepted exactly when its field count isn't negative, its fences border only its own
   fields, and every field has a fence.
-- A replayed or resumed game has just the given fences drawn.
+- A replay is accepted exactly when its moves are different fences of the map. It has just those
+  drawn, and the scores and the turn that the rules give.
+- A game is resumed exactly when its fences are like that too, and its scores aren't negative and
+  add up to the closed fields. It has just the fences, the scores and the turn that were given.
+
+**The advice,** even if the search were wrong
+- Its moves are one whole legal turn, and `gives_away` is exactly what the opponent can then take.
+- A sacrifice has a positive advantage, and gives away just the two or four fields that it names.
+  Once they're taken, the opponent has to move where taking everything would have left you. With no
+  sacrifice, the moves take everything.
+- A call adds no more than `max_positions` to `positions_searched()`, even if it gives up.
+
+**Reducing chains never changes the margin,** as far as choosing which moves to try
+- When fields can be taken, no plan beats the better of taking them all and declining the fewest. So
+  if the search is right about what's left once they're taken, the margin is the plain search's. A
+  sacrifice is then reported exactly when it does better, with the true advantage, and its moves get
+  that margin.
+- When none can be taken, one of the fences that the solver picks, one for each corridor, is as good
+  as any move.
+- So tests/oracle.stet, a slow solver that does those two things at every move with the package's
+  own code, always finds the plain search's margin.
+
+That's where this proof stops. The solver's two searches work on packed corridors instead, and that
+they find the same margin is only tested.
+
+**The quick search's packing**
+- Adding a chain or a loop to the word that holds them, or opening one, changes only its own part.
+  There's room for any chains and loops of up to 159 fields in all.
+- Its tables give a key only bounds that were stored for that key since they were last cleared, or
+  else nothing. The empty position may also get 0.
+
+## What's checked at run time
+It isn't proved that a search keeps its chains and loops within 159 fields, or its bounds within the
+255 either way that a table holds. If one ever didn't fit its bits, the call would panic.
 
 ## What's only tested
-- **All of the solver's answers,** including that reducing chains never changes the margin. The
-  margin, the moves and the sacrifice are compared with a plain search of every fence, in every
-  position of small random maps, and all through games of 13 fences. The margin is compared through
-  games of 17. In larger games, following the advice has to get the margin that it promised.
-- That the quick search and its shortcuts change no answer. The whole advice is compared with that
-  of the untuned solver in tests/reference.tests, on random maps and in an app's endgames.
-- That the memo's contents and size never change a margin, and that the search stops at its limit.
-- The numbering of grids, the list from `open_fences()`, and which scores `Game.resume` accepts.
+- **The searches' answers,** and so the margin itself, which corridor is opened, and that
+  `solve` returns at all. That includes packing corridors, moving among them, and each shortcut.
 
-Each move that the solver advises is drawn on a scratch copy of the open fences first, so it's
-checked to be open on every call.
+  | Compared with | On |
+  |-|-|
+  | A plain search | Every position of small random maps, and games of up to 17 fences |
+  | The oracle | Games of about a dozen corridors, made to reach each shortcut, or to cross the limits of 64 corridors and 159 fields |
+  | The oracle, in a build (test/endgames.stet) | An app's games, from when 20 corridors are left |
+  | The untuned solver (tests/reference.tests, test/app.sh) | Random maps, and all 31,000 turns of bench/app.stet |
+
+  Beyond about 20 corridors, unless most are alike, only the untuned solver is there to compare with.
+  It uses the package's own general search.
+- That nothing the solver remembers changes the advice, whatever the memo's size, and even if it
+  gives up on one game, searches another and comes back.
+- That the searches count their work, and that the memo stays within its size.
+- The numbering of grids, and which error a refusal gives.
