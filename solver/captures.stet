@@ -5,7 +5,8 @@ part proofs/captures
 import ../rules/game { Game }
 import ../rules/layout { Layout }
 import ../theory/declining {
-  can_decline_with, cannot_decline, cost_of, is_cheapest, is_gift, is_inner, only_pairs_are_left,
+  across, can_decline_with, cannot_decline, cost_of, is_cheapest, is_gift, is_inner,
+  only_pairs_are_left,
 }
 import ../theory/taking { after_taking_all, captures_leave_the_rest, same_rest }
 import ./sheet { Sheet }
@@ -29,6 +30,8 @@ pub spec fn took_all(sheet: Sheet, run: Run) -> Bool {
 
 // Returns whether a field can't be taken, except by a spared fence.
 spec fn is_left_alone(layout: Layout, field: Int, spared: [Int]) -> Bool {
+  opaque
+
   layout.open_count(field) != 1 or any fence in spared { layout.is_exit(fence, field) }
 }
 
@@ -66,7 +69,8 @@ pub fn take_all(edit sheet: Sheet, spared: [Int] = []) -> Run {
       sheet.draw(fence, edit run.fields)
       proof {
         one_more_capture(before, run_before, earlier, fence, run)
-        others_stay_alone(earlier, fence, spared)
+        prove sheet.start().is_open(fence) and sheet.sides[fence] == earlier.sides(fence)
+        others_stay_alone(earlier, fence, field, spared)
       }
 
       field = sheet.across(fence, field)

@@ -20,10 +20,12 @@ proof fn captures_are_distinct(start: Layout, moves: [Int]) {
   if moves.size > 0 { captures_are_distinct(start, moves[..moves.size - 1]) }
 }
 
-proof fn others_stay_alone(layout: Layout, fence: Int, spared: [Int]) {
-  require layout.is_open(fence)
+// Taking a field can only put the one beyond it on offer.
+proof fn others_stay_alone(layout: Layout, fence: Int, taken: Int, spared: [Int]) {
+  require layout.is_exit(fence, taken), layout.open_count(taken) == 1
   claim every field: Int {
-    if is_left_alone(layout, field, spared) and not layout.leads_to(fence, field) {
+    if field != across(layout, fence, taken)
+        and (field == taken or is_left_alone(layout, field, spared)) {
       is_left_alone(layout.draw(fence), field, spared)
     }
   }
