@@ -137,6 +137,7 @@ pub fn decline(edit sheet: Sheet, taken: Run, refusal: Refusal) -> Run {
   claim is_gift(start, sheet.layout(), cost_of(start, refusal.fence))
 
   (first, second) = sheet.sides[refusal.fence]
+  prove (first, second) == start.sides(refusal.fence)
   left = inner_fence(sheet, taken, refusal.fence, first)
   right = inner_fence(sheet, taken, refusal.fence, second)
   put_back(edit sheet, taken)
