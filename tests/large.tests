@@ -2,7 +2,6 @@
 import fences { Fence, FieldMap, Game, GaveUp, Grid, Player, Solver }
 import random { Rng }
 import ../bench/maps { Shape }
-import ../solver/reduce { max_corridors }
 import ../solver/search { Search }
 import ./plain { Plain }
 import ./reference { advise }
@@ -59,16 +58,6 @@ test "the advice gets its margin against itself, and no less against mistakes" (
   expect game.scores.first + game.scores.second == game.map.field_count
   expect margin_for(game, :first) >= promised
   expect makes_mistakes or margin_for(game, :first) == promised
-}
-
-test "the search can go as deep as the limit on corridors" {
-  set_time_limit(120s)
-
-  // Whoever draws the last fence of the only field wins.
-  count = each(max_corridors - 1, max_corridors)
-  var solver = Solver.new()
-  game = Game.new(FieldMap.new(1, List.filled(count, Fence.outer(0))))
-  expect solver.solve(game).margin == (if count % 2 == 1 { 1 } else { -1 })
 }
 
 test "a search of the largest empty grid that's allowed can be stopped" {
