@@ -1,6 +1,8 @@
 // Searches that go thousands of moves deep. test/wasm.sh runs these again on a browser's stack.
-import fences { Fence, FieldMap, Game, Solver }
+import fences { Fence, FieldMap, Game, GaveUp, Solver }
+import random
 import ../solver/reduce { max_corridors }
+import ./samples { Sketch }
 
 test "the search can go as deep as the limit on corridors" {
   set_time_limit(120s)
@@ -10,4 +12,14 @@ test "the search can go as deep as the limit on corridors" {
   var solver = Solver.new()
   game = Game.new(FieldMap.new(1, List.filled(count, Fence.outer(0))))
   expect solver.solve(game).margin == (if count % 2 == 1 { 1 } else { -1 })
+}
+
+// The fewer junctions there are, the more moves are safe, and the deeper the first line goes.
+test "a search of any tangle that's allowed runs until its limit" {
+  set_time_limit(120s)
+
+  var rng = random.new(1), sketch = Sketch.new(), solver = Solver.new()
+  (hub_count, longest) = (each(10, 100, 700), each(0, 1))
+  sketch.add_tangle(edit rng, hub_count, max_corridors, [0, 0, longest])
+  expect solver.solve(sketch.game(), max_positions: max_corridors) fails GaveUp {}
 }
