@@ -88,7 +88,7 @@ search grows exponentially with the corridors at junctions, so an app that mustn
 | 1000 by 1000 | All chains and loops | 170 ms |
 
 An empty 4 by 4 grid is far too slow to wait for. A position that has any junctions and more than
-4,096 corridors fails with `TooTangled`, since the search goes one call deeper for each.
+4,096 corridors fails with `TooTangled`, since the search's memory can grow with their square.
 
 ## What's proved
 These hold on every map, for each call that returns. rules/layout.stet states the rules for the

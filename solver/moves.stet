@@ -12,18 +12,18 @@ const index_bits = 48
 
 pub inline fn index_of(move: Move) -> Int { Int(move % (1 << index_bits)) }
 
-// Scratch space, with an item for each End.
-pub type MoveLister { junctions: [Tally; end_count] }
+// Scratch space. `junctions` has an item for each End.
+pub type MoveLister { junctions: [Tally; end_count], moves: List<Move> }
 
 // The corridors that end at a junction, how many of them are short, and their total length.
 data Tally { count: Int = 0, short_count: Int = 0, length: Int = 0 }
 
 pub fn MoveLister.new() -> Box<MoveLister> {
-  Box.of(MoveLister { junctions: [Tally {}; end_count] })
+  Box.of(MoveLister { junctions: [Tally {}; end_count], moves: [] })
 }
 
-// Writes the moves of a sorted position to `out`, most promising first, and returns their number.
-pub fn MoveLister.list(edit self, corridors: [Corridor], edit out: [Move]) -> Size {
+// Returns the moves of a sorted position, most promising first.
+pub fn MoveLister.list(edit self, corridors: [Corridor]) -> List<Move> {
   @junctions[..ends_used(corridors)].fill(Tally {})
   for corridor in corridors {
     for end in [low_end(corridor), high_end(corridor)] {
@@ -34,7 +34,8 @@ pub fn MoveLister.list(edit self, corridors: [Corridor], edit out: [Move]) -> Si
     }
   }
 
-  var count: Size = 0, is_kind_listed = [false; 3]
+  @moves.clear()
+  var is_kind_listed = [false; 3]
   for index, corridor in corridors {
     if index > 0 and corridor == corridors[index - 1] { continue }
 
@@ -43,12 +44,11 @@ pub fn MoveLister.list(edit self, corridors: [Corridor], edit out: [Move]) -> Si
       continue
     }
 
-    out[count] = (u64(@priority(corridor)) << index_bits) | u64(index)
-    count += 1
+    @moves.push((u64(@priority(corridor)) << index_bits) | u64(index))
   }
 
-  out[..count].sort()
-  count
+  @moves.sort()
+  copy @moves
 }
 
 // Any move that's good enough ends the search of a position, so it pays to begin with those that

@@ -2,9 +2,8 @@ import ./corridor { no_end, outside, pack }
 
 fn listed(corridors: [Corridor]) -> List<Corridor> {
   sorted = corridors.sorted()
-  var lister = MoveLister.new(), out = List<Move>.filled(sorted.size, 0)
-  count = lister.list(sorted, edit out)
-  out[..count].map(move => sorted[index_of(move)])
+  var lister = MoveLister.new()
+  lister.list(sorted).map(move => sorted[index_of(move)])
 }
 
 test "only the shortest chain or loop of each kind is listed" {

@@ -8,8 +8,8 @@ import ../theory/taking { is_settled }
 import ./corridor { Corridor, End, first_junction, no_end, outside, pack }
 import ./sheet { Sheet }
 
-// The search goes one call deeper for each corridor, and a junction's label has to fit in an End.
-// Far smaller positions are usually out of reach anyway.
+// The search's memory can grow with the square of the corridors, and a junction's label has to fit
+// in an End. Far smaller positions are usually out of reach anyway.
 pub const max_corridors = 4096
 
 // The position has junctions, and more corridors than the search can go through.

@@ -7,10 +7,10 @@
 // fields.
 import ./budget { Budget, GaveUp }
 import ./chains { Chains }
-import ./corridor { Corridor, is_independent }
+import ./corridor { Corridor, Offer, is_independent }
 import ./labels { Labeler }
 import ./memo { Bounds, Memo }
-import ./moves { MoveLister, index_of }
+import ./moves { Move, MoveLister, index_of }
 import ./opening { open }
 
 pub type Search {
@@ -33,13 +33,15 @@ pub fn Search.new(memo_bytes: Size) -> Search {
 
 // Returns the gain of a position whose corridors and junctions have this many fields.
 pub fn Search.gain(edit self, corridors: [Corridor], fields: Int) -> Int fails GaveUp {
-  var position = copy corridors, stack = stack_for(corridors), low = -fields, high = fields
-  @labeler.normalize(edit position)
+  var low = -fields, high = fields
   while low < high {
     decreases high - low
 
     target = high - (high - low) / 4 * 2
-    bound = @bound(position, fields, target, edit stack)
+
+    // It's as if the opponent had left this position by a move that offered nothing.
+    offer = Offer { fields: 0, decline_cost: 0 }
+    bound = -@bound(Trial { offer, left: copy corridors, fields, target: 2 - target })
     if bound >= target { low = bound } else { high = bound }
   }
 
@@ -49,88 +51,139 @@ pub fn Search.gain(edit self, corridors: [Corridor], fields: Int) -> Int fails G
 // Returns the shortest of the sorted corridors whose opening achieves the position's gain.
 pub fn Search.best_opening(edit self, corridors: [Corridor], fields: Int, gain: Int) -> Int
     fails GaveUp {
-  var stack = stack_for(corridors)
-  count = @lister.list(corridors, edit stack)
-  for index in stack[..count].map(index_of).sorted() {
-    if @bound_by_opening(corridors, index, fields, gain, edit stack) >= gain { return index }
+  for index in @lister.list(corridors).map(index_of).sorted() {
+    if @bound(Trial.of(corridors, index, fields, gain)) >= gain { return index }
   }
 
   panic("no opening achieves the gain")
 }
 
-// Each level of the search keeps its moves and one position on the stack, and has fewer corridors
-// than the last. Chains and loops alone need no levels.
-fn stack_for(corridors: [Corridor]) -> List<u64> {
-  size = corridors.size
-  List.filled(if corridors.all(is_independent) { size } else { size * (size + 1) }, 0)
-}
-
-fn Search.bound(
-  edit self,
-  corridors: [Corridor],
+// Asks whether a move reaches the target. It has to do so whether the opponent declines the offer
+// or takes it all.
+type Trial {
+  offer: Offer,
+  // What's left once the offer is gone, and how many fields that has.
+  left: List<Corridor>,
   fields: Int,
   target: Int,
-  edit stack: [u64],
-) -> Int {
-  if target <= -fields { return -fields }
-  if target > fields { return fields }
-
-  var known = @memo.find(corridors) else Bounds { low: -fields, high: fields }
-  if known.low >= target { return known.low }
-  if known.high < target { return known.high }
-
-  searched_before = @budget.searched
-  var best = -fields
-  if corridors.all(is_independent) {
-    @budget.spend(@chains.load(corridors))
-    best = @chains.gain()
-    known = Bounds { low: best, high: best }
-  } else {
-    @budget.spend(1)
-    count = @lister.list(corridors, edit stack)
-    for at in 0..count {
-      index = index_of(stack[at])
-      best = max(best, @bound_by_opening(corridors, index, fields, target, edit stack[count..]))
-      if best >= target { break }
-    }
-
-    if best >= target { known.low = best } else { known.high = best }
-  }
-
-  @memo.store(corridors, known, @budget.searched - searched_before)
-  best
+  // The opponent's next plan to look at, and the least bound from those before it.
+  plan: Plan? = :take_all,
+  bound: Int = Int.max_value(),
 }
 
-// Bounds the gain of one move. To reach the target, it has to do so whether the opponent declines
-// the offer or takes it all.
-inline fn Search.bound_by_opening(
-  edit self,
-  corridors: [Corridor],
-  index: Int,
-  fields: Int,
-  target: Int,
-  edit stack: [u64],
-) -> Int {
-  (offer, size) = open(corridors, index, edit stack[..corridors.size])
-  fields_left = fields - offer.fields
+type Plan = decline | take_all
+
+inline fn Trial.of(corridors: [Corridor], index: Int, fields: Int, target: Int) -> Trial {
+  var left = copy corridors
+  (offer, size) = open(corridors, index, edit left)
+  left.truncate(size)
+  trial = Trial { offer, left, fields: fields - offer.fields, target }
+  if offer.decline_cost == 0 { return trial }
 
   // Given a choice, the opponent does at least as well as the average of the two plans.
-  if offer.decline_cost > 0 {
-    ceiling = offer.decline_cost - offer.fields - fields_left % 2
-    if ceiling < target { return ceiling }
+  ceiling = offer.decline_cost - offer.fields - trial.fields % 2
+  if ceiling < target { return Trial { ..trial, plan: none, bound: ceiling } }
+  Trial { ..trial, plan: :decline }
+}
+
+// Returns the target to ask of what's left, or none once the trial's bound is settled.
+inline fn Trial.question(self) -> Int? {
+  match try @plan {
+    :decline => @target + @lost_if_declined()
+    :take_all => 2 - @target - @offer.fields
+  }
+}
+
+// Takes the bound on what's left that answers that question.
+inline fn Trial.answer(edit self, later: Int) {
+  declines = @plan == :decline
+  @bound = min(@bound, if declines { later - @lost_if_declined() } else { -@offer.fields - later })
+  @plan = if declines and @bound >= @target { :take_all } else { none }
+}
+
+inline fn Trial.lost_if_declined(self) -> Int { @offer.fields - 2 * @offer.decline_cost }
+
+// A trial whose question is being answered by trying the moves of what it left.
+type Level {
+  trial: Trial,
+  target: Int,
+  known: Bounds,
+  searched_before: Int,
+  moves: List<Move>,
+  tried: Int = 0,
+  best: Int,
+}
+
+// Bounds the gain of a move. The search can go thousands of levels down, which is more than a
+// browser's stack holds, so it keeps them in a list.
+fn Search.bound(edit self, take first: Trial) -> Int fails GaveUp {
+  var levels = List<Level>()
+  var settled = @begin(first, edit levels)
+
+  // allow(may-not-terminate): each level has fewer corridors, and tries each of its moves once.
+  while edit levels.last() is some(level) {
+    if settled is some(bound) { level.best = max(level.best, bound) }
+    if level.best < level.target and level.tried < level.moves.size {
+      index = index_of(level.moves[level.tried])
+      level.tried += 1
+      trial = Trial.of(level.trial.left, index, level.trial.fields, level.target)
+      settled = @begin(trial, edit levels)
+    } else {
+      trial = @finish(levels.remove(levels.size - 1))
+      settled = @carry_on(trial, edit levels)
+    }
   }
 
-  @labeler.normalize(edit stack[..size])
-  var if_declined = fields
-  if offer.decline_cost > 0 {
-    lost = offer.fields - 2 * offer.decline_cost
+  settled else panic("a trial that isn't settled has a level")
+}
 
-    // allow(may-not-terminate): each level has fewer corridors, and reduce limits their number.
-    if_declined = @bound(stack[..size], fields_left, target + lost, edit stack[size..]) - lost
-    if if_declined < target { return if_declined }
+inline fn Search.begin(edit self, take trial: Trial, edit levels: List<Level>) -> Int? {
+  if trial.plan is not none { @labeler.normalize(edit trial.left) }
+  @carry_on(trial, edit levels)
+}
+
+// Returns a trial's bound, or else adds a level for its first question that needs a search.
+inline fn Search.carry_on(edit self, take trial: Trial, edit levels: List<Level>) -> Int? {
+  // allow(may-not-terminate): a trial has at most two questions.
+  while trial.question() is some(target) {
+    var known = Bounds { low: -trial.fields, high: trial.fields }
+    if known.low < target <= known.high { known = @memo.find(trial.left) else known }
+
+    if known.low >= target {
+      trial.answer(known.low)
+    } else if known.high < target {
+      trial.answer(known.high)
+    } else if trial.left.all(is_independent) {
+      trial.answer(@gain_of_chains(trial.left))
+    } else {
+      (searched_before, best) = (@budget.searched, -trial.fields)
+      @budget.spend(1)
+      moves = @lister.list(trial.left)
+      levels.push(Level { trial, target, known, searched_before, moves, best })
+      return none
+    }
   }
 
-  too_much = 2 - target - offer.fields
-  if_taken = -offer.fields - @bound(stack[..size], fields_left, too_much, edit stack[size..])
-  min(if_declined, if_taken)
+  trial.bound
+}
+
+// Remembers what a level found, and returns its trial with the question answered.
+inline fn Search.finish(edit self, take level: Level) -> Trial {
+  if level.best >= level.target {
+    level.known.low = level.best
+  } else {
+    level.known.high = level.best
+  }
+
+  @memo.store(level.trial.left, level.known, @budget.searched - level.searched_before)
+  level.trial.answer(level.best)
+  take level.trial
+}
+
+fn Search.gain_of_chains(edit self, corridors: [Corridor]) -> Int fails GaveUp {
+  positions = @chains.load(corridors)
+  @budget.spend(positions)
+  gain = @chains.gain()
+  @memo.store(corridors, Bounds { low: gain, high: gain }, positions)
+  gain
 }
