@@ -64,6 +64,10 @@ compares them in full, and never by a hash alone. It has two searches, which giv
 - **solver/search.stet** takes any other, at about a million a second. It solves chains and loops
   alone by a table.
 
+Both cancel equal short chains and loops, and merge long ones, so those add little work. That leaves
+chains of three and loops of four to seven, whose numbers multiply. A thousand of each take 3 million
+positions and 25 ms. Beside a junction, a few hundred of each can take many seconds.
+
 bench/app.stet plays 2,410 endgames as an app would, with one solver, and asks for advice on all
 31,000 turns. On one core that takes 2.1 s and 10 MiB, nearly all of it on each game's first turn.
 

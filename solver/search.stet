@@ -12,6 +12,7 @@ import ./labels { Labeler }
 import ./memo { Bounds, Memo }
 import ./moves { Move, MoveLister, index_of }
 import ./opening { open }
+import ./shrink { shrink }
 
 pub type Search {
   memo: Memo,
@@ -138,7 +139,10 @@ fn Search.bound(edit self, take first: Trial) -> Int fails GaveUp {
 }
 
 inline fn Search.begin(edit self, take trial: Trial, edit levels: List<Level>) -> Int? {
-  if trial.plan is not none { @labeler.normalize(edit trial.left) }
+  if trial.plan is none { return trial.bound }
+
+  trial.fields -= shrink(edit trial.left)
+  @labeler.normalize(edit trial.left)
   @carry_on(trial, edit levels)
 }
 

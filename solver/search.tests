@@ -2,9 +2,10 @@ import random
 import ../rules/field_map { FieldMap }
 import ../rules/game { Game }
 import ../rules/grid { Grid }
+import ../tests/oracle { Oracle }
 import ../tests/plain { Plain }
 import ../tests/reference { reduce, take_all }
-import ../tests/samples { each_position, random_map }
+import ../tests/samples { Sketch, each_position, one_of, random_map }
 
 fn Search.expect_plain_gains(edit self, map: FieldMap) {
   plain = Plain.new(map.field_count, map.fences)
@@ -30,6 +31,26 @@ test "it agrees with a plain search in every position of a small grid" {
 test "it agrees with a plain search on any map, whatever it remembers of others" (seed: u32) {
   var rng = random.new(seed), search = Search.new(1 << 30)
   for _ in 0..3 { search.expect_plain_gains(random_map(edit rng, 9)) }
+}
+
+// Both searches cancel and merge them, so comparing the two wouldn't show a wrong rule.
+test "it agrees with the oracle when there are many chains and loops" (seed: u32) {
+  var rng = random.new(seed), sketch = Sketch.new(), search = Search.new(1 << 30)
+  sketch.add_tangle(edit rng, rng.between(1, 2), 4, [0, 1, 2, 3, 4, 7])
+  for _ in 0..3 {
+    sketch.add_chain(one_of(edit rng, [1, 2, 3, 4, 4, 5, 9]))
+    sketch.add_loop(one_of(edit rng, [2, 3, 4, 7, 8, 8, 9]))
+  }
+
+  var game = sketch.game()
+  var oracle = Oracle.new(game)
+  _ = take_all(edit game)
+  while rng.choice(game.open_fences()) is some(fence) {
+    fields = game.map.field_count - game.scores.first - game.scores.second
+    expect search.gain(reduce(game).corridors, fields) == oracle.gain(game)
+    game.draw(fence)
+    _ = take_all(edit game)
+  }
 }
 
 // These results are from the literature on Dots and Boxes.
