@@ -31,6 +31,10 @@ fn closes_any(game: Game, fence: Int) -> Bool {
 fn expect_perfect(advice: Advice, game: Game, plain: Plain) {
   expect advice.margin == lead(game) + plain.gain(game.open_fences())
   expect (advice.best_move() is none) == game.is_over()
+  if advice.best_move() is some(fence) {
+    open = game.open_fences()
+    expect open.has(fence) and plain.gain_of_move(open, fence) == plain.gain(open)
+  }
 
   // The moves are one whole turn, and each is as good as any.
   var after = copy game
