@@ -117,6 +117,7 @@ proofs, and theory/minimax.stet states the *plain search*, which tries every fen
   Once they're taken, the opponent has to move where taking everything would have left you. With no
   sacrifice, the moves take everything.
 - A call adds no more than `max_positions` to `positions_searched()`, even if it gives up.
+- A game with at most 4,096 open fences is never refused as `TooTangled`.
 
 **Reducing chains never changes the margin,** as far as choosing which moves to try
 - When fields can be taken, no plan beats the better of taking them all and declining the fewest. So
@@ -156,5 +157,7 @@ It isn't proved that a search keeps its chains and loops within 159 fields, or i
   It uses the package's own general search.
 - That nothing the solver remembers changes the advice, whatever the memo's size, and even if it
   gives up on one game, searches another and comes back.
-- That the searches count their work, and that the memo stays within its size.
+- That the searches count their work and give up only at their limit, and that the memo stays
+  within its size.
+- That a deep search fits on a browser's stack (test/wasm.sh).
 - The numbering of grids, and which error a refusal gives.

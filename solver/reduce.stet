@@ -55,6 +55,7 @@ spec fn middle_of(path: Path, trail: [Int]) -> Int {
 pub fn reduce(sheet: Sheet) -> Reduced fails TooTangled {
   spec layout = sheet.layout()
 
+  claim if fails { sheet.fences.size > max_corridors }
   claim if succeeds { are_open(sheet, result.openings) }
 
   // Trying one fence of each corridor finds the plain search's gain.
@@ -104,7 +105,7 @@ pub fn reduce(sheet: Sheet) -> Reduced fails TooTangled {
 fn find_paths(sheet: Sheet) -> (List<Path>, List<Int>) {
   spec layout = sheet.layout()
 
-  claim are_open(sheet, result.1)
+  claim are_open(sheet, result.1) and result.0.size <= sheet.fences.size
   claim every path in result.0 { 0 <= path.range.0 < path.range.1 <= result.1.size }
   claim if is_settled(layout) and not layout.is_over() {
     any path in result.0 { achieves_gain(layout, middle_of(path, result.1)) }
@@ -115,6 +116,7 @@ fn find_paths(sheet: Sheet) -> (List<Path>, List<Int>) {
   trail.reserve(sheet.fences.size)
   for at, fence in sheet.fences {
     invariant are_open(sheet, trail) and is_left.size == sheet.is_open.size
+    invariant paths.size <= at
     invariant every path in paths { 0 <= path.range.0 < path.range.1 <= trail.size }
     invariant every other in sheet.fences[..at] { not is_left[other] }
     invariant if is_settled(layout) and a_best_move(layout) is some(best) and not is_left[best] {

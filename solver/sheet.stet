@@ -41,6 +41,7 @@ data Field { open_count: Int = 0, exits: Int = 0 }
 
 pub fn Sheet.new(game: Game) -> Sheet {
   claim identical(result.layout(), game.layout()) and identical(result.start(), game.layout())
+  claim result.fences.size == game.open_fences().size
 
   (outside, fences) = (game.map.field_count, game.open_fences())
   var sides = List.filled(game.map.fences.size, (0, 0))

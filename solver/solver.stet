@@ -83,7 +83,11 @@ pub fn Solver.solve(edit self, game: Game, max_positions: Size? = none) -> Advic
     @positions_searched() <= (old self).positions_searched() + limit
   }
 
-  // The search only has to be right about what's left once everything is taken.
+  claim if fails TooTangled(_) { game.open_fences().size > 4096 }
+
+  // The search only has to be right about what's left once everything is taken. It's asked just
+  // once, or else its answer about some other position would satisfy the `any`.
+  claim Solver.gain_of.calls.size <= 1
   claim if succeeds {
     any Solver.gain_of returned later {
       if later == minimax.gain(after_taking_all(start)) { is_plain_verdict(game, result) }
