@@ -6,6 +6,8 @@
   open the next one. Fields that are given away for any other reason are reported separately.
 - **Who owns the fields that are already closed?** The drawn fences don't say. An app either gives
   them in the order they were drawn, or gives the scores and whose turn it is.
+- **Should asking again after `GaveUp` always get there in the end?** Today it may not, in the cases
+  listed below. The alternative is a search for each game that can be paused, which the app keeps.
 
 ## Rules that must always hold
 1. The margin I'm told is the one that a plain search of every move would find. Reducing chains
@@ -23,10 +25,13 @@
   gives nothing away if a move that gives nothing is as good.
 - If taking everything and declining give the same margin, it takes everything.
 - A sacrifice is reported all through the turn that ends with it, and not only on its last move.
+  If several are equally good, asking again partway through the turn may name another.
 - After a call gives up, the next call about that game carries on from what it finished, as far as
-  `memo_bytes` had room for it. With too little room, calls with the same limit may never get there.
-  If another game is searched in between, only the large positions and the finished answers are
-  kept.
+  `memo_bytes` had room for it. If another game is asked about in between, only the large positions
+  and the finished answers are kept.
+- So calls with the same limit may never get there if there's too little room, or if two games take
+  turns with one solver. Nor will they if the limit is too low to finish anything: less than the
+  moves in one line of play, or than one table of chains and loops. Raising it each time does.
 - `memo_bytes` is shared among the solver's tables, each of which takes about a kilobyte at least.
 - A fence with the same field on both sides counts once toward that field, like an outer fence.
 - A map with no fields is a game that's already over, at 0 to 0.

@@ -40,7 +40,7 @@ demo/main.stet plays out an endgame on a square grid. Build it with
 | `Game.resume(map, drawn, scores, turn)` | Takes up a game from its drawn fences, in any order. |
 | `game.draw(fence)` | Makes a move, and returns the fields that it closes. |
 | `game.scores`, `turn`, `open_fences()`, `is_open(fence)`, `is_closed(field)`, `is_over()` | Describe the position. |
-| `Solver.new(memo_bytes)` | Makes a solver. Keep it, since what it remembers makes a game's later turns quick, and can help with other games. It takes memory as it needs it, up to 256 MiB by default. |
+| `Solver.new(memo_bytes)` | Makes a solver. Keep it, since what it remembers makes a game's later turns quick, and can help with other games. Its memo takes memory as it needs it, up to 256 MiB by default. |
 | `solver.solve(game, max_positions)` | Returns `Advice` for the player to move. If it would have to search more than `max_positions`, it fails with `GaveUp`. By default there's no limit. |
 
 | In `Advice` | What it is |
@@ -61,12 +61,12 @@ compares them in full, and never by a hash alone. It has two searches, which giv
   from a junction back to itself counts as two. A position is two words: a bitmask of corridors, and
   its chains and loops. Many are settled with no search, by working out who keeps control and the
   least that this is worth. It searches about three million positions a second.
-- **solver/search.stet** takes any other, at about a million a second. It solves chains and loops
-  alone by a table.
+- **solver/search.stet** takes any other, at up to a million a second. That falls to a few thousand
+  when there are thousands of corridors. It solves chains and loops alone by a table.
 
 Both cancel equal short chains and loops, and merge long ones, so those add little work. That leaves
-chains of three and loops of four to seven, whose numbers multiply. A thousand of each take 3 million
-positions and 25 ms. Beside a junction, a few hundred of each can take many seconds.
+chains of three and loops of four to seven, whose numbers multiply. A thousand of each take
+3 million positions and 25 ms. Beside a junction, a few hundred of them can take seconds or more.
 
 bench/app.stet plays 2,410 endgames as an app would, with one solver, and asks for advice on all
 31,000 turns. On one core that takes 2.1 s and 10 MiB, nearly all of it on each game's first turn.
@@ -89,10 +89,11 @@ search grows exponentially with the corridors at junctions, so an app that mustn
 | 3 by 3 | Empty | 30 ms |
 | 1 by 12 | Empty | 0.6 s |
 | 3 by 4 | Empty | 3 s |
-| 1000 by 1000 | All chains and loops | 170 ms |
+| 1000 by 1000 | All chains and loops | 60 ms |
 
 An empty 4 by 4 grid is far too slow to wait for. A position that has any junctions and more than
-4,096 corridors fails with `TooTangled`, since the search's memory can grow with their square.
+4,096 corridors fails with `TooTangled`, since the search's memory can grow with their square. Near
+that limit, a call can take about 130 MiB on top of `memo_bytes`.
 
 ## What's proved
 These hold on every map, for each call that returns. rules/layout.stet states the rules for the

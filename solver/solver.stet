@@ -62,7 +62,8 @@ pub fn Solver.positions_searched(self) -> Int { @search.budget.searched }
 
 // The time that this takes can double with each few corridors that meet at junctions. To bound it,
 // pass max_positions. A call that gives up still remembers the positions that it finished,
-// though only the large ones outlast a search of another game.
+// though only the large ones outlast a call about another game. To be sure of an answer in the end,
+// raise the limit each time.
 pub fn Solver.solve(edit self, game: Game, max_positions: Size? = none) -> Advice
     fails TooTangled | GaveUp {
   spec start = game.layout()
