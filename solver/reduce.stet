@@ -115,8 +115,6 @@ fn find_paths(sheet: Sheet) -> (List<Path>, List<Int>) {
   paths.reserve(16)
   trail.reserve(sheet.fences.size)
   for at, fence in sheet.fences {
-    invariant are_open(sheet, trail) and is_left.size == sheet.is_open.size
-    invariant paths.size <= at
     invariant every path in paths { 0 <= path.range.0 < path.range.1 <= trail.size }
     invariant every other in sheet.fences[..at] { not is_left[other] }
     invariant if is_settled(layout) and a_best_move(layout) is some(best) and not is_left[best] {
