@@ -1,31 +1,29 @@
 # Notes
 
 ## Open questions
-- **What counts as "a sacrifice that keeps control"?** We take it to mean the double-dealing move:
-  leaving the last two fields of a chain, or the last four of a loop, so that the opponent has to
-  open the next one. Fields that are given away for any other reason are reported separately.
-- **Who owns the fields that are already closed?** The drawn fences don't say. An app either gives
-  them in the order they were drawn, or gives the scores and whose turn it is.
-- **Should asking again after `GaveUp` always get there in the end?** Today it may not, in the cases
-  listed below. The alternative is a search for each game that can be paused, which the app keeps.
+None.
 
 ## Rules that must always hold
 1. The margin I'm told is the one that a plain search of every move would find. Reducing chains
    never changes it, and nor does anything that the solver remembers from other games.
-2. If I play the moves that I'm told to, they're legal and I get at least that margin.
+2. If I play the moves that I'm advised to, they're legal and I get at least that margin. A guess
+   isn't advice, and can lose a margin that I was told earlier.
 3. A fence scores every field that it closes, even two, and earns just one extra turn. A fence that
    closes nothing ends my turn.
 4. At the end, the two scores add up to exactly the number of fields.
-5. I'm told of a sacrifice exactly when it does better than taking everything, and it gives away
-   just the fields that it names.
+5. Advice tells me of a sacrifice exactly when it does better than taking everything, and it gives
+   away just the fields that it names.
 6. A map, a position or a move that makes no sense is refused, and changes nothing.
+7. In any position, at any limit, a suggestion or a guess gives me one whole legal turn, and tells me
+   exactly which fields it gives away.
+8. A guess never gives a field away when it could take everything and give none.
+9. Any margin or sacrifice that I'm told is exact, never guessed.
 
 ## Other rules that a user would notice
 - Of equally good moves, the solver opens the shortest corridor. So unless it's declining fields, it
   gives nothing away if a move that gives nothing is as good.
 - If taking everything and declining give the same margin, it takes everything.
 - A sacrifice is reported all through the turn that ends with it, and not only on its last move.
-  If several are equally good, asking again partway through the turn may name another.
 - After a call gives up, the next call about that game carries on from what it finished, as far as
   `memo_bytes` had room for it. If another game is asked about in between, only the large positions
   and the finished answers are kept.
@@ -35,5 +33,32 @@
 - `memo_bytes` is shared among the solver's tables, each of which takes about a kilobyte at least.
 - A fence with the same field on both sides counts once toward that field, like an outer fence.
 - A map with no fields is a game that's already over, at 0 to 0.
-- `Game.resume` checks that the scores share out the closed fields, but not that some order of play
-  leads to those scores and that turn.
+
+### Guesses
+To *decline* is to end a turn as a sacrifice does: take all but two fields, or all but four where two
+can't be left, and draw the fence that leaves them. Drawing an unrelated fence isn't declining. A
+fence *gives up control* if the opponent could decline in the turn after it, whether or not that
+would pay.
+1. Consider the position after taking everything. A guess declines exactly when it can, every fence
+   open there would give up control, and more fields are open there than it would decline. It
+   declines two in preference to four, and chooses them as a sacrifice would.
+2. Otherwise it takes everything. Unless that ends the game, it then draws a fence that gives away
+   the fewest fields, counting all that the opponent could take in one turn.
+3. Of those fences, it keeps the ones that don't give up control, if there are any.
+4. Of the k that remain, in rising order, it draws the one at place pick modulo k, counting from 0.
+
+The same game and pick always give the same guess. It takes two seconds at most for any position of
+a 1000 by 1000 grid.
+
+### Suggestions
+- A suggestion is exact just when solving with that solver and limit would succeed, as it always does
+  for a finished game. Otherwise it's the guess for that game and pick, and says why.
+- It counts no more positions than its limit, and the solver remembers what it would from solving.
+
+### Settled by the owner, as built
+- A sacrifice is only declining two or four fields. If several are equally good, asking again partway
+  through the turn may name another.
+- Closed fields are owned by replay or by the given scores, which needn't be reachable by play.
+- Asking again at the same limit needn't ever finish.
+- The limits bound positions and the memo, not time or all memory.
+- `TooTangled` counts corridors before merging.
