@@ -8,6 +8,7 @@ import ./rules/game
 import ./rules/grid
 import ./rules/layout
 import ./solver/budget
+import ./solver/guess
 import ./solver/reduce
 import ./solver/solver
 
@@ -31,3 +32,6 @@ pub type Advice = solver.Advice
 pub type Sacrifice = solver.Sacrifice
 pub type TooTangled = reduce.TooTangled
 pub type GaveUp = budget.GaveUp
+
+pub type Guess = guess.Guess
+pub type Pick = guess.Pick

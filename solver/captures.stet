@@ -85,6 +85,21 @@ pub fn take_all(edit sheet: Sheet, spared: [Int] = []) -> Run {
   run
 }
 
+pub fn on_offer(edit sheet: Sheet) -> List<Int> {
+  claim lists_what_can_be_taken((old sheet).layout(), result)
+
+  take_all(edit sheet).fields.sorted()
+}
+
+// Returns whether these are all the fields that the player to move could take, in order.
+pub spec fn lists_what_can_be_taken(layout: Layout, fields: [Int]) -> Bool {
+  layout.are_closed_by(fields, after_taking_all(layout)) and fields.is_sorted()
+}
+
+pub spec fn takes_everything(start: Layout, moves: [Int]) -> Bool {
+  start.after(moves).closed_count() == after_taking_all(start).closed_count()
+}
+
 // A fence that closes nothing, and cuts off a pair of fields on each side of it that would
 // otherwise be taken. That leaves two or four `fields`.
 pub data Refusal { fence: Int, fields: Int }

@@ -33,7 +33,7 @@ pub type Reduced {
 pub fn Reduced.fences_of(self, index: Int) -> [Int] { @trail[@ranges[index].0..@ranges[index].1] }
 
 // A corridor on the map. An end is a junction's field or the outside, and a loop has none.
-type Path { range: (Int, Int), ends: (Int, Int)? }
+pub data Path { range: (Int, Int), ends: (Int, Int)? }
 
 spec fn are_open(sheet: Sheet, fences: [Int]) -> Bool {
   every fence in fences { sheet.layout().is_open(fence) }
@@ -102,7 +102,8 @@ pub fn reduce(sheet: Sheet) -> Reduced fails TooTangled {
   }
 }
 
-fn find_paths(sheet: Sheet) -> (List<Path>, List<Int>) {
+// Returns each corridor once, and the trail of fences that their ranges refer to.
+pub fn find_paths(sheet: Sheet) -> (List<Path>, List<Int>) {
   spec layout = sheet.layout()
 
   claim are_open(sheet, result.1) and result.0.size <= sheet.fences.size

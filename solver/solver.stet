@@ -8,7 +8,9 @@ import ../theory/offers { gain_by_taking, take_all_or_decline, take_all_unless_d
 import ../theory/taking { a_settled_part_has_no_capture, after_taking_all }
 import ./answers { Answers }
 import ./budget { GaveUp }
-import ./captures { decline, refusal, take_all }
+import ./captures {
+  decline, lists_what_can_be_taken, on_offer, refusal, take_all, takes_everything,
+}
 import ./reduce { Reduced, TooTangled, reduce }
 import ./search { Search }
 import ./sheet { Sheet }
@@ -156,17 +158,6 @@ fn Solver.best_opening(edit self, reduced: Reduced, loaded: Root?, fields: Int, 
   })
 }
 
-fn on_offer(edit sheet: Sheet) -> List<Int> {
-  claim lists_what_can_be_taken((old sheet).layout(), result)
-
-  take_all(edit sheet).fields.sorted()
-}
-
-// Returns whether these are all the fields that the player to move could take, in order.
-spec fn lists_what_can_be_taken(layout: Layout, fields: [Int]) -> Bool {
-  layout.are_closed_by(fields, after_taking_all(layout)) and fields.is_sorted()
-}
-
 // A sacrifice gives away just the fields that it names. Once the opponent has taken them, they have
 // to move in the position where taking everything would have left this player.
 spec fn is_real_sacrifice(start: Layout, advice: Advice, sacrifice: Sacrifice) -> Bool {
@@ -175,10 +166,6 @@ spec fn is_real_sacrifice(start: Layout, advice: Advice, sacrifice: Sacrifice) -
     and sacrifice.fields == advice.gives_away
     and (sacrifice.fields.size == 2 or sacrifice.fields.size == 4)
     and identical(after_taking_all(start.after(advice.moves)), after_taking_all(start))
-}
-
-spec fn takes_everything(start: Layout, moves: [Int]) -> Bool {
-  start.after(moves).closed_count() == after_taking_all(start).closed_count()
 }
 
 // The margin is the plain search's. There's a sacrifice exactly when taking everything does worse,

@@ -1,0 +1,54 @@
+// Finds the fences that give the least away, when there's nothing to take. It walks each corridor
+// once, since trying each fence would walk a long corridor once for every fence in it.
+import ./reduce { Path, find_paths }
+import ./sheet { Sheet }
+
+// Returns the fences that give away the fewest fields, in increasing order. If some of those keep
+// control, it leaves out the rest. No field may be left with just one open fence.
+pub fn cheapest_fences(sheet: Sheet) -> List<Int> {
+  safe = sheet.fences.filter(fence => is_safe(sheet, fence))
+  if not safe.is_empty() { return safe }
+
+  (paths, trail) = find_paths(sheet)
+  var fewest = Int.max_value(), keeping = List<Int>(), giving_up = List<Int>()
+  for path in paths {
+    if has_stem(sheet, path) { continue }
+
+    fences = trail[path.range.0..path.range.1]
+    is_loop = path.ends is none
+    fields = if is_loop { fences.size } else { fences.size - 1 }
+    if fields > fewest { continue }
+    if fields < fewest {
+      fewest = fields
+      keeping.clear()
+      giving_up.clear()
+    }
+
+    for at, fence in fences {
+      if gives_up_control(is_loop, fields, at) {
+        giving_up.push(fence)
+      } else {
+        keeping.push(fence)
+      }
+    }
+  }
+
+  if keeping.is_empty() { giving_up.sorted() } else { keeping.sorted() }
+}
+
+fn is_safe(sheet: Sheet, fence: Int) -> Bool {
+  (first, second) = sheet.sides[fence]
+  sheet.is_open[fence] and sheet.open_count(first) > 2 and sheet.open_count(second) > 2
+}
+
+// Returns whether a corridor comes back to a junction that has just one other way out, its stem.
+// Opening it gives away the junction and the stem too, so opening the stem is always cheaper. Any
+// other corridor gives away only its own fields.
+fn has_stem(sheet: Sheet, path: Path) -> Bool {
+  path.ends is some((a, b)) and a == b and sheet.open_count(a) == 3
+}
+
+// Returns whether the opponent could decline once a corridor's fence number `at` is drawn.
+fn gives_up_control(is_loop: Bool, fields: Int, at: Int) -> Bool {
+  if is_loop { fields >= 4 } else { fields >= 3 or (fields == 2 and at != 1) }
+}

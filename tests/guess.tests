@@ -1,0 +1,103 @@
+// Checks guesses as a user would get them.
+import fences { Fence, FieldMap, Game, Grid, Guess }
+import random { Rng }
+import ./plain_guess { PlainGuess }
+import ./samples { Sketch, each_position, random_map }
+
+fn chain(first: Int, last: Int) -> List<Fence> {
+  [Fence.outer(first)] + links(first, last) + [Fence.outer(last)]
+}
+
+fn ring(first: Int, last: Int) -> List<Fence> { links(first, last) + [Fence.between(last, first)] }
+
+fn links(first: Int, last: Int) -> List<Fence> {
+  List.filled_by(last - first, at => Fence.between(first + at, first + at + 1))
+}
+
+test "on an empty grid, the pick chooses among all of the fences" {
+  game = Game.new(Grid { rows: 5, columns: 5 }.map())
+  expect Guess.of(game) == Guess { moves: [0], gives_away: [] }
+  expect Guess.of(game, pick: 67) == Guess { moves: [7], gives_away: [] }
+  expect Guess.of(game, pick: Int.max_value()).moves == [Int.max_value() % 60]
+}
+
+test "a chain of two is opened in the middle, which doesn't give up control" {
+  game = Game.replay(FieldMap.new(10, chain(0, 2) + chain(3, 7) + chain(8, 9)), [0])
+  expect Guess.of(game, each(0..4)) == Guess { moves: [1, 2, 3, 11], gives_away: [8, 9] }
+}
+
+test "a loop of four is taken when only four other fields are open" {
+  game = Game.replay(FieldMap.new(8, ring(0, 3) + chain(4, 7)), [0])
+  expect Guess.of(game, 0) == Guess { moves: [3, 2, 1, 4], gives_away: [4, 5, 6, 7] }
+  expect Guess.of(game, 7) == Guess { moves: [3, 2, 1, 6], gives_away: [4, 5, 6, 7] }
+}
+
+test "a loop on a stem would give the stem away too" {
+  stem = [Fence.between(0, 4)] + links(4, 7) + [Fence.outer(7)]
+  game = Game.new(FieldMap.new(12, ring(0, 3) + stem + chain(8, 11)))
+  expect Guess.of(game, each(0, 10)) == Guess { moves: [4], gives_away: [4, 5, 6, 7] }
+  expect Guess.of(game, 5) == Guess { moves: [9], gives_away: [8, 9, 10, 11] }
+}
+
+test "a loop of three can't be declined, so it's opened before a chain of three" {
+  game = Game.new(FieldMap.new(6, chain(0, 2) + ring(3, 5)))
+  expect Guess.of(game, 0) == Guess { moves: [4], gives_away: [3, 4, 5] }
+  expect Guess.of(game, 4) == Guess { moves: [5], gives_away: [3, 4, 5] }
+}
+
+test "the last fence gives nothing away, and a finished game gets no moves" {
+  var game = Game.new(FieldMap.new(2, [:between(0, 1)]))
+  expect Guess.of(game) == Guess { moves: [0], gives_away: [] }
+  game.draw(0)
+  expect Guess.of(game) == Guess { moves: [], gives_away: [] }
+  expect Guess.of(game).best_move() is none
+  expect Guess.of(Game.new(FieldMap.new(0, []))).moves.is_empty()
+}
+
+fn expect_rules_everywhere(map: FieldMap) {
+  var plain = PlainGuess.new(Game.new(map))
+  each_position(map, game => plain.check(game))
+}
+
+test "a guess follows the rules in every position of a small grid" {
+  expect_rules_everywhere(Grid { rows: 2, columns: 2 }.map())
+}
+
+test "a guess follows the rules in every position of any map" (seed: u32) {
+  var rng = random.new(seed)
+  expect_rules_everywhere(random_map(edit rng, 8))
+}
+
+// Returns a game of a few corridors with at most 64 fences, which are numbered in any order. No
+// corridor is shorter than some length, so that the cheapest isn't always a short one.
+fn endgame(edit rng: Rng) -> Game {
+  var sketch = Sketch.new()
+  (shortest, hub_count) = (rng.between(0, 4), rng.between(1, 3))
+  sketch.add_tangle(edit rng, hub_count, hub_count + rng.below(3), [shortest, shortest + 1])
+  if rng.chance(0.5) { sketch.add_chain(shortest + rng.below(3)) }
+  if rng.chance(0.5) { sketch.add_loop(rng.between(2, 6)) }
+  for _ in 0..rng.below(3) {
+    junction = sketch.add_field()
+    sketch.add_corridor(junction, junction, rng.between(1, 3))
+    sketch.add_corridor(junction, if rng.chance(0.5) { some(0) } else { none }, shortest)
+  }
+
+  map = sketch.game().map
+  var borders = copy map.fences
+  rng.shuffle(edit borders)
+  Game.new(FieldMap.new(map.field_count, borders))
+}
+
+test "a guess follows the rules all through larger endgames" (seed: u32) {
+  var rng = random.new(seed)
+  start = endgame(edit rng)
+  var plain = PlainGuess.new(start)
+  for _ in 0..3 {
+    var game = copy start
+    while rng.choice(game.open_fences()) is some(fence) {
+      plain.check(game)
+      moves = if rng.chance(0.3) { [fence] } else { Guess.of(game, rng.below(64)).moves }
+      for move in moves { game.draw(move) }
+    }
+  }
+}
