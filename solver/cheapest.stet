@@ -3,11 +3,19 @@
 import ./reduce { Path, find_paths }
 import ./sheet { Sheet }
 
-// Returns the fences that give away the fewest fields, in increasing order. If some of those keep
-// control, it leaves out the rest. No field may be left with just one open fence.
-pub fn cheapest_fences(sheet: Sheet) -> List<Int> {
+pub data Cheapest {
+  // The fences that give away the fewest fields, in increasing order. If some of those keep
+  // control, it leaves out the rest.
+  fences: List<Int>,
+  // If they give up control then so does every other fence. They give away at least three fields,
+  // and any more than that can always be declined.
+  gives_up_control: Bool,
+}
+
+// No field may be left with just one open fence.
+pub fn find_cheapest(sheet: Sheet) -> Cheapest {
   safe = sheet.fences.filter(fence => is_safe(sheet, fence))
-  if not safe.is_empty() { return safe }
+  if not safe.is_empty() { return Cheapest { fences: safe, gives_up_control: false } }
 
   (paths, trail) = find_paths(sheet)
   var fewest = Int.max_value(), keeping = List<Int>(), giving_up = List<Int>()
@@ -33,7 +41,11 @@ pub fn cheapest_fences(sheet: Sheet) -> List<Int> {
     }
   }
 
-  if keeping.is_empty() { giving_up.sorted() } else { keeping.sorted() }
+  if keeping.is_empty() {
+    return Cheapest { fences: giving_up.sorted(), gives_up_control: true }
+  }
+
+  Cheapest { fences: keeping.sorted(), gives_up_control: false }
 }
 
 fn is_safe(sheet: Sheet, fence: Int) -> Bool {
@@ -42,8 +54,8 @@ fn is_safe(sheet: Sheet, fence: Int) -> Bool {
 }
 
 // Returns whether a corridor comes back to a junction that has just one other way out, its stem.
-// Opening it gives away the junction and the stem too, so opening the stem is always cheaper. Any
-// other corridor gives away only its own fields.
+// Opening it gives away the junction and the stem too, which can be declined, so opening the stem
+// is always better. Any other corridor gives away only its own fields.
 fn has_stem(sheet: Sheet, path: Path) -> Bool {
   path.ends is some((a, b)) and a == b and sheet.open_count(a) == 3
 }

@@ -1,7 +1,7 @@
 // Chooses a turn by rules of thumb, for when there's no time to search. NOTES.md gives the rules.
 import ../rules/game { Game }
-import ./captures { on_offer, take_all }
-import ./cheapest { cheapest_fences }
+import ./captures { decline, on_offer, refusal, take_all }
+import ./cheapest { find_cheapest }
 import ./sheet { Sheet }
 
 // One whole legal turn, which may not be the best, and can lose a game that was won.
@@ -25,8 +25,15 @@ pub fn Guess.of(game: Game, pick: Pick = 0) -> Guess {
   fields_left = game.map.field_count - game.scores.first - game.scores.second - taken.fields.size
   if fields_left == 0 { return Guess { moves: taken.moves, gives_away: [] } }
 
-  fences = cheapest_fences(sheet)
-  fence = fences[pick % fences.size]
+  cheapest = find_cheapest(sheet)
+  if cheapest.gives_up_control
+      and refusal(game, sheet, taken) is some(left)
+      and fields_left > left.fields {
+    run = decline(edit sheet, taken, left)
+    return Guess { moves: run.moves, gives_away: on_offer(edit sheet) }
+  }
+
+  fence = cheapest.fences[pick % cheapest.fences.size]
   taken.moves.push(fence)
   sheet.draw(fence, edit taken.fields)
   Guess { moves: taken.moves, gives_away: on_offer(edit sheet) }

@@ -21,6 +21,11 @@ test "on an empty grid, the pick chooses among all of the fences" {
   expect Guess.of(game, pick: Int.max_value()).moves == [Int.max_value() % 60]
 }
 
+test "two fields are declined when every fence would give up control" {
+  game = Game.replay(FieldMap.new(8, chain(0, 2) + chain(3, 7)), [0])
+  expect Guess.of(game, each(0..7)) == Guess { moves: [1, 3], gives_away: [1, 2] }
+}
+
 test "a chain of two is opened in the middle, which doesn't give up control" {
   game = Game.replay(FieldMap.new(10, chain(0, 2) + chain(3, 7) + chain(8, 9)), [0])
   expect Guess.of(game, each(0..4)) == Guess { moves: [1, 2, 3, 11], gives_away: [8, 9] }
@@ -30,6 +35,16 @@ test "a loop of four is taken when only four other fields are open" {
   game = Game.replay(FieldMap.new(8, ring(0, 3) + chain(4, 7)), [0])
   expect Guess.of(game, 0) == Guess { moves: [3, 2, 1, 4], gives_away: [4, 5, 6, 7] }
   expect Guess.of(game, 7) == Guess { moves: [3, 2, 1, 6], gives_away: [4, 5, 6, 7] }
+}
+
+test "a loop of four is declined when five other fields are open" {
+  game = Game.replay(FieldMap.new(9, ring(0, 3) + chain(4, 8)), [0])
+  expect Guess.of(game, each(0, 7)) == Guess { moves: [2], gives_away: [0, 1, 2, 3] }
+}
+
+test "two fields are declined in preference to four" {
+  game = Game.replay(FieldMap.new(12, ring(0, 3) + chain(4, 6) + chain(7, 11)), [0, 4])
+  expect Guess.of(game) == Guess { moves: [3, 2, 1, 5, 7], gives_away: [5, 6] }
 }
 
 test "a loop on a stem would give the stem away too" {

@@ -24,13 +24,17 @@ pub fn PlainGuess.new(game: Game) -> PlainGuess {
 pub fn PlainGuess.check(edit self, game: Game) {
   start = game.open_fences().sum(fence => u64(1) << fence)
   rest = @take_all(start)
-  choices = @choices(rest)
+  (declined, choices) = (@fields_to_decline(start), @choices(rest))
   for pick in 0..=choices.size {
     guess = Guess.of(game, pick)
     end = @play_turn(start, guess.moves)
     expect guess.best_move() == guess.moves.first()
     expect guess.gives_away == @on_offer(end)
-    expect end == if rest == 0 { 0 } else { without(rest, choices[pick % choices.size]) }
+    if declined is some(count) {
+      expect guess.gives_away.size == count and @take_all(end) == rest
+    } else {
+      expect end == if rest == 0 { 0 } else { without(rest, choices[pick % choices.size]) }
+    }
   }
 }
 
@@ -98,6 +102,14 @@ fn PlainGuess.fewest_to_decline(edit self, open: u64) -> Int? {
 
 fn PlainGuess.gives_up_control(edit self, open: u64, fence: Int) -> Bool {
   @fewest_to_decline(without(open, fence)) is not none
+}
+
+// Returns how many fields a guess should decline, if any.
+fn PlainGuess.fields_to_decline(edit self, open: u64) -> Int? {
+  count = try @fewest_to_decline(open)
+  rest = @take_all(open)
+  if @fences(rest).any(fence => not @gives_up_control(rest, fence)) { return none }
+  if @around.count(fences => fences & rest != 0) > count { count } else { none }
 }
 
 fn PlainGuess.choices(edit self, open: u64) -> List<Int> {
