@@ -1,5 +1,6 @@
 // Solves games of drawing fences and claiming the fields that they close, such as Dots and Boxes,
-// on any map. Make a FieldMap, start or resume a Game on it, and ask a Solver for Advice.
+// on any map. Make a FieldMap, start or resume a Game on it, and ask a Solver for Advice. To get a
+// move in every position, ask it for a Suggestion instead.
 
 pub module
 
@@ -11,6 +12,7 @@ import ./solver/budget
 import ./solver/guess
 import ./solver/reduce
 import ./solver/solver
+import ./solver/suggestion
 
 pub type Fence = field_map.Fence
 pub type FieldMap = field_map.FieldMap
@@ -35,3 +37,5 @@ pub type GaveUp = budget.GaveUp
 
 pub type Guess = guess.Guess
 pub type Pick = guess.Pick
+pub type Suggestion = suggestion.Suggestion
+pub type Unsolved = suggestion.Unsolved

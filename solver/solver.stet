@@ -11,9 +11,11 @@ import ./budget { GaveUp }
 import ./captures {
   decline, lists_what_can_be_taken, on_offer, refusal, take_all, takes_everything,
 }
+import ./guess { Guess, Pick }
 import ./reduce { Reduced, TooTangled, reduce }
 import ./search { Search }
 import ./sheet { Sheet }
+import ./suggestion { Suggestion }
 
 // What the player to move should do, and how the game ends if both play perfectly.
 pub data Advice {
@@ -138,6 +140,23 @@ pub fn Solver.solve(edit self, game: Game, max_positions: Size? = none) -> Advic
 
   gives_away = on_offer(edit sheet)
   Advice { moves: taken.moves, margin: greedy_margin, gives_away, sacrifice: none }
+}
+
+// Solves the game if that can be done within max_positions, and otherwise guesses. The pick only
+// affects a guess.
+pub fn Solver.suggest(edit self, game: Game, max_positions: Int, pick: Pick = 0) -> Suggestion {
+  require max_positions >= 0
+
+  // An app may pass the largest Int to mean no limit. A search would take centuries to reach the
+  // largest that solve accepts.
+  advice = @solve(game, min(max_positions, Size.largest())) catch error {
+    return :guessed(Guess.of(game, pick), match error {
+      GaveUp(_) => :gave_up
+      TooTangled(_) => :too_tangled
+    })
+  }
+
+  :exact(advice)
 }
 
 // Returns the gain of a position in which there's nothing to take.
