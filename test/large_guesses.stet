@@ -1,0 +1,88 @@
+// Times guesses on a 1000 by 1000 grid, in positions that make each part of a guess do its most
+// work.
+import fences { FieldMap, Game, Grid, Guess, Solver }
+import random { Rng }
+import ../bench/maps { safe_opening }
+
+const side = 1000
+const grid = Grid { rows: side, columns: side }
+const time_limit = 2s
+
+// Checks the first few turns from a position. The later ones have fields to take.
+fn check(label: Str, take game: Game) {
+  var slowest = 0s
+  for pick in 0..3 {
+    start = Clock.monotonic()
+    guess = Guess.of(game, pick)
+    slowest = max(slowest, Clock.monotonic() - start)
+
+    var solver = Solver.new()
+    if solver.suggest(game, max_positions: 0, pick) is :guessed(suggested, _)
+        and suggested != guess {
+      panic("{label}: the suggestion is another guess")
+    }
+
+    player = game.turn
+    for fence in guess.moves { game.draw(fence) }
+    if game.turn == player and not game.is_over() { panic("{label}: the turn isn't over") }
+  }
+
+  Console.print("{label.pad_end(32)} {slowest.ms()} ms")
+  if slowest > time_limit { panic("{label}: a guess took {slowest}") }
+}
+
+// Returns the game in which only these fences are open.
+fn leaving(map: FieldMap, open: [Int]) -> Game {
+  var is_open = List.filled(map.fences.size, false), game = Game.new(map)
+  for fence in open { is_open[fence] = true }
+  for fence, stays_open in is_open {
+    if not stays_open { game.draw(fence) }
+  }
+
+  game
+}
+
+// Returns the fences of chains that wind up and down the grid, each through `width` columns.
+fn snakes(width: Int) -> List<Int> {
+  var open = List<Int>()
+  for column in 0..side {
+    for row in 1..side { open.push(grid.above(row, column)) }
+    turning_row = if column % 2 == 0 { 0 } else { side - 1 }
+    if column % width == 0 {
+      open.extend([grid.above(0, column), grid.above(0, column + width - 1)])
+    } else {
+      open.push(grid.left_of(turning_row, column))
+    }
+  }
+
+  open
+}
+
+fn small_loops() -> List<Int> {
+  var open = List<Int>()
+  for row in 0..side {
+    for column in 0..side {
+      if row % 2 == 1 { open.push(grid.above(row, column)) }
+      if column % 2 == 1 { open.push(grid.left_of(row, column)) }
+    }
+  }
+
+  open
+}
+
+fn drawn_at_random(edit rng: Rng, map: FieldMap, share: F64) -> Game {
+  Game.replay(map, Game.new(map).open_fences().filter(_ => rng.chance(share)))
+}
+
+fn main() {
+  map = grid.map()
+  var rng = random.new(1)
+  check("empty", Game.new(map))
+  check("no safe move left", Game.replay(map, safe_opening(edit rng, map, none)))
+  check("one chain", leaving(map, snakes(side)))
+  check("two chains", leaving(map, snakes(side / 2)))
+  check("250,000 loops", leaving(map, small_loops()))
+  for share in [0.3, 0.5, 0.7] {
+    check("{share} of the fences drawn", drawn_at_random(edit rng, map, share))
+  }
+}
