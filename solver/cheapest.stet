@@ -1,5 +1,7 @@
 // Finds the fences that give the least away, when there's nothing to take. It walks each corridor
 // once, since trying each fence would walk a long corridor once for every fence in it.
+import ../rules/layout { Layout }
+import ../theory/taking { is_settled }
 import ./reduce { Path, find_paths }
 import ./sheet { Sheet }
 
@@ -12,11 +14,35 @@ pub data Cheapest {
   gives_up_control: Bool,
 }
 
-// No field may be left with just one open fence.
+pub spec fn gives_nothing(layout: Layout, fence: Int) -> Bool {
+  opaque
+
+  layout.is_open(fence) and is_settled(layout.draw(fence))
+}
+
+pub spec fn can_give_nothing(layout: Layout) -> Bool {
+  opaque
+
+  any fence: Int { gives_nothing(layout, fence) }
+}
+
 pub fn find_cheapest(sheet: Sheet) -> Cheapest {
+  spec layout = sheet.layout()
+
+  proved require is_settled(layout)
+  claim every fence in result.fences { layout.is_open(fence) }
+  claim if can_give_nothing(layout) {
+    not result.gives_up_control and every fence in result.fences { gives_nothing(layout, fence) }
+  }
+
   safe = sheet.fences.filter(fence => is_safe(sheet, fence))
   if not safe.is_empty() { return Cheapest { fences: safe, gives_up_control: false } }
 
+  prove every fence: Int { not gives_nothing(layout, fence) } by {
+    prove if layout.is_open(fence) { sheet.fences.has(fence) and not is_safe(sheet, fence) }
+  }
+
+  prove not can_give_nothing(layout)
   (paths, trail) = find_paths(sheet)
   var fewest = Int.max_value(), keeping = List<Int>(), giving_up = List<Int>()
   for path in paths {
@@ -49,7 +75,23 @@ pub fn find_cheapest(sheet: Sheet) -> Cheapest {
 }
 
 fn is_safe(sheet: Sheet, fence: Int) -> Bool {
+  proved require is_settled(sheet.layout()) and sheet.fences.has(fence)
+  claim result == gives_nothing(sheet.layout(), fence)
+
   (first, second) = sheet.sides[fence]
+  proof {
+    layout = sheet.layout()
+    unfold gives_nothing(layout, fence)
+    if layout.is_open(fence) {
+      prove (first, second) == layout.sides(fence)
+      prove layout.is_exit(fence, first)
+        and (second == sheet.outside or layout.is_exit(fence, second))
+      prove layout.draw(fence).open_count(first) == layout.open_count(first) - 1
+      prove second == sheet.outside
+        or layout.draw(fence).open_count(second) == layout.open_count(second) - 1
+    }
+  }
+
   sheet.is_open[fence] and sheet.open_count(first) > 2 and sheet.open_count(second) > 2
 }
 

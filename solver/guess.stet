@@ -1,7 +1,12 @@
 // Chooses a turn by rules of thumb, for when there's no time to search. NOTES.md gives the rules.
 import ../rules/game { Game }
-import ./captures { decline, on_offer, refusal, take_all }
-import ./cheapest { find_cheapest }
+import ../rules/layout { Layout, over_when_all_closed }
+import ../theory/declining { a_side_ends_closed }
+import ../theory/taking { a_settled_part_has_no_capture, after_taking_all }
+import ./captures {
+  decline, lists_what_can_be_taken, on_offer, refusal, take_all, takes_everything,
+}
+import ./cheapest { can_give_nothing, find_cheapest }
 import ./sheet { Sheet }
 
 // One whole legal turn, which may not be the best, and can lose a game that was won.
@@ -20,21 +25,47 @@ pub type Pick = Int where it >= 0
 
 // The same game and pick always give the same guess.
 pub fn Guess.of(game: Game, pick: Pick = 0) -> Guess {
+  spec start = game.layout()
+  spec rest = after_taking_all(start)
+
+  claim start.is_one_turn(result.moves)
+  claim lists_what_can_be_taken(start.after(result.moves), result.gives_away)
+  claim takes_everything(start, result.moves) or declines_for_more(start, result)
+  claim if rest.is_over() or can_give_nothing(rest) {
+    takes_everything(start, result.moves) and result.gives_away.is_empty()
+  }
+
   var sheet = Sheet.new(game)
   var taken = take_all(edit sheet)
   fields_left = game.map.field_count - game.scores.first - game.scores.second - taken.fields.size
+  prove identical(sheet.layout(), rest)
+    and fields_left == rest.map.field_count - rest.closed_count()
+  proof over_when_all_closed(sheet.layout())
   if fields_left == 0 { return Guess { moves: taken.moves, gives_away: [] } }
 
   cheapest = find_cheapest(sheet)
   if cheapest.gives_up_control
       and refusal(game, sheet, taken) is some(left)
       and fields_left > left.fields {
+    proof a_side_ends_closed(start, left.fence)
     run = decline(edit sheet, taken, left)
-    return Guess { moves: run.moves, gives_away: on_offer(edit sheet) }
+    gives_away = on_offer(edit sheet)
+    prove gives_away.size == left.fields
+    return Guess { moves: run.moves, gives_away }
   }
 
   fence = cheapest.fences[pick % cheapest.fences.size]
+  proof a_settled_part_has_no_capture(sheet.layout(), sheet.layout(), fence)
   taken.moves.push(fence)
   sheet.draw(fence, edit taken.fields)
   Guess { moves: taken.moves, gives_away: on_offer(edit sheet) }
+}
+
+// The guess leaves two or four fields. Once the opponent has taken them, they have to move where
+// taking everything would have left this player, and more fields than that are still open.
+spec fn declines_for_more(start: Layout, guess: Guess) -> Bool {
+  rest = after_taking_all(start)
+  (guess.gives_away.size == 2 or guess.gives_away.size == 4)
+    and identical(after_taking_all(start.after(guess.moves)), rest)
+    and rest.map.field_count - rest.closed_count() > guess.gives_away.size
 }

@@ -145,7 +145,26 @@ pub fn Solver.solve(edit self, game: Game, max_positions: Size? = none) -> Advic
 // Solves the game if that can be done within max_positions, and otherwise guesses. The pick only
 // affects a guess.
 pub fn Solver.suggest(edit self, game: Game, max_positions: Int, pick: Pick = 0) -> Suggestion {
+  spec start = game.layout()
+
   require max_positions >= 0
+  claim start.is_one_turn(result.moves())
+  claim lists_what_can_be_taken(start.after(result.moves()), result.gives_away())
+  claim @positions_searched() <= (old self).positions_searched() + max_positions
+
+  claim if result is :guessed(guess, _) { guess == Guess.of(game, pick) }
+
+  // It's exact just when solving this game succeeds, and is then that very advice.
+  claim Solver.solve.calls.size == 1
+  claim before Solver.solve(_, asked, limit) {
+    identical(asked, game) and limit == some(min(max_positions, Size.largest()))
+  }
+
+  claim match result {
+    :exact(advice) => any Solver.solve returned solved { solved == advice }
+    :guessed(_, :gave_up) => Solver.solve failed GaveUp(_)
+    :guessed(_, :too_tangled) => Solver.solve failed TooTangled(_)
+  }
 
   // An app may pass the largest Int to mean no limit. A search would take centuries to reach the
   // largest that solve accepts.
