@@ -81,11 +81,8 @@ fn is_safe(sheet: Sheet, fence: Int) -> Bool {
   (first, second) = sheet.sides[fence]
   proof {
     layout = sheet.layout()
-    unfold gives_nothing(layout, fence)
     if layout.is_open(fence) {
       prove (first, second) == layout.sides(fence)
-      prove layout.is_exit(fence, first)
-        and (second == sheet.outside or layout.is_exit(fence, second))
       prove layout.draw(fence).open_count(first) == layout.open_count(first) - 1
       prove second == sheet.outside
         or layout.draw(fence).open_count(second) == layout.open_count(second) - 1

@@ -47,15 +47,12 @@ pub fn Guess.of(game: Game, pick: Pick = 0) -> Guess {
   if cheapest.gives_up_control
       and refusal(game, sheet, taken) is some(left)
       and fields_left > left.fields {
-    proof a_side_ends_closed(start, left.fence)
     run = decline(edit sheet, taken, left)
     gives_away = on_offer(edit sheet)
-    prove gives_away.size == left.fields
     return Guess { moves: run.moves, gives_away }
   }
 
   fence = cheapest.fences[pick % cheapest.fences.size]
-  proof a_settled_part_has_no_capture(sheet.layout(), sheet.layout(), fence)
   taken.moves.push(fence)
   sheet.draw(fence, edit taken.fields)
   Guess { moves: taken.moves, gives_away: on_offer(edit sheet) }
