@@ -1,8 +1,7 @@
 // Chooses a turn by rules of thumb, for when there's no time to search. NOTES.md gives the rules.
 import ../rules/game { Game }
 import ../rules/layout { Layout, over_when_all_closed }
-import ../theory/declining { a_side_ends_closed }
-import ../theory/taking { a_settled_part_has_no_capture, after_taking_all }
+import ../theory/taking { after_taking_all }
 import ./captures {
   decline, lists_what_can_be_taken, on_offer, refusal, take_all, takes_everything,
 }
