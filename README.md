@@ -1,7 +1,8 @@
 # fences
 Solves games of drawing fences and claiming the fields that they close, such as Dots and Boxes, on
 any map. Closing a field scores it and obliges you to draw again, so giving fields away can win. The
-solver tells you the best move, the final margin and any sacrifice that keeps control.
+solver tells you the best move, the final margin and any sacrifice that keeps control. Where that's
+out of its reach, it can guess a move, so it can play a whole game.
 
 Add it to a project with `stet add PATH/TO/THIS/FOLDER games/fences`.
 
@@ -30,6 +31,40 @@ fn main() {
 demo/main.stet plays out an endgame on a square grid. Build it with
 `stet build demo/main.stet -o tmp/demo`, and run `tmp/demo`.
 
+## Playing a whole game
+`solve` fails on a position that's too hard for it. `suggest` never fails: it gives the same advice
+if it can, and otherwise a guess. This is demo/whole_game.stet, which guesses 21 turns, solves the
+other 19, and takes under a second.
+
+```stet
+import games/fences { Game, Grid, Solver }
+
+fn main() {
+  var game = Game.new(Grid { rows: 5, columns: 5 }.map()), solver = Solver.new(), drawn = 0
+  while not game.is_over() {
+    suggestion = solver.suggest(game, max_positions: 100_000, pick: drawn)
+    outlook = match suggestion {
+      :exact(advice) => "for a margin of {advice.margin}"
+      :guessed(_, _) => "as a guess"
+    }
+
+    Console.print("The {game.turn} player draws {suggestion.moves()}, {outlook}.")
+    for fence in suggestion.moves() { game.draw(fence) }
+    drawn += suggestion.moves().size
+  }
+
+  Console.print("The game ends {game.scores.first} to {game.scores.second}.")
+}
+```
+
+**A guess can lose,** even a game that was won, so it comes with no margin and no sacrifice. An exact
+turn can be followed by a guessed one, and its margin is only promised if your later turns are exact.
+
+A guess searches nothing. It usually takes everything, and then draws a fence that gives away the
+fewest fields, if possible one that doesn't let the opponent decline any. When every fence would let
+them, it declines two or four fields itself, if it can and more than that are left to play for. The
+*pick*, any whole number from 0 up, chooses among equal fences. NOTES.md has the exact rules.
+
 ## The calls
 | Call | What it does |
 |-|-|
@@ -42,6 +77,8 @@ demo/main.stet plays out an endgame on a square grid. Build it with
 | `game.scores`, `turn`, `open_fences()`, `is_open(fence)`, `is_closed(field)`, `is_over()` | Describe the position. |
 | `Solver.new(memo_bytes)` | Makes a solver. Keep it, since what it remembers makes a game's later turns quick, and can help with other games. Its memo takes memory as it needs it, up to 256 MiB by default. |
 | `solver.solve(game, max_positions)` | Returns `Advice` for the player to move. If it would have to search more than `max_positions`, it fails with `GaveUp`. By default there's no limit. |
+| `Guess.of(game, pick)` | Returns a `Guess`, with no solver. It has `best_move()`, `moves` and `gives_away`, as `Advice` does. The pick is 0 by default, and the same game and pick always give the same guess. |
+| `solver.suggest(game, max_positions, pick)` | Returns a `Suggestion`. The limit is required, and can be 0. The pick is 0 by default. The solver remembers what it would from `solve`. |
 
 | In `Advice` | What it is |
 |-|-|
@@ -50,6 +87,12 @@ demo/main.stet plays out an endgame on a square grid. Build it with
 | `margin` | This player's final score less the opponent's, if both play perfectly. |
 | `sacrifice` | The two or four `fields` to leave untaken, the `fence` that declines them, and the `advantage` over taking them. It's none unless that does better. |
 | `gives_away` | The fields that the opponent can take after this turn, whether or not they're a sacrifice. |
+
+| A `Suggestion` | What it is |
+|-|-|
+| `:exact(advice)` | What `solve` would return, whatever the pick. A finished game is always exact. |
+| `:guessed(guess, why)` | The guess for that game and pick. `why` is `:gave_up` or `:too_tangled`. |
+| `best_move()`, `moves()`, `gives_away()` | These read either kind. |
 
 ## How it works, and how far it reaches
 A game keeps its open fences in a bitmask, of any length. The solver sets aside the fields that can
@@ -95,6 +138,9 @@ An empty 4 by 4 grid is far too slow to wait for. A position that has any juncti
 4,096 corridors fails with `TooTangled`, since the search's memory can grow with their square. Near
 that limit, a call can take about 130 MiB on top of `memo_bytes`.
 
+A guess takes a few passes over the map, and a sort. On a 1000 by 1000 grid, the positions in
+test/large_guesses.stet take 50 to 250 ms. A suggestion takes as long as `solve`, plus any guess.
+
 ## What's proved
 These hold on every map, for each call that returns. rules/layout.stet states the rules for the
 proofs, and theory/minimax.stet states the *plain search*, which tries every fence.
@@ -119,6 +165,17 @@ proofs, and theory/minimax.stet states the *plain search*, which tries every fen
   sacrifice, the moves take everything.
 - A call adds no more than `max_positions` to `positions_searched()`, even if it gives up.
 - A game with at most 4,096 open fences is never refused as `TooTangled`.
+
+**Guesses and suggestions**
+- Their moves are one whole legal turn, and `gives_away` is exactly what the opponent can then take.
+- If it's possible to take everything and give nothing away, a guess does that.
+- A guess either takes everything or leaves just two or four fields. If it leaves them, the opponent
+  who takes them has to move where taking everything would have left you, with more fields than that
+  still open.
+- A suggestion calls `solve` once, with its game and its limit (or 2^56, if that's less). If that
+  succeeds, the suggestion is that very advice. Otherwise it's the guess for that game and pick, and
+  names the failure. So a margin or a sacrifice only ever comes from `solve`.
+- A suggestion adds no more than `max_positions` to `positions_searched()`.
 
 **Reducing chains never changes the margin,** as far as choosing which moves to try
 - When fields can be taken, no plan beats the better of taking them all and declining the fewest. So
@@ -160,5 +217,11 @@ It isn't proved that a search keeps its chains and loops within 159 fields, or i
   gives up on one game, searches another and comes back.
 - That the searches count their work and give up only at their limit, and that the memo stays
   within its size.
+- **The rest of a guess's rules:** when it declines, that it gives away the fewest fields, which
+  fences give up control, which one the pick chooses, and that it always returns. They're compared
+  with tests/plain_guess.tests, which tries every fence and every order of taking, on every position
+  of small maps and through endgames of up to 60 fences or so.
+- That a guess on a 1000 by 1000 grid takes under two seconds (test/large_guesses.stet).
+- That a finished game's suggestion is exact, and that suggesting leaves a solver as solving would.
 - That a deep search fits on a browser's stack (test/wasm.sh).
 - The numbering of grids, and which error a refusal gives.
