@@ -14,8 +14,8 @@ None.
 5. Advice tells me of a sacrifice exactly when it does better than taking everything, and it gives
    away just the fields that it names.
 6. A map, a position or a move that makes no sense is refused, and changes nothing.
-7. In any position, at any limit, a suggestion or a guess gives me one whole legal turn, and tells me
-   exactly which fields it gives away.
+7. In any position, at any limit, a suggestion or a guess gives me one whole legal turn, and tells
+   me exactly which fields it gives away.
 8. A guess never gives a field away when it could take everything and give none.
 9. Any margin or sacrifice that I'm told is exact, never guessed.
 
@@ -35,9 +35,9 @@ None.
 - A map with no fields is a game that's already over, at 0 to 0.
 
 ### Guesses
-To *decline* is to end a turn as a sacrifice does: take all but two fields, or all but four where two
-can't be left, and draw the fence that leaves them. Drawing an unrelated fence isn't declining. A
-fence *gives up control* if the opponent could decline in the turn after it, whether or not that
+To *decline* is to end a turn as a sacrifice does: take all but two fields, or all but four where
+two can't be left, and draw the fence that leaves them. Drawing an unrelated fence isn't declining.
+A fence *gives up control* if the opponent could decline in the turn after it, whether or not that
 would pay.
 1. Consider the position after taking everything. A guess declines exactly when it can, every fence
    open there would give up control, and more fields are open there than it would decline. It
@@ -51,13 +51,13 @@ The same game and pick always give the same guess. It takes two seconds at most 
 a 1000 by 1000 grid.
 
 ### Suggestions
-- A suggestion is exact just when solving with that solver and limit would succeed, as it always does
-  for a finished game. Otherwise it's the guess for that game and pick, and says why.
+- A suggestion is exact just when solving with that solver and limit would succeed, as it always
+  does for a finished game. Otherwise it's the guess for that game and pick, and says why.
 - It counts no more positions than its limit, and the solver remembers what it would from solving.
 
 ### Settled by the owner, as built
-- A sacrifice is only declining two or four fields. If several are equally good, asking again partway
-  through the turn may name another.
+- A sacrifice is only declining two or four fields. If several are equally good, asking again
+  partway through the turn may name another.
 - Closed fields are owned by replay or by the given scores, which needn't be reachable by play.
 - Asking again at the same limit needn't ever finish.
 - The limits bound positions and the memo, not time or all memory.

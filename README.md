@@ -57,8 +57,9 @@ fn main() {
 }
 ```
 
-**A guess can lose,** even a game that was won, so it comes with no margin and no sacrifice. An exact
-turn can be followed by a guessed one, and its margin is only promised if your later turns are exact.
+**A guess can lose,** even a game that was won, so it comes with no margin and no sacrifice. An
+exact turn can be followed by a guessed one, and its margin is only promised if your later turns are
+exact.
 
 A guess searches nothing. It usually takes everything, and then draws a fence that gives away the
 fewest fields, if possible one that doesn't let the opponent decline any. When every fence would let
