@@ -1,7 +1,11 @@
 # Notes
 
 ## Open questions
-None.
+- **May a favourite give a field away when another fence would give none?** The ticket "Favourite
+  fences" has a guess draw the first open favourite, but rule 8 below forbids that here, and the
+  ticket doesn't lift it. So rule 8 is kept: such a favourite is passed over, and the next is tried.
+  On a 5 by 5 grid with fences 0 and 5 drawn, favourites 6 and 28 guess 28, since 6 would give away
+  field 0. So an opening book can't give a field away early. To allow that, rule 8 has to change.
 
 ## Rules that must always hold
 1. The margin I'm told is the one that a plain search of every move would find. Reducing chains
@@ -18,6 +22,7 @@ None.
    me exactly which fields it gives away.
 8. A guess never gives a field away when it could take everything and give none.
 9. Any margin or sacrifice that I'm told is exact, never guessed.
+10. My favourites never change an exact answer, or what the solver counts and remembers.
 
 ## Other rules that a user would notice
 - Of equally good moves, the solver opens the shortest corridor. So unless it's declining fields, it
@@ -42,17 +47,22 @@ would pay.
 1. Consider the position after taking everything. A guess declines exactly when it can, every fence
    open there would give up control, and more fields are open there than it would decline. It
    declines two in preference to four, and chooses them as a sacrifice would.
-2. Otherwise it takes everything. Unless that ends the game, it then draws a fence that gives away
-   the fewest fields, counting all that the opponent could take in one turn.
-3. Of those fences, it keeps the ones that don't give up control, if there are any.
-4. Of the k that remain, in rising order, it draws the one at place pick modulo k, counting from 0.
+2. Otherwise it takes everything. Unless that ends the game, it then draws the first *favourite*
+   that's still open, whatever the pick. Numbers that aren't fences of the map are passed over. If
+   any fence would give nothing away, so are the favourites that would give something.
+3. If no favourite is left, it draws a fence that gives away the fewest fields, counting all that
+   the opponent could take in one turn.
+4. Of those fences, it keeps the ones that don't give up control, if there are any.
+5. Of the k that remain, in rising order, it draws the one at place pick modulo k, counting from 0.
 
-The same game and pick always give the same guess. It takes two seconds at most for any position of
-a 1000 by 1000 grid.
+Favourites don't change what a guess takes, or whether and how it declines. The same game, pick and
+favourites always give the same guess. It takes two seconds at most for any position of a 1000 by
+1000 grid, even if every fence is a favourite.
 
 ### Suggestions
 - A suggestion is exact just when solving with that solver and limit would succeed, as it always
-  does for a finished game. Otherwise it's the guess for that game and pick, and says why.
+  does for a finished game. Otherwise it's the guess for that game, pick and favourites, and says
+  why.
 - It counts no more positions than its limit, and the solver remembers what it would from solving.
 
 ### Settled by the owner, as built
