@@ -74,7 +74,7 @@ pub fn find_cheapest(sheet: Sheet) -> Cheapest {
   Cheapest { fences: keeping.sorted(), gives_up_control: false }
 }
 
-fn is_safe(sheet: Sheet, fence: Int) -> Bool {
+pub fn is_safe(sheet: Sheet, fence: Int) -> Bool {
   proved require is_settled(sheet.layout()) and sheet.fences.has(fence)
   claim result == gives_nothing(sheet.layout(), fence)
 

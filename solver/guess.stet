@@ -5,7 +5,7 @@ import ../theory/taking { after_taking_all }
 import ./captures {
   decline, lists_what_can_be_taken, on_offer, refusal, take_all, takes_everything,
 }
-import ./cheapest { can_give_nothing, find_cheapest }
+import ./cheapest { can_give_nothing, find_cheapest, is_safe }
 import ./sheet { Sheet }
 
 // One whole legal turn, which may not be the best, and can lose a game that was won.
@@ -22,8 +22,10 @@ pub fn Guess.best_move(self) -> Int? { @moves.first() }
 // Chooses among fences that look equally good, so that an app can vary its play.
 pub type Pick = Int where it >= 0
 
-// The same game and pick always give the same guess.
-pub fn Guess.of(game: Game, pick: Pick = 0) -> Guess {
+// A guess that takes everything ends its turn with the first of the favourites that's still open,
+// unless that would give a field away needlessly. Any numbers may be listed, most wanted first. The
+// same game, pick and favourites always give the same guess.
+pub fn Guess.of(game: Game, pick: Pick = 0, favourites: [Int] = []) -> Guess {
   spec start = game.layout()
   spec rest = after_taking_all(start)
 
@@ -51,10 +53,17 @@ pub fn Guess.of(game: Game, pick: Pick = 0) -> Guess {
     return Guess { moves: run.moves, gives_away }
   }
 
-  fence = cheapest.fences[pick % cheapest.fences.size]
+  picked = cheapest.fences[pick % cheapest.fences.size]
+  fence = first_favourite(sheet, favourites, must_be_safe: is_safe(sheet, picked)) else picked
   taken.moves.push(fence)
   sheet.draw(fence, edit taken.fields)
   Guess { moves: taken.moves, gives_away: on_offer(edit sheet) }
+}
+
+fn first_favourite(sheet: Sheet, favourites: [Int], must_be_safe: Bool) -> Int? {
+  favourites.first_where(fence => {
+    sheet.is_open.get(fence) == true and (not must_be_safe or is_safe(sheet, fence))
+  })
 }
 
 // The guess leaves two or four fields. Once the opponent has taken them, they have to move where

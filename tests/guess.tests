@@ -69,18 +69,78 @@ test "the last fence gives nothing away, and a finished game gets no moves" {
   expect Guess.of(Game.new(FieldMap.new(0, []))).moves.is_empty()
 }
 
-fn expect_rules_everywhere(map: FieldMap) {
+test "the first open favourite is drawn, whatever the pick" {
+  var game = Game.new(Grid { rows: 5, columns: 5 }.map())
+  pick = each(0, 67, Int.max_value())
+  expect Guess.of(game, pick, [28, 27]) == Guess { moves: [28], gives_away: [] }
+  game.draw(28)
+  expect Guess.of(game, pick, [28, 27]) == Guess { moves: [27], gives_away: [] }
+  game.draw(27)
+  expect Guess.of(game, favourites: [28, 27]) == Guess { moves: [0], gives_away: [] }
+}
+
+test "favourites that aren't fences of the map are passed over, and repeats do no harm" {
+  game = Game.new(Grid { rows: 5, columns: 5 }.map())
+  expect Guess.of(game, 67, [-1, 60, 31, 31, 5]).moves == [31]
+  expect Guess.of(game, 67, [-1, 60]).moves == [7]
+  expect Guess.of(game, 67, [Int.min_value(), Int.max_value()]).moves == [7]
+  expect Guess.of(game, 67, []).moves == [7]
+}
+
+test "a favourite can open a loop of four in place of a chain of three" {
+  game = Game.new(FieldMap.new(7, chain(0, 2) + ring(3, 6)))
+  expect Guess.of(game) == Guess { moves: [0], gives_away: [0, 1, 2] }
+  expect Guess.of(game, favourites: [6]) == Guess { moves: [6], gives_away: [3, 4, 5, 6] }
+}
+
+test "favourites don't stop a guess from declining" {
+  game = Game.replay(FieldMap.new(8, chain(0, 2) + chain(3, 7)), [0])
+  expect Guess.of(game, favourites: [2, 5]) == Guess { moves: [1, 3], gives_away: [1, 2] }
+}
+
+test "a favourite that's drawn already, or while taking, is passed over" {
+  game = Game.replay(FieldMap.new(10, chain(0, 2) + chain(3, 7) + chain(8, 9)), [0])
+  expect Guess.of(game, favourites: [0, 2, 12, 10])
+    == Guess { moves: [1, 2, 3, 12], gives_away: [8, 9] }
+  expect Guess.of(game, favourites: [0, 2]) == Guess { moves: [1, 2, 3, 11], gives_away: [8, 9] }
+}
+
+test "a favourite adds no move once the game is over" {
+  var game = Game.new(FieldMap.new(2, [:between(0, 1)]))
+  expect Guess.of(game, favourites: [0]) == Guess { moves: [0], gives_away: [] }
+  game.draw(0)
+  expect Guess.of(game, favourites: [0]) == Guess { moves: [], gives_away: [] }
+}
+
+test "a favourite that gives a field away is passed over while any fence gives none" {
+  // Field 0 has only fences 6 and 11 left, so either would give it away.
+  game = Game.replay(Grid { rows: 5, columns: 5 }.map(), [0, 5])
+  expect Guess.of(game, favourites: [6, 11, 28]) == Guess { moves: [28], gives_away: [] }
+  expect Guess.of(game, favourites: [6, 11]) == Guess { moves: [1], gives_away: [] }
+}
+
+// Returns a list that may have repeats, drawn fences, and numbers just outside the map.
+fn random_favourites(edit rng: Rng, map: FieldMap) -> List<Int> {
+  List.filled_by(rng.between(1, 6), _ => rng.between(-1, map.fences.size))
+}
+
+fn expect_rules_everywhere(edit rng: Rng, map: FieldMap) {
   var plain = PlainGuess.new(Game.new(map))
-  each_position(map, game => plain.check(game))
+  each_position(map, game => {
+    plain.check(game)
+    plain.check(game, random_favourites(edit rng, map))
+  })
 }
 
 test "a guess follows the rules in every position of a small grid" {
-  expect_rules_everywhere(Grid { rows: 2, columns: 2 }.map())
+  var rng = random.new(1)
+  expect_rules_everywhere(edit rng, Grid { rows: 2, columns: 2 }.map())
 }
 
 test "a guess follows the rules in every position of any map" (seed: u32) {
   var rng = random.new(seed)
-  expect_rules_everywhere(random_map(edit rng, 8))
+  map = random_map(edit rng, 8)
+  expect_rules_everywhere(edit rng, map)
 }
 
 // Returns a game of a few corridors with at most 64 fences, which are numbered in any order. No
@@ -111,6 +171,7 @@ test "a guess follows the rules all through larger endgames" (seed: u32) {
     var game = copy start
     while rng.choice(game.open_fences()) is some(fence) {
       plain.check(game)
+      plain.check(game, random_favourites(edit rng, game.map))
       moves = if rng.chance(0.3) { [fence] } else { Guess.of(game, rng.below(64)).moves }
       for move in moves { game.draw(move) }
     }

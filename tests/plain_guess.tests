@@ -21,19 +21,30 @@ pub fn PlainGuess.new(game: Game) -> PlainGuess {
 }
 
 // Checks the guess for each pick, until the picks have gone around the fences and begun again.
-pub fn PlainGuess.check(edit self, game: Game) {
+pub fn PlainGuess.check(edit self, game: Game, favourites: [Int] = []) {
   start = game.open_fences().sum(fence => u64(1) << fence)
   rest = @take_all(start)
   (declined, choices) = (@fields_to_decline(start), @choices(rest))
+  favourite = @favourite(rest, favourites)
   for pick in 0..=choices.size {
-    guess = Guess.of(game, pick)
+    guess = Guess.of(game, pick, favourites)
     end = @play_turn(start, guess.moves)
     expect guess.best_move() == guess.moves.first()
     expect guess.gives_away == @on_offer(end)
     if declined is some(count) {
       expect guess.gives_away.size == count and @take_all(end) == rest
+    } else if rest == 0 {
+      expect end == 0
     } else {
-      expect end == if rest == 0 { 0 } else { without(rest, choices[pick % choices.size]) }
+      expect end == without(rest, favourite else choices[pick % choices.size])
+    }
+
+    // The favourites only ever choose the last fence of a guess that takes everything.
+    usual = Guess.of(game, pick)
+    if declined is none and favourite is some(fence) {
+      expect guess.moves == usual.moves[..usual.moves.size - 1] + [fence]
+    } else {
+      expect guess == usual
     }
   }
 }
@@ -110,6 +121,14 @@ fn PlainGuess.fields_to_decline(edit self, open: u64) -> Int? {
   rest = @take_all(open)
   if @fences(rest).any(fence => not @gives_up_control(rest, fence)) { return none }
   if @around.count(fences => fences & rest != 0) > count { count } else { none }
+}
+
+// Returns the first favourite that's open, and gives nothing away if any fence does.
+fn PlainGuess.favourite(self, open: u64, favourites: [Int]) -> Int? {
+  fences = @fences(open)
+  free = fences.filter(fence => @on_offer(without(open, fence)).is_empty())
+  allowed = if free.is_empty() { fences } else { free }
+  favourites.first_where(fence => allowed.has(fence))
 }
 
 fn PlainGuess.choices(edit self, open: u64) -> List<Int> {
