@@ -142,9 +142,15 @@ pub fn Solver.solve(edit self, game: Game, max_positions: Size? = none) -> Advic
   Advice { moves: taken.moves, margin: greedy_margin, gives_away, sacrifice: none }
 }
 
-// Solves the game if that can be done within max_positions, and otherwise guesses. The pick only
-// affects a guess.
-pub fn Solver.suggest(edit self, game: Game, max_positions: Int, pick: Pick = 0) -> Suggestion {
+// Solves the game if that can be done within max_positions, and otherwise guesses. The pick and
+// the favourites only affect a guess.
+pub fn Solver.suggest(
+  edit self,
+  game: Game,
+  max_positions: Int,
+  pick: Pick = 0,
+  favourites: [Int] = [],
+) -> Suggestion {
   spec start = game.layout()
 
   require max_positions >= 0
@@ -152,7 +158,7 @@ pub fn Solver.suggest(edit self, game: Game, max_positions: Int, pick: Pick = 0)
   claim lists_what_can_be_taken(start.after(result.moves()), result.gives_away())
   claim @positions_searched() <= (old self).positions_searched() + max_positions
 
-  claim if result is :guessed(guess, _) { guess == Guess.of(game, pick) }
+  claim if result is :guessed(guess, _) { guess == Guess.of(game, pick, favourites) }
 
   // It's exact just when solving this game succeeds, and is then that very advice.
   claim Solver.solve.calls.size == 1
@@ -169,7 +175,7 @@ pub fn Solver.suggest(edit self, game: Game, max_positions: Int, pick: Pick = 0)
   // An app may pass the largest Int to mean no limit. A search would take centuries to reach the
   // largest that solve accepts.
   advice = @solve(game, min(max_positions, Size.largest())) catch error {
-    return :guessed(Guess.of(game, pick), match error {
+    return :guessed(Guess.of(game, pick, favourites), match error {
       GaveUp(_) => :gave_up
       TooTangled(_) => :too_tangled
     })

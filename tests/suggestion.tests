@@ -1,6 +1,6 @@
 // Checks suggestions as a user would get them.
 import fences {
-  Advice, FieldMap, Game, GaveUp, Grid, Guess, Sacrifice, Solver, Suggestion, TooTangled,
+  Advice, Fence, FieldMap, Game, GaveUp, Grid, Guess, Sacrifice, Solver, Suggestion, TooTangled,
 }
 import random
 import ../quick/pool { max_fields }
@@ -20,6 +20,25 @@ test "a suggestion is a guess when the position is too tangled" {
   game = Game.new(Grid { rows: 60, columns: 60 }.map())
   expect solver.suggest(game, max_positions: 1000, pick: 67)
     == :guessed(Guess { moves: [67], gives_away: [] }, :too_tangled)
+}
+
+test "a guessed suggestion draws a favourite, whichever way solving failed" {
+  var solver = Solver.new()
+  guess = Guess { moves: [28], gives_away: [] }
+  small = Game.new(Grid { rows: 5, columns: 5 }.map())
+  large = Game.new(Grid { rows: 60, columns: 60 }.map())
+  expect solver.suggest(small, 1000, pick: 67, favourites: [28]) == :guessed(guess, :gave_up)
+  expect solver.suggest(large, 1000, pick: 67, favourites: [28]) == :guessed(guess, :too_tangled)
+}
+
+test "an exact suggestion ignores the favourites" {
+  chain = [Fence.outer(0), :between(0, 1), :between(1, 2), :outer(2)]
+  ring = [Fence.between(3, 4), :between(4, 5), :between(5, 6), :between(6, 3)]
+  game = Game.new(FieldMap.new(7, chain[..] + ring))
+  var with_favourite = Solver.new(), without = Solver.new()
+  suggestion = with_favourite.suggest(game, 1_000_000, favourites: [1])
+  expect suggestion == without.suggest(game, 1_000_000)
+  expect suggestion is :exact(advice) and advice.moves == [7] and advice.margin == -1
 }
 
 // Returns a game of chains, the first of which has been opened.
@@ -65,10 +84,16 @@ test "a finished game is exact, however large it was and whatever came before it
   expect solver.suggest(game, max_positions: 0) is :exact(_)
 }
 
-fn solve_or_guess(edit solver: Solver, game: Game, limit: Size, pick: Int) -> Suggestion {
+fn solve_or_guess(
+  edit solver: Solver,
+  game: Game,
+  limit: Size,
+  pick: Int,
+  favourites: [Int],
+) -> Suggestion {
   advice = solver.solve(game, limit) catch error {
     expect error is GaveUp(_)
-    return :guessed(Guess.of(game, pick), :gave_up)
+    return :guessed(Guess.of(game, pick, favourites), :gave_up)
   }
 
   :exact(advice)
@@ -81,9 +106,10 @@ test "a solver that suggests keeps in step with one that solves" (seed: u32, is_
   var game = sketch.game(), suggesting = Solver.new(), solving = Solver.new()
   while not game.is_over() {
     (limit, pick) = ((1 << rng.below(8)) - 1, rng.below(100))
+    favourites = List.filled_by(rng.below(4), _ => rng.between(-1, game.map.fences.size))
     searched_before = suggesting.positions_searched()
-    suggestion = suggesting.suggest(game, limit, pick)
-    expect suggestion == solve_or_guess(edit solving, game, limit, pick)
+    suggestion = suggesting.suggest(game, limit, pick, favourites)
+    expect suggestion == solve_or_guess(edit solving, game, limit, pick, favourites)
     expect suggesting.positions_searched() == solving.positions_searched()
     expect suggesting.positions_searched() - searched_before <= limit
 
