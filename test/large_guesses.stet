@@ -1,5 +1,5 @@
 // Times guesses on a 1000 by 1000 grid, in positions that make each part of a guess do its most
-// work.
+// work, with no favourites and with every fence as one.
 import fences { FieldMap, Game, Grid, Guess, Solver }
 import random { Rng }
 import ../bench/maps { safe_opening }
@@ -22,6 +22,8 @@ fn check(label: Str, take game: Game) {
       panic("{label}: the suggestion is another guess")
     }
 
+    slowest = max(slowest, time_with_every_favourite(game, pick))
+
     player = game.turn
     for fence in guess.moves { game.draw(fence) }
     if game.turn == player and not game.is_over() { panic("{label}: the turn isn't over") }
@@ -29,6 +31,30 @@ fn check(label: Str, take game: Game) {
 
   Console.print("{label.pad_end(32)} {slowest.ms()} ms")
   if slowest > time_limit { panic("{label}: a guess took {slowest}") }
+}
+
+// The fences that are drawn or would give a field away come first, so that as many as possible are
+// passed over. They're shuffled, so that the cache doesn't help.
+fn time_with_every_favourite(game: Game, pick: Int) -> Duration {
+  var rng = random.new(pick), favourites = List.filled_by(game.map.fences.size, fence => fence)
+  rng.shuffle(edit favourites)
+  favourites.sort_by_int(fence => rank(game, fence))
+
+  start = Clock.monotonic()
+  guess = Guess.of(game, pick, favourites)
+  elapsed = Clock.monotonic() - start
+
+  var after = copy game
+  for fence in guess.moves { after.draw(fence) }
+  if after.turn == game.turn and not after.is_over() { panic("a favourite didn't end the turn") }
+  elapsed
+}
+
+// Returns 0 for a fence that's drawn, 1 for one that closes or offers a field, and otherwise 2.
+fn rank(game: Game, fence: Int) -> Int {
+  if not game.is_open(fence) { return 0 }
+  (first, second) = game.map.fences[fence].fields()
+  if min(game.open_count(first), game.open_count(second else first)) <= 2 { 1 } else { 2 }
 }
 
 // Returns the game in which only these fences are open.
