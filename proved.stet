@@ -1,6 +1,7 @@
 // Rules about several calls, proved on the calls that an app would make.
 import ./rules/game { Game }
 import ./rules/layout { Layout }
+import ./solver/guess { Pick }
 import ./solver/solver { Solver }
 
 // Asks for advice and follows it. Returns whether the game accepted each move, from the player who
@@ -30,4 +31,24 @@ proof fn captures_start_with_captures(start: Layout, moves: [Int], at: Int) {
   decreases moves.size - at
 
   if at + 1 < moves.size { captures_start_with_captures(start, moves, at + 1) }
+}
+
+// Asks two copies of a solver for a suggestion, one with favourites and one without. Returns
+// whether they're left the same, and whether they agree on any exact answer.
+pub fn favourites_leave_solving_alone(
+  solver: Solver,
+  game: Game,
+  max_positions: Size,
+  pick: Pick,
+  favourites: [Int],
+) -> ProofOnly<Bool> {
+  claim result
+
+  var plain = copy solver, steered = copy solver
+  usual = plain.suggest(game, max_positions, pick)
+  suggestion = steered.suggest(game, max_positions, pick, favourites)
+  proof_only(
+    identical(steered, plain)
+      and (suggestion == usual or (suggestion is :guessed(_, _) and usual is :guessed(_, _)))
+  )
 }

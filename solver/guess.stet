@@ -1,11 +1,12 @@
 // Chooses a turn by rules of thumb, for when there's no time to search. NOTES.md gives the rules.
 import ../rules/game { Game }
 import ../rules/layout { Layout, over_when_all_closed }
-import ../theory/taking { after_taking_all }
+import ../theory/declining { a_side_ends_closed }
+import ../theory/taking { after_taking_all, is_settled }
 import ./captures {
   decline, lists_what_can_be_taken, on_offer, refusal, take_all, takes_everything,
 }
-import ./cheapest { can_give_nothing, find_cheapest, is_safe }
+import ./cheapest { can_give_nothing, find_cheapest, gives_nothing, is_safe }
 import ./sheet { Sheet }
 
 // One whole legal turn, which may not be the best, and can lose a game that was won.
@@ -36,6 +37,10 @@ pub fn Guess.of(game: Game, pick: Pick = 0, favourites: [Int] = []) -> Guess {
     takes_everything(start, result.moves) and result.gives_away.is_empty()
   }
 
+  claim if takes_everything(start, result.moves) and wanted(rest, favourites) is some(fence) {
+    result.moves.last() == fence
+  }
+
   var sheet = Sheet.new(game)
   var taken = take_all(edit sheet)
   fields_left = game.map.field_count - game.scores.first - game.scores.second - taken.fields.size
@@ -48,21 +53,41 @@ pub fn Guess.of(game: Game, pick: Pick = 0, favourites: [Int] = []) -> Guess {
   if cheapest.gives_up_control
       and refusal(game, sheet, taken) is some(left)
       and fields_left > left.fields {
+    proof a_side_ends_closed(start, left.fence)
     run = decline(edit sheet, taken, left)
+    prove not takes_everything(start, run.moves)
     gives_away = on_offer(edit sheet)
     return Guess { moves: run.moves, gives_away }
   }
 
+  // The picked fence is safe if any is, and then a favourite has to be safe too.
   picked = cheapest.fences[pick % cheapest.fences.size]
   fence = first_favourite(sheet, favourites, must_be_safe: is_safe(sheet, picked)) else picked
+  prove rest.is_open(fence) and if can_give_nothing(rest) { gives_nothing(rest, fence) }
   taken.moves.push(fence)
   sheet.draw(fence, edit taken.fields)
   Guess { moves: taken.moves, gives_away: on_offer(edit sheet) }
 }
 
 fn first_favourite(sheet: Sheet, favourites: [Int], must_be_safe: Bool) -> Int? {
+  proved require is_settled(sheet.layout()) and must_be_safe == can_give_nothing(sheet.layout())
+  claim result == wanted(sheet.layout(), favourites)
+
   favourites.first_where(fence => {
     sheet.is_open.get(fence) == true and (not must_be_safe or is_safe(sheet, fence))
+  })
+}
+
+// Returns the first favourite that's open, and gives nothing away if any fence does.
+spec fn wanted(rest: Layout, favourites: [Int]) -> Int? {
+  opaque
+
+  claim if result is some(fence) {
+    rest.is_open(fence) and if can_give_nothing(rest) { gives_nothing(rest, fence) }
+  }
+
+  favourites.first_where(fence => {
+    if can_give_nothing(rest) { gives_nothing(rest, fence) } else { rest.is_open(fence) }
   })
 }
 
