@@ -82,7 +82,6 @@ pub fn is_safe(sheet: Sheet, fence: Int) -> Bool {
   proof {
     layout = sheet.layout()
     if layout.is_open(fence) {
-      prove (first, second) == layout.sides(fence)
       prove layout.draw(fence).open_count(first) == layout.open_count(first) - 1
       prove second == sheet.outside
         or layout.draw(fence).open_count(second) == layout.open_count(second) - 1

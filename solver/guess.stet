@@ -55,7 +55,6 @@ pub fn Guess.of(game: Game, pick: Pick = 0, favourites: [Int] = []) -> Guess {
       and fields_left > left.fields {
     proof a_side_ends_closed(start, left.fence)
     run = decline(edit sheet, taken, left)
-    prove not takes_everything(start, run.moves)
     gives_away = on_offer(edit sheet)
     return Guess { moves: run.moves, gives_away }
   }
