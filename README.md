@@ -66,6 +66,33 @@ fewest fields, if possible one that doesn't let the opponent decline any. When e
 them, it declines two or four fields itself, if it can and more than that are left to play for. The
 *pick*, any whole number from 0 up, chooses among equal fences. NOTES.md has the exact rules.
 
+### Favourite fences
+To steer a guess, as with an opening book, pass a list of fences as `favourites`, most wanted first.
+
+```stet
+import games/fences { Game, Grid, Guess, Solver }
+
+fn main() {
+  var game = Game.new(Grid { rows: 5, columns: 5 }.map()), solver = Solver.new()
+  book = [28, 27]
+  Console.print("draw {Guess.of(game, favourites: book).moves}")  // draw [28]
+
+  game.draw(28)
+  suggestion = solver.suggest(game, max_positions: 1000, favourites: book)
+  Console.print("draw {suggestion.moves()}")  // draw [27]
+}
+```
+
+- A guess that takes everything, without ending the game, then draws the first favourite that's
+  still open, whatever the pick.
+- **A favourite never gives a field away needlessly.** While any fence would give nothing away, a
+  favourite that would give something is passed over. Once every fence gives something, a favourite
+  is drawn however much it gives, and even if it gives up control.
+- A number that isn't a fence of the map is passed over too, so one book can serve several maps.
+  Repeats do no harm. If no favourite is left, the guess is what it would be without the list.
+- Favourites don't change what a guess takes, or whether and how it declines. An exact suggestion
+  ignores them.
+
 ## The calls
 | Call | What it does |
 |-|-|
@@ -78,8 +105,8 @@ them, it declines two or four fields itself, if it can and more than that are le
 | `game.scores`, `turn`, `open_fences()`, `is_open(fence)`, `is_closed(field)`, `is_over()` | Describe the position. |
 | `Solver.new(memo_bytes)` | Makes a solver. Keep it, since what it remembers makes a game's later turns quick, and can help with other games. Its memo takes memory as it needs it, up to 256 MiB by default. |
 | `solver.solve(game, max_positions)` | Returns `Advice` for the player to move. If it would have to search more than `max_positions`, it fails with `GaveUp`. By default there's no limit. |
-| `Guess.of(game, pick)` | Returns a `Guess`, with no solver. It has `best_move()`, `moves` and `gives_away`, as `Advice` does. The pick is 0 by default, and the same game and pick always give the same guess. |
-| `solver.suggest(game, max_positions, pick)` | Returns a `Suggestion`. The limit is required, and can be 0. The pick is 0 by default. The solver remembers what it would from `solve`. |
+| `Guess.of(game, pick, favourites)` | Returns a `Guess`, with no solver. It has `best_move()`, `moves` and `gives_away`, as `Advice` does. By default the pick is 0 and there are no favourites. The same game, pick and favourites always give the same guess. |
+| `solver.suggest(game, max_positions, pick, favourites)` | Returns a `Suggestion`. The limit is required, and can be 0. The pick and the favourites are as for `Guess.of`. The solver remembers what it would from `solve`. |
 
 | In `Advice` | What it is |
 |-|-|
@@ -91,8 +118,8 @@ them, it declines two or four fields itself, if it can and more than that are le
 
 | A `Suggestion` | What it is |
 |-|-|
-| `:exact(advice)` | What `solve` would return, whatever the pick. A finished game is always exact. |
-| `:guessed(guess, why)` | The guess for that game and pick. `why` is `:gave_up` or `:too_tangled`. |
+| `:exact(advice)` | What `solve` would return, whatever the pick and the favourites. A finished game is always exact. |
+| `:guessed(guess, why)` | The guess for that game, pick and favourites. `why` is `:gave_up` or `:too_tangled`. |
 | `best_move()`, `moves()`, `gives_away()` | These read either kind. |
 
 ## How it works, and how far it reaches
@@ -139,8 +166,9 @@ An empty 4 by 4 grid is far too slow to wait for. A position that has any juncti
 4,096 corridors fails with `TooTangled`, since the search's memory can grow with their square. Near
 that limit, a call can take about 130 MiB on top of `memo_bytes`.
 
-A guess takes a few passes over the map, and a sort. On a 1000 by 1000 grid, the positions in
-test/large_guesses.stet take 50 to 250 ms. A suggestion takes as long as `solve`, plus any guess.
+A guess takes a few passes over the map, a sort, and one pass over the favourites. On a 1000 by 1000
+grid, the positions in test/large_guesses.stet take 35 to 250 ms, even with every fence a favourite.
+A suggestion takes as long as `solve`, plus any guess.
 
 ## What's proved
 These hold on every map, for each call that returns. rules/layout.stet states the rules for the
@@ -169,13 +197,17 @@ proofs, and theory/minimax.stet states the *plain search*, which tries every fen
 
 **Guesses and suggestions**
 - Their moves are one whole legal turn, and `gives_away` is exactly what the opponent can then take.
-- If it's possible to take everything and give nothing away, a guess does that.
+- If it's possible to take everything and give nothing away, a guess does that, whatever the
+  favourites.
+- A guess that takes everything ends with the first favourite that's then open, if there is one. If
+  any fence would give nothing away, only the favourites that give nothing count.
 - A guess either takes everything or leaves just two or four fields. If it leaves them, the opponent
   who takes them has to move where taking everything would have left you, with more fields than that
   still open.
 - A suggestion calls `solve` once, with its game and its limit (or 2^56, if that's less). If that
-  succeeds, the suggestion is that very advice. Otherwise it's the guess for that game and pick, and
-  names the failure. So a margin or a sacrifice only ever comes from `solve`.
+  succeeds, the suggestion is that very advice. Otherwise it's the guess for that game, pick and
+  favourites, and names the failure. So a margin or a sacrifice only ever comes from `solve`.
+- Favourites never change whether a suggestion is exact, its advice, or anything in the solver.
 - A suggestion adds no more than `max_positions` to `positions_searched()`.
 
 **Reducing chains never changes the margin,** as far as choosing which moves to try
@@ -219,10 +251,12 @@ It isn't proved that a search keeps its chains and loops within 159 fields, or i
 - That the searches count their work and give up only at their limit, and that the memo stays
   within its size.
 - **The rest of a guess's rules:** when it declines, that it gives away the fewest fields, which
-  fences give up control, which one the pick chooses, and that it always returns. They're compared
-  with tests/plain_guess.tests, which tries every fence and every order of taking, on every position
-  of small maps and through endgames of up to 60 fences or so.
-- That a guess on a 1000 by 1000 grid takes under two seconds (test/large_guesses.stet).
+  fences give up control, which one the pick chooses, that favourites change nothing but the last
+  fence (and nothing at all if it declines or none is left), and that it always returns. They're
+  compared with tests/plain_guess.tests, which tries every fence and every order of taking, on every
+  position of small maps and through endgames of up to 60 fences or so.
+- That a guess on a 1000 by 1000 grid takes under two seconds, even with every fence a favourite
+  (test/large_guesses.stet).
 - That a finished game's suggestion is exact, and that suggesting leaves a solver as solving would.
 - That a deep search fits on a browser's stack (test/wasm.sh).
 - The numbering of grids, and which error a refusal gives.
