@@ -171,8 +171,10 @@ grid, the positions in test/large_guesses.stet take 35 to 250 ms, even with ever
 A suggestion takes as long as `solve`, plus any guess.
 
 ## What's proved
-These hold on every map, for each call that returns. rules/layout.stet states the rules for the
-proofs, and theory/minimax.stet states the *plain search*, which tries every fence.
+These hold on every map, for each call that returns. **That the margin is right and the advised move
+is best isn't proved,** since both rest on searches that are only tested. rules/layout.stet states
+the rules for the proofs, and theory/minimax.stet states the *plain search*, which tries every
+fence.
 
 **The game**
 - A fence scores each field that it closes, once, for the player who drew it. That player moves
@@ -184,14 +186,16 @@ proofs, and theory/minimax.stet states the *plain search*, which tries every fen
   fields, and every field has a fence.
 - A replay is accepted exactly when its moves are different fences of the map. It has just those
   drawn, and the scores and the turn that the rules give.
-- A game is resumed exactly when its fences are like that too, and its scores aren't negative and
-  add up to the closed fields. It has just the fences, the scores and the turn that were given.
+- A game is resumed exactly when its drawn fences are different fences of the map, and its scores
+  aren't negative and add up to the closed fields. It has just the fences, the scores and the turn
+  that were given.
 
 **The advice,** even if the search were wrong
 - Its moves are one whole legal turn, and `gives_away` is exactly what the opponent can then take.
-- A sacrifice has a positive advantage, and gives away just the two or four fields that it names.
-  Once they're taken, the opponent has to move where taking everything would have left you. With no
-  sacrifice, the moves take everything.
+- A sacrifice gives away just the two or four fields that it names. Once they're taken, the opponent
+  has to move where taking everything would have left you. The advantage that it reports is
+  positive, though it's only right if the search is.
+- With no sacrifice, the moves take everything.
 - A call adds no more than `max_positions` to `positions_searched()`, even if it gives up.
 - A game with at most 4,096 open fences is never refused as `TooTangled`.
 
@@ -210,24 +214,25 @@ proofs, and theory/minimax.stet states the *plain search*, which tries every fen
 - Favourites never change whether a suggestion is exact, its advice, or anything in the solver.
 - A suggestion adds no more than `max_positions` to `positions_searched()`.
 
-**Reducing chains never changes the margin,** as far as choosing which moves to try
-- When fields can be taken, no plan beats the better of taking them all and declining the fewest. So
-  if the search is right about what's left once they're taken, the margin is the plain search's. A
-  sacrifice is then reported exactly when it does better, with the true advantage, and its moves get
-  that margin.
-- When none can be taken, one of the fences that the solver picks, one for each corridor, is as good
-  as any move.
-- So tests/oracle.stet, a slow solver that does those two things at every move with the package's
-  own code, always finds the plain search's margin.
+**Reducing chains,** as far as choosing which moves to try
+- When fields can be taken, no plan beats the better of taking them all and declining the fewest.
+- So if the search is right about what's left once they're taken, the margin is the plain search's.
+  A sacrifice is then reported exactly when it does better, with the true advantage, and making that
+  sacrifice gets the margin if you play perfectly afterwards.
+- When none can be taken, the solver lists one fence of each corridor, and that list always has a
+  best move in it.
+- So trying just those moves never changes the margin: tests/oracle.stet, a slow solver that does
+  only that, finds the plain search's.
 
-That's where this proof stops. The solver's two searches work on packed corridors instead, and that
-they find the same margin is only tested.
+That's where this proof stops. The solver's two searches also pack corridors, merge and cancel
+chains, and skip moves. That they still find the same margin and a best move is only tested.
 
 **The quick search's packing**
-- Adding a chain or a loop to the word that holds them, or opening one, changes only its own part.
-  There's room for any chains and loops of up to 159 fields in all.
-- Its tables give a key only bounds that were stored for that key since they were last cleared, or
-  else nothing. The empty position may also get 0.
+- It keeps a position's chains and loops in one word, which has room for any of up to 159 fields in
+  all. Adding or opening one never spills into the count of another kind.
+- The tables in quick/table.stet give a key only bounds that were stored for that key since they
+  were last cleared, or 0 for the empty position. That different positions get different keys is
+  only tested, and so is the other memo (solver/memo.stet), which both searches use.
 
 ## What's checked at run time
 It isn't proved that a search keeps its chains and loops within 159 fields, or its bounds within the
@@ -257,6 +262,7 @@ It isn't proved that a search keeps its chains and loops within 159 fields, or i
   position of small maps and through endgames of up to 60 fences or so.
 - That a guess on a 1000 by 1000 grid takes under two seconds, even with every fence a favourite
   (test/large_guesses.stet).
+- That only a position with junctions and more than 4,096 corridors is refused as `TooTangled`.
 - That a finished game's suggestion is exact, and that suggesting leaves a solver as solving would.
 - That a deep search fits on a browser's stack (test/wasm.sh).
 - The numbering of grids, and which error a refusal gives.
