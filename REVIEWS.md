@@ -34,3 +34,61 @@
    1.3 s, and 100,000 of each 150 s. A 1000 by 1000 grid with 666 such chains along its top and
    bottom and such loops between took 3 s, where README.md's table gives 60 ms for one that's "all
    chains and loops".
+
+## 2027-01-08, a second look
+**One bug found, of time.** No answer was wrong. The five gaps above still stand.
+
+### The bug: at 160 open fields, an endgame of seconds or less can take minutes
+Each position is a grid with no safe move left, made with bench/maps.stet's `safe_opening`, and
+given to a new solver with no limit. The times are from `stet build`, on a machine with other jobs
+running. The counts are `positions_searched()`, which repeats exactly.
+
+```stet
+var rng = random.new(seed), map = Grid { rows, columns }.map(), solver = Solver.new()
+drawn = safe_opening(edit rng, map, none)
+advice = solver.solve(Game.replay(map, drawn))
+```
+
+**Chains that cancel.** Take 12 by 13, which has 156 fields, with seed 4. Once `drawn` is chosen,
+add some separate chains of one to the map, each a new field with two `:outer` fences.
+
+| Chains of one added | Fields | Margin | Positions | Time |
+|-:|-:|-:|-:|-:|
+| 0 | 156 | 38 | 55,309 | 0.07 s |
+| 2 | 158 | 38 | 380,233 | 0.4 s |
+| 4 | 160 | 38 | 37,710,258 | 154 s |
+
+With seed 6, four such chains turn 0.4 s into 307 s. They should cost about what two do: they leave
+the margin as it was, and README.md says that both searches cancel equal short chains, "so those add
+little work".
+
+**An ordinary grid.** Take 10 by 16, which has 160 fields, and add nothing. A caller gets the same
+margin and move far sooner by drawing each open fence in turn, calling `solve` on what's left, and
+keeping the best. One call of `solve` should be no slower than that.
+
+| Seed | Margin | Move | One `solve` | A `solve` after each open fence, in all |
+|-:|-:|-:|-:|-:|
+| 0 | 62 | 173 | 124 s, 40,015,407 positions | 3 s, 3,848,061 positions |
+| 3 | 62 | 181 | 435 s, 82,025,530 positions | 7 s, 5,989,356 positions |
+
+These aren't rare. Of ten other such endgames on 12 by 13, all took under 2 s, and with four chains
+of one added, four hadn't finished after 150 s. Two of three on 13 by 13 gave up after 20 million
+positions and a minute. An app that passes a limit gets a guess where an exact answer was in reach.
+README.md does name the limit of 159 fields, but gives the two searches' speeds as three million and
+up to one million positions a second, which doesn't warn of a step of 40 to 2,000 times.
+
+### What else I tried
+All of it went through a separate caller, and matched.
+- Every position of seven maps, 77 million in all, against a plain search: the grids 3 by 3, 2 by 4
+  and 1 by 7, and four maps with no outside, such as a torus. That covered the margin, the advised
+  turn, that a sacrifice is still reported after the turn's first move, and that nothing is given
+  away when a move that gives nothing is as good.
+- 36,000 positions of 100 random maps of 22 to 31 corridors, which is beyond the oracle and the last
+  review's model, against a search with no shortcuts. That covered the margin and the best move, and
+  18 of the maps had over 159 fields. One of those, of 31 corridors and 327 fields, took 46 s for
+  one position, and I stopped it after 253 of its 361.
+- 1,580 of those positions in Wasm and in JavaScript, each after a call with a limit of 50, and
+  again with a copy of the solver.
+- 4,958 endgames of up to 800 chains and even loops, against Allcock's formula for their value.
+- Memory in two searches of 40 and 6 million positions, with memos of 1 to 256 MiB. With 16 MiB or
+  more, the whole process stayed within `memo_bytes`. The largest memo never filled.
