@@ -72,6 +72,25 @@ pub fn safe_opening(edit rng: Rng, map: FieldMap, count: Int?) -> List<Int> {
   drawn
 }
 
+// Returns the game with some separate chains added, after its own fields and fences.
+pub fn with_chains(game: Game, length: Int, count: Int = 1) -> Game {
+  var added = List<Fence>()
+  for chain in 0..count {
+    first = game.map.field_count + chain * length
+    added.push(:outer(first))
+    for field in first + 1..first + length { added.push(:between(field - 1, field)) }
+    added.push(:outer(first + length - 1))
+  }
+
+  extended(game, count * length, added)
+}
+
+fn extended(game: Game, field_count: Int, added: [Fence]) -> Game {
+  map = FieldMap.new(game.map.field_count + field_count, game.map.fences + added)
+  numbers = List.filled_by(game.map.fences.size, fence => fence)
+  Game.resume(map, numbers.filter(fence => not game.is_open(fence)), game.scores, game.turn)
+}
+
 fn fewest_open(game: Game, fence: Int) -> Int {
   (first, second) = game.map.fences[fence].fields()
   min(game.open_count(first), game.open_count(second else first))
