@@ -85,6 +85,25 @@ pub fn with_chains(game: Game, length: Int, count: Int = 1) -> Game {
   extended(game, count * length, added)
 }
 
+// Returns the game with a separate junction added, which has corridors of these lengths to the
+// outside.
+pub fn with_star(game: Game, lengths: [Int]) -> Game {
+  hub = game.map.field_count
+  var added = List<Fence>(), next = hub + 1
+  for length in lengths {
+    var previous = hub
+    for field in next..next + length {
+      added.push(:between(previous, field))
+      previous = field
+    }
+
+    added.push(:outer(previous))
+    next += length
+  }
+
+  extended(game, next - hub, added)
+}
+
 fn extended(game: Game, field_count: Int, added: [Fence]) -> Game {
   map = FieldMap.new(game.map.field_count + field_count, game.map.fences + added)
   numbers = List.filled_by(game.map.fences.size, fence => fence)

@@ -1,6 +1,8 @@
 // Checks how long a player has to wait for an answer, on optimized code.
-import fences { Advice, Game, Solver }
-import ../bench/maps { with_chains }
+import fences { Advice, FieldMap, Game, Grid, Solver }
+import random { Rng }
+import ../bench/maps { with_chains, with_star }
+import ../bench/played { played_down }
 import ../bench/reported { endgame_a, endgame_b, endgame_c }
 
 const time_limit = 2s
@@ -33,9 +35,9 @@ fn solved_after_each_fence(game: Game) -> (Int, Cost) {
 }
 
 fn check(label: Str, holds: Bool, cost: Cost) {
-  report = "{label.pad_end(48)} {cost.positions.with_commas().pad_start(11)} in {cost.took.ms()} ms"
-  if not holds { panic("{report}, which isn't as it should be") }
-  Console.print(report)
+  if holds { return }
+  Log.line("{label}: {cost.positions} positions in {cost.took}")
+  panic("an answer is wrong, or took too much work")
 }
 
 fn says(advice: Advice, margin: Int, fence: Int, gives_away: [Int]) -> Bool {
@@ -60,4 +62,62 @@ fn check_against_each_fence(label: Str, game: Game, fence: Int, gives_away: [Int
   check(label, says(advice, 62, fence, gives_away) and cost.took <= way_round.took, cost)
 }
 
-fn main() { check_reported_endgames() }
+// These have from 50 to 600 fields or so.
+fn random_endgame(edit rng: Rng) -> Game {
+  side = rng.between(11, 30)
+  played_down(edit rng, Grid { rows: side, columns: side }, most: 18, share: 0.3)
+}
+
+fn check_one_call_is_enough(label: Str, game: Game) {
+  (margin, way_round) = solved_after_each_fence(game)
+  (advice, cost) = solved(game)
+
+  // The slack is for endgames that take no time either way.
+  is_no_worse = cost.positions <= way_round.positions + 1000
+  check("one call on {label}", advice.margin == margin and is_no_worse, cost)
+}
+
+fn check_chains_cancel(label: Str, game: Game, length: Int, pairs: Int) {
+  (expected, least) = solved(with_chains(game, length, count: 2))
+  (advice, cost) = solved(with_chains(game, length, count: 2 * pairs))
+  is_no_worse = cost.positions <= least.positions + 1000
+  is_same = advice.margin == expected.margin and advice.moves == expected.moves
+  check("{label} and {pairs} pairs of chains of {length}", is_same and is_no_worse, cost)
+}
+
+// Wherever one way of searching gives way to another, the work mustn't leap.
+fn check_no_step(label: Str, game: Game) {
+  (_, least) = solved(with_chains(game, 20))
+  for length in [60, 120, 240, 480, 4000, 60_000] {
+    (_, cost) = solved(with_chains(game, length))
+    check("{label} and a chain of {length}", cost.positions <= 3 * least.positions + 1000, cost)
+  }
+}
+
+fn check_random_endgames() {
+  var rng = random.new(1)
+  for number in 0..24 {
+    game = random_endgame(edit rng)
+    check_one_call_is_enough("endgame {number}", game)
+    check_no_step("endgame {number}", game)
+    for length in [1, 2, 4] {
+      for pairs in [2, 40, 2000] { check_chains_cancel("endgame {number}", game, length, pairs) }
+    }
+  }
+}
+
+// Long corridors keep these easy, as they grow past the 64 that the quick search takes.
+fn check_many_junctions() {
+  var rng = random.new(1), game = Game.new(FieldMap.new(0, []))
+  for count in 1..=23 {
+    lengths = List.filled_by(3, _ => rng.between(4, 12))
+    game = with_star(copy game, lengths)
+    check_one_call_is_enough("{count} junctions", game)
+  }
+}
+
+fn main() {
+  check_many_junctions()
+  check_random_endgames()
+  check_reported_endgames()
+}
