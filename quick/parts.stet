@@ -26,6 +26,12 @@ pub spec fn Parts.fields(self) -> Int {
     + @long_loop
 }
 
+pub spec fn Parts.loops_of(self, length: Int) -> Int {
+  require 4 <= length < 8
+
+  [@fours, @fives, @sixes, @sevens][length - 4]
+}
+
 pub spec fn Parts.plus(self, other: Parts) -> Parts {
   Parts {
     ..self,

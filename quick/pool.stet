@@ -6,23 +6,31 @@
 //   first would cost just those four. The same goes for loops of at least eight.
 part proofs/pool
 
+import hint
 import ../solver/corridor { Corridor, Offer, no_end, outside, pack }
 import ./parts { Parts }
 
-// The most fields that a pool, or a position that has one, may have. Each part below is wide enough
-// for that many.
-pub const max_fields = 159
-pub const pool_bits = 46
+// The most fields that a pool, or a position that has one, may have. The two lengths below are wide
+// enough for that many.
+pub const max_fields = (1 << 17) - 1
+
+// The most chains of three that a pool can count, and the most loops of each length from four.
+pub const max_threes = 63
+pub const max_loops = [63, 31, 31, 31]
 
 // From the lowest bit: a bit for each of the offers of one, two and three that can't be declined,
 // the number of chains of three, the length of the long chain, the numbers of loops of four to
-// seven, and the length of the long loop.
+// seven, and the length of the long loop. The long chain has only its lowest byte there, and the
+// rest comes last. That leaves most pools short enough for an entry of table.stet.
 pub data Pool { bits: u64 = 0 }
 
 const threes_at = 3
 const long_chain_at = 9
 const loops_at = [17, 23, 28, 33]
 const long_loop_at = 38
+const chain_top_at = 55
+
+const long_chain_mask = u64((255 << long_chain_at) + (511 << chain_top_at))
 
 pub spec fn Pool.parts(self) -> Parts {
   Parts {
@@ -30,19 +38,21 @@ pub spec fn Pool.parts(self) -> Parts {
     twos: Int((@bits >> 1) & 1),
     triangles: Int((@bits >> 2) & 1),
     threes: Int((@bits >> 3) & 63),
-    long_chain: Int((@bits >> 9) & 255),
+    long_chain: Int((@bits >> 9) & 255) + 256 * Int(@bits >> 55),
     fours: Int((@bits >> 17) & 63),
     fives: Int((@bits >> 23) & 31),
     sixes: Int((@bits >> 28) & 31),
     sevens: Int((@bits >> 33) & 31),
-    long_loop: Int(@bits >> 38),
+    long_loop: Int((@bits >> 38) & 0x1_ffff),
   }
 }
 
-// No part overflows as long as there are no more than max_fields, in chains and loops of any
-// length.
+// No part overflows as long as there are no more than max_fields, and no count is already at its
+// most.
 pub proof fn there_is_room(pool: Pool, length: Int) {
   require length >= 1, pool.parts().fields() + length <= max_fields
+  require length != 3 or pool.parts().threes < max_threes
+  require not (4 <= length < 8) or pool.parts().loops_of(length) < max_loops[length - 4]
   claim pool.with_chain(length) returns _ and pool.with_loop(length) returns _
   claim pool.with_chain(length).parts().fields() <= pool.parts().fields() + length
   claim pool.with_loop(length).parts().fields() <= pool.parts().fields() + length
@@ -52,33 +62,51 @@ pub proof fn there_is_room(pool: Pool, length: Int) {
 }
 
 pub inline fn Pool.with_chain(self, length: Int) -> Pool {
+  require length >= 0
   claim result.parts() == @parts().with_chain(length)
 
-  step = chain_steps[length]
-  proof what_a_step_does(self, length)
-  plus(@bits ^ step.flipped, step.added[Int(@long_chain() > 0)])
+  step = chain_steps[length % 256]
+  (bits, added) = (@bits ^ step.flipped, step.added[Int(@bits & long_chain_mask != 0)])
+  proof what_a_step_does(self, length % 256)
+  if length >= 256 or (carries(bits, added) and length > 3) {
+    hint.cold_path()
+    return @with_long_chain(if @long_chain() > 0 { @long_chain() + length - 4 } else { length })
+  }
+
+  plus(bits, added)
 }
 
-// The lowest bit of each part that another could carry into, and the bit above the last.
+// Replaces the long chain. A length of 0 leaves none.
+inline fn Pool.with_long_chain(self, length: Int) -> Pool {
+  claim result.parts() == Parts { ..@parts(), long_chain: length } by bits
+
+  (low, top) = (u64(length) % 256, u64(length) / 256)
+  Pool { bits: (@bits & ~long_chain_mask) | (low << long_chain_at) | (top << chain_top_at) }
+}
+
+// The lowest bit of each part that another could carry into.
 const part_starts = u64(1 << long_chain_at)
   | loops_at.sum(at => u64(1) << at)
   | (1 << long_loop_at)
-  | (1 << pool_bits)
+  | (1 << chain_top_at)
+
+inline fn carries(bits: u64, added: u64) -> Bool {
+  ((bits + added) ^ bits ^ added) & part_starts != 0
+}
 
 inline fn plus(bits: u64, added: u64) -> Pool {
   claim if added % 8 == 0 {
     result.parts() == Pool { bits }.parts().plus(Pool { bits: added }.parts())
   } by bits
 
-  sum = bits + added
-  if (sum ^ bits ^ added) & part_starts != 0 { panic("a pool has more than max_fields") }
-  Pool { bits: sum }
+  if carries(bits, added) { panic("a part of a pool is full") }
+  Pool { bits: bits + added }
 }
 
 // What a chain of each length does to a pool. What it adds depends on whether there's a long chain.
 data Step { flipped: u64 = 0, added: [u64; 2] = [0, 0] }
 
-const chain_steps: List<Step> = List.filled_by(max_fields + 1, length => match length {
+const chain_steps: List<Step> = List.filled_by(256, length => match length {
   0 => Step {}
   1 | 2 => Step { flipped: u64(length) }
   3 => Step { added: [1 << threes_at, 1 << threes_at] }
@@ -86,6 +114,7 @@ const chain_steps: List<Step> = List.filled_by(max_fields + 1, length => match l
 })
 
 pub inline fn Pool.with_loop(self, length: Int) -> Pool {
+  require length <= max_fields
   claim result.parts() == @parts().with_loop(length)
 
   if length < 4 { return Pool { bits: @bits ^ (u64(1) << (length - 1)) } }
@@ -135,7 +164,7 @@ pub inline fn Pool.open_chain(self) -> (Offer, Pool)? {
 
   fields = @long_chain()
   if fields == 0 { return none }
-  (Offer { fields, decline_cost: 2 }, Pool { bits: @bits - (u64(fields) << long_chain_at) })
+  (Offer { fields, decline_cost: 2 }, @with_long_chain(0))
 }
 
 pub inline fn Pool.open_loop(self) -> (Offer, Pool)? {
@@ -147,14 +176,14 @@ pub inline fn Pool.open_loop(self) -> (Offer, Pool)? {
     none => result is none
   }
 
-  loops = @bits >> loops_at[0]
+  loops = (@bits % (1 << chain_top_at)) >> loops_at[0]
   if loops == 0 { return none }
 
   lowest = loops_at[0] + loops.trailing_zeros()
   if lowest >= long_loop_at {
     return (
       Offer { fields: @long_loop(), decline_cost: 4 },
-      Pool { bits: @bits % (1 << long_loop_at) },
+      Pool { bits: @bits - (u64(@long_loop()) << long_loop_at) },
     )
   }
 
@@ -181,5 +210,8 @@ pub inline fn Pool.short_worth(self) -> Int { short_worths[Int(@bits % (1 << thr
 // The offers of one and two cost four each, and the loop of three costs eight.
 const short_worths = [0, -3, -2, -5, -5, -8, -7, -10]
 
-inline fn Pool.long_chain(self) -> Int { Int((@bits >> long_chain_at) % 256) }
-inline fn Pool.long_loop(self) -> Int { Int(@bits >> long_loop_at) }
+inline fn Pool.long_chain(self) -> Int {
+  Int((@bits >> long_chain_at) % 256 + 256 * (@bits >> chain_top_at))
+}
+
+inline fn Pool.long_loop(self) -> Int { Int((@bits % (1 << chain_top_at)) >> long_loop_at) }

@@ -1,5 +1,9 @@
 import ../solver/chains { Chains }
 import ../solver/corridor { Corridor, is_loop, length_of, no_end, outside, pack }
+import ./table { pool_bits }
+
+// However a pool of this many fields is made up, it fits in the table.
+const few_fields = 159
 
 fn gain_of(pool: Pool, edit known: Map<u64, Int>) -> Int {
   if known.get(pool.bits) is some(gain) { return gain }
@@ -21,7 +25,8 @@ fn expect_same_gain(corridors: [Corridor]) {
   }
 
   _ = chains.load(corridors.sorted())
-  expect pool.bits >> pool_bits == 0 and gain_of(pool, edit known) == chains.gain()
+  expect gain_of(pool, edit known) == chains.gain()
+  expect pool.bits >> pool_bits == 0 or corridors.sum(length_of) > few_fields
 
   var listed = List<Corridor>()
   pool.list(edit listed)
@@ -40,15 +45,36 @@ fn chain_or_loop(length: Int, is_closed: Bool) -> Corridor {
 type Length = Int where 1 <= it <= 11
 
 test "a pool has the gain of the chains and loops that went into it" (parts: List<(Length, Bool)>) {
-  expect_same_gain(parts.first_items(max_fields / 11).map(part => chain_or_loop(part.0, part.1)))
+  expect_same_gain(parts.first_items(few_fields / 11).map(part => chain_or_loop(part.0, part.1)))
 }
 
-test "a pool has room for the most fields, in pieces of any one length" {
-  for length in 1..=max_fields {
+test "a pool has room for 159 fields, in pieces of any one length" {
+  for length in 1..=few_fields {
     for is_closed in [false, true] {
-      expect_same_gain(List.filled(max_fields / length, chain_or_loop(length, is_closed)))
+      expect_same_gain(List.filled(few_fields / length, chain_or_loop(length, is_closed)))
     }
   }
+}
+
+type LongLength = Int where 4 <= it <= 600
+
+test "a pool has the gain of chains and loops of hundreds of fields" (
+  parts: List<(LongLength, Bool)>,
+) {
+  expect_same_gain(parts.first_items(20).map(part => chain_or_loop(part.0, part.1)))
+}
+
+test "a long chain outgrows its byte without touching counts that are full" {
+  var corridors = List.filled(max_threes, chain_or_loop(3, false))
+  for at, count in max_loops { corridors.grow_by(count, chain_or_loop(4 + at, true)) }
+  for length in [255, each(4, 5, 260)] { corridors.push(chain_or_loop(length, false)) }
+  expect_same_gain(corridors)
+}
+
+test "a pool has room for the most fields in one chain or loop, or in two" {
+  (first, is_closed) = (each(max_fields, 256, 255), each(false, true))
+  lengths = [first, max_fields - first].filter(length => length > 0)
+  expect_same_gain(lengths.map(length => chain_or_loop(length, is_closed)))
 }
 
 test "short chains cancel out, and long ones merge" {

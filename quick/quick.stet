@@ -3,9 +3,9 @@ import ../solver/budget { Budget, GaveUp }
 import ../solver/corridor { Corridor, Offer, is_independent, offer_of }
 import ../solver/reduce { Reduced }
 import ../solver/sheet { Sheet }
-import ./board { Position, first_of, slot_count }
-import ./pieces { Origin, piece_count }
-import ./pool { max_fields }
+import ./board { Position, first_of }
+import ./pieces { Origin }
+import ./room { has_room_for }
 import ./searcher { Question, Searcher }
 
 pub type Quick { origin: Origin, searcher: Searcher }
@@ -20,7 +20,7 @@ pub type Root { corridors: [Corridor], pieces: List<u64>, tangle: Position, fiel
 
 // Puts a position's corridors on the board, or returns none if they don't fit.
 pub fn Quick.load(edit self, sheet: Sheet, reduced: Reduced, fields: Int) -> Root? {
-  if fields > max_fields or reduced.corridors.sum(piece_count) > slot_count { return none }
+  if not has_room_for(reduced.corridors, fields) { return none }
 
   pieces = @origin.split(sheet, reduced) else @start_from(sheet, reduced)
   tangle = @searcher.board.load(reduced.corridors, pieces)

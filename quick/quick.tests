@@ -5,6 +5,8 @@ import ../solver/search { Search }
 import ../tests/oracle { Oracle }
 import ../tests/reference { take_all }
 import ../tests/samples { Sketch, random_tangle }
+import ./board { slot_count }
+import ./pool { max_fields, max_loops, max_threes }
 
 // Plays at random, and compares the two searches on every turn.
 fn Quick.expect_general_answers(edit self, take game: Game, edit rng: Rng) {
@@ -39,13 +41,13 @@ test "it agrees with the general search when it looks up small positions by shap
 }
 
 // The gain only takes a few targets, so it could hide a bound that's wrong for another.
-fn Quick.expect_true_bounds(edit self, game: Game, gain: Int, edit rng: Rng) {
+fn Quick.expect_true_bounds(edit self, game: Game, gain: Int, edit rng: Rng, first: [Int] = []) {
   reduced = reduce(Sheet.new(game))
   fields = game.map.field_count - game.scores.first - game.scores.second
   root = @load(Sheet.new(game), reduced, fields) else panic("it should fit")
   var budget = Budget.new(), targets = [-6, -4, -2, 0, 0, 2, 2, 4, 6].map(step => step - gain)
   rng.shuffle(edit targets)
-  for target in targets {
+  for target in first + targets {
     question = Question {
       offer: Offer { fields: 0, decline_cost: 0 },
       next: root.position(),
@@ -98,4 +100,65 @@ test "a board can be filled to its last slot and its last field" {
   if each(false, true) { sketch.add_chain(1) } else { sketch.add_corridor(hub, none, 0) }
   game = sketch.game()
   expect quick.load(Sheet.new(game), reduce(Sheet.new(game)), game.map.field_count) is none
+}
+
+// Its positions and targets lie on both sides of what the table can hold.
+test "each bound is true when the gain is in the hundreds" (seed: u32) {
+  var rng = random.new(seed), sketch = Sketch.new(), quick = Quick.new(1 << 30)
+  sketch.add_tangle(edit rng, rng.between(2, 4), 9, [0, 1, 1, 2, 2, 3, 5, 9])
+  for _ in 0..rng.between(1, 2) {
+    length = if rng.chance(0.7) { rng.between(225, 265) } else { rng.between(100, 200) }
+    if rng.chance(0.5) { sketch.add_chain(length) } else { sketch.add_loop(length) }
+  }
+
+  var game = sketch.game(), general = Search.new(1 << 30)
+  _ = take_all(edit game)
+  fields = game.map.field_count - game.scores.first - game.scores.second
+  gain = general.gain(reduce(Sheet.new(game)).corridors, fields)
+
+  // Low targets come first, so that their bounds are in the table for the later ones.
+  quick.expect_true_bounds(
+    game,
+    gain,
+    edit rng,
+    first: [0, 2, 100, -100].map(near => near + gain % 2),
+  )
+}
+
+// Each bare link leaves two new chains or loops, which is the most that its five slots can.
+fn five_slots_for_each_two(length: Int, others: Int) -> Game {
+  var sketch = Sketch.new()
+  for _ in 0..slot_count / 5 {
+    hubs = [sketch.add_field(), sketch.add_field()]
+    sketch.add_corridor(hubs[0], hubs[1], 0)
+    for hub in hubs {
+      if length > 3 { sketch.add_corridor(hub, hub, length - 1) }
+      for _ in 0..2 * Int(length == 3) { sketch.add_corridor(hub, none, 1) }
+    }
+  }
+
+  for _ in 0..others {
+    if length == 3 { sketch.add_chain(3) } else { sketch.add_loop(length) }
+  }
+
+  sketch.game()
+}
+
+test "a position is loaded only if its pool can count all that might come of it" {
+  length = each(3..8)
+  room = (if length == 3 { max_threes } else { max_loops[length - 4] }) - slot_count / 5 * 2
+  others = each(room, room + 1)
+  game = five_slots_for_each_two(length, others)
+  (sheet, fields) = (Sheet.new(game), game.map.field_count)
+  reduced = reduce(sheet)
+  var quick = Quick.new(1 << 20)
+  loaded = quick.load(sheet, reduced, fields)
+  expect (loaded is none) == (others > room)
+
+  root = loaded else return
+  var at = root.position()
+  while at.bare != 0 { at = quick.searcher.board.open(at, first_of(at.bare)) }
+  var listed = List<Corridor>()
+  at.key.pool.list(edit listed)
+  expect at.live == 0 and listed.size * length == fields
 }

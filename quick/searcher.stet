@@ -5,8 +5,8 @@ import ../solver/memo { Bounds }
 import ./board { Board, Key, Position, Slot, Slots, each_slot, first_of, only, rest_of, slot_count }
 import ./choices { History, is_dominated }
 import ./control { Control }
-import ./shapes { Shapes }
-import ./table { Table, unbounded }
+import ./shapes { Shapes, unbounded }
+import ./table { Table, pool_bits }
 
 pub type Searcher {
   pub board: Board,
@@ -53,14 +53,33 @@ pub fn Searcher.attempt(edit self, question: Question, max_positions: Int) -> In
   @bound_after(question.offer, question.next, question.target) catch GaveUp {} { return none }
 }
 
-inline fn Searcher.bound(edit self, at: Position, target: Int) -> Int {
-  known = @table.find(at.key)
-  if known.low >= target { return known.low }
-  if known.high < target { return known.high }
+// The table's widest bounds, even or odd, can settle a target that's this far from 0.
+const reach = table.unbounded - 1
 
-  // allow(may-not-terminate): each level has one opening fewer, and a board limits their number.
-  if @shapes.is_worth_asking(at) { return @recall_or_work_out(at, target) }
-  @work_out(at, target)
+// The table's entries are too small for a chain, a loop or a target of hundreds of fields. Those
+// are left to the shapes.
+inline fn is_for_table(key: Key, target: Int) -> Bool {
+  key.pool.bits >> pool_bits == 0 and -reach <= target <= reach
+}
+
+inline fn Searcher.bound(edit self, at: Position, target: Int) -> Int {
+  if is_for_table(at.key, target) {
+    known = @table.find(at.key)
+    if known.low >= target { return known.low }
+    if known.high < target { return known.high }
+
+    // allow(may-not-terminate): each level has one opening fewer, and a board limits their number.
+    if not @shapes.is_worth_asking(at) { return @work_out(at, target) }
+  }
+
+  @recall_or_work_out(at, target)
+}
+
+// Puts a bound in the table. One that's too wide is weakened, but still settles its target.
+inline fn Searcher.remember(edit self, key: Key, target: Int, bound: Int) {
+  if not is_for_table(key, target) { return }
+  widest = reach + (bound & 1)
+  @table.tighten(key, bound.clamp(-widest, widest), is_low: bound >= target)
 }
 
 simd fn Searcher.recall_or_work_out(edit self, at: Position, target: Int) -> Int fails GaveUp {
@@ -69,7 +88,7 @@ simd fn Searcher.recall_or_work_out(edit self, at: Position, target: Int) -> Int
   @shapes.note(is_settled)
   if is_settled {
     bound = if known.low >= target { known.low } else { known.high }
-    @table.tighten(at.key, bound, is_low: bound >= target)
+    @remember(at.key, target, bound)
     return bound
   }
 
@@ -88,7 +107,7 @@ simd fn Searcher.recall_or_work_out(edit self, at: Position, target: Int) -> Int
 // `simd` is for the instructions that count and find bits.
 simd fn Searcher.work_out(edit self, at: Position, target: Int) -> Int fails GaveUp {
   best = @control.bound(edit @board, at, target) else @try_moves(at, target)
-  @table.tighten(at.key, best, is_low: best >= target)
+  @remember(at.key, target, best)
   best
 }
 
@@ -99,19 +118,20 @@ inline fn Searcher.try_moves(edit self, at: Position, target: Int) -> Int {
 }
 
 // All of these moves are looked up before any is made, since one may be known to be good enough.
-// The processor can then also wait for all of their entries at once.
-inline fn Searcher.try_short_corridors(edit self, at: Position, target: Int) -> Int {
-  var best = -unbounded, untried: Slots = 0, left = at.short & ~at.rings
+// The processor can then also wait for all of their entries at once. Returns the best bound that
+// the table has, and the moves that it doesn't settle.
+inline fn Searcher.look_up_short_corridors(edit self, at: Position, target: Int) -> (Int, Slots) {
+  var best = -unbounded, untried = at.short & ~at.rings, left = untried
+  if not (2 - reach <= target <= reach) { return (best, untried) }
+
   if at.key.pool.open_short() is some((_, pool)) {
     @table.prefetch(Key { pieces: at.key.pieces, pool })
   }
 
-  var ranks = [u16(0); slot_count], first = u16.max_value()
   each_slot(left, slot => {
     key = @board.key_after(at, slot)
     @table.prefetch(key)
     @keys[slot] = key
-    ranks[slot] = @history.rank(@board, at, slot)
   })
 
   while left != 0 {
@@ -120,12 +140,24 @@ inline fn Searcher.try_short_corridors(edit self, at: Position, target: Int) -> 
     length = Int(@board.passages[slot].length)
     known = @table.find(@keys[slot])
     (least, most) = (-length - known.high, -length - known.low)
-    if least >= target { return least }
+    if least >= target { return (least, 0) }
 
     best = max(best, if most < target { most } else { -unbounded })
-    untried |= u64(Int(most >= target)) << slot
-    first = min(first, if most < target { u16.max_value() } else { ranks[slot] })
+    untried ^= u64(Int(most < target)) << slot
   }
+
+  (best, untried)
+}
+
+inline fn Searcher.try_short_corridors(edit self, at: Position, target: Int) -> Int {
+  (known, unsettled) = @look_up_short_corridors(at, target)
+  if known >= target { return known }
+
+  var best = known, untried = unsettled, ranks = [u16(0); slot_count], first = u16.max_value()
+  each_slot(untried, slot => {
+    ranks[slot] = @history.rank(@board, at, slot)
+    first = min(first, ranks[slot])
+  })
 
   while untried != 0 {
     slot = Int(first % slot_count)
@@ -200,9 +232,11 @@ simd fn Searcher.bound_after(edit self, offer: Offer, next: Position, target: In
   if offer.decline_cost == 0 { return -offer.fields - @bound(next, too_much) }
 
   lost = offer.fields - 2 * offer.decline_cost
-  known = @table.find(next.key)
-  if known.high - lost < target { return known.high - lost }
-  if known.low >= too_much { return -offer.fields - known.low }
+  if is_for_table(next.key, target + lost) and is_for_table(next.key, too_much) {
+    known = @table.find(next.key)
+    if known.high - lost < target { return known.high - lost }
+    if known.low >= too_much { return -offer.fields - known.low }
+  }
 
   // The opponent's likelier plan comes first, since the other isn't needed if it works.
   var worst = unbounded, takes = next.short != 0 or next.key.pool.open_short() is not none

@@ -8,7 +8,10 @@ import ../solver/corridor { Corridor }
 import ../solver/labels { Labeler }
 import ../solver/memo { Bounds, Memo }
 import ./board { Board, Position }
-import ./table { unbounded }
+import ./pool { max_fields }
+
+// No gain is this far from 0, and nor is any target.
+pub const unbounded = 4 * max_fields
 
 // `level` is the least size, in fractions of a corridor.
 pub type Shapes { memo: Memo, labeler: Box<Labeler>, level: Int }

@@ -3,7 +3,7 @@
 // processor's cache, and a full bucket forgets its smallest position.
 import ../solver/memo { Bounds }
 import ./board { Key }
-import ./pool { Pool, max_fields, pool_bits }
+import ./pool { Pool }
 
 const ways = 4
 const bucket_bytes = 16 * ways
@@ -33,8 +33,8 @@ pub const unbounded = bias - 1
 
 type Bound = Int where -unbounded <= it <= unbounded
 
-// An entry has room for any pool, and for any gain of a position that has one.
-claim pool_at + pool_bits <= 64 and max_fields < unbounded
+// An entry has room for a pool of this many bits.
+pub const pool_bits = 64 - pool_at
 
 // An unused entry says that the empty position has a gain of 0, which is true.
 const finished = u64((bias << bound_bits) + bias)

@@ -1,4 +1,4 @@
-import ./pool { Pool, max_fields, pool_bits }
+import ./pool { Pool }
 
 const nothing_known = Bounds { low: -bias, high: unbounded }
 
@@ -7,7 +7,7 @@ fn numbered(number: Int) -> Key {
 }
 
 fn bounds_for(number: Int) -> Bounds {
-  Bounds { low: number % 300 - max_fields, high: max_fields - number % 299 }
+  Bounds { low: number % 300 - unbounded, high: unbounded - number % 299 }
 }
 
 test "a key gets its own bounds or none, however small the table is" {

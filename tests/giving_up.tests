@@ -1,16 +1,15 @@
 // A search that gives up leaves its board halfway through a move, and its tables half filled.
 import fences { Advice, Game, GaveUp, Solver }
 import random { Rng }
-import ../quick/pool { max_fields }
 import ./judge { expect_best }
 import ./oracle { Oracle }
 import ./samples { Sketch }
 
-// Some of these have too many fields for the quick search.
+// Some of these have a chain that's too long for the quick search's table.
 fn endgame(edit rng: Rng, is_large: Bool) -> Game {
   var sketch = Sketch.new()
   sketch.add_tangle(edit rng, rng.between(2, 3), 8, [0, 0, 1, 1, 2, 3, 5])
-  sketch.add_chain(if is_large { max_fields } else { rng.below(6) })
+  sketch.add_chain(if is_large { 300 } else { rng.below(6) })
   sketch.game()
 }
 

@@ -4,10 +4,11 @@ import fences { Game, Solver }
 import random { Rng }
 import ../quick/board { slot_count }
 import ../quick/pieces { piece_count }
-import ../quick/pool { max_fields }
+import ../quick/pool { max_fields, max_threes }
+import ../solver/search { Search }
 import ./judge { expect_best_in_games, play_a_turn }
 import ./oracle { Oracle }
-import ./reference { reduce, take_all }
+import ./reference { advise, reduce, take_all }
 import ./samples { Sketch }
 
 // Returns the slots and the fields that the search would be given.
@@ -54,26 +55,57 @@ fn fill(edit sketch: Sketch, edit rng: Rng, field_count: Int) {
   if rng.chance(0.7) { sketch.add_chain(length) } else { sketch.add_loop(length) }
 }
 
-test "a game is followed across the limit on fields" (seed: u32) {
+// The longest chain or loop that the quick search's table holds, and about its widest bound.
+const table_fields = 255
+
+test "a game is followed across the table's limit on fields" (seed: u32) {
   var rng = random.new(seed), sketch = Sketch.new()
   sketch.add_tangle(edit rng, rng.between(1, 3), 7, [0, 1, 1, 2, 2, 3, 20])
   sketch.add_chain(1)
-  fill(edit sketch, edit rng, max_fields + rng.between(1, 3))
+  fill(edit sketch, edit rng, table_fields + rng.between(1, 60))
   sizes = sizes_in_checked_games(sketch.game(), edit rng)
-  expect sizes[0].1 > max_fields and sizes.any(size => 0 < size.1 <= max_fields)
+  expect sizes[0].1 > table_fields and sizes.any(size => 0 < size.1 <= table_fields)
 }
 
 // One long corridor gives the widest margins, and so the widest bounds that a table has to hold.
-test "the advice is perfect with the most fields that the quick search takes" (seed: u32) {
+test "the advice is perfect with margins on either side of the table's widest" (seed: u32) {
   var rng = random.new(seed), sketch = Sketch.new()
   sketch.add_tangle(edit rng, rng.between(1, 3), 6, [0, 1, 2, 2, 4, 12])
   for _ in 0..rng.below(3) { sketch.add_loop(rng.between(2, 9)) }
+  field_count = table_fields + rng.between(-5, 40)
   if rng.chance(0.5) {
-    fill(edit sketch, edit rng, max_fields)
+    fill(edit sketch, edit rng, field_count)
   } else {
-    length = max_fields - sketch.game().map.field_count
+    length = field_count - sketch.game().map.field_count
     sketch.add_corridor(0, if rng.chance(0.5) { some(0) } else { none }, length)
   }
 
   expect_best_in_games(sketch.game(), 2, edit rng)
+}
+
+// These are beyond the oracle. Short corridors go first, so the limit is crossed on the way.
+fn expect_untuned_advice(take game: Game) {
+  var solver = Solver.new(), search = Search.new(1 << 30)
+  while not game.is_over() {
+    advice = solver.solve(game)
+    expect advice == advise(edit search, game)
+    for fence in advice.moves { game.draw(fence) }
+  }
+}
+
+test "a game is followed across the limit on fields" {
+  set_time_limit(120s)
+
+  var rng = random.new(each(0..4)), sketch = Sketch.new()
+  sketch.add_tangle(edit rng, rng.between(1, 3), 7, [0, 1, 1, 2, 2, 3, 20])
+  sketch.add_chain(1)
+  fill(edit sketch, edit rng, max_fields + rng.between(1, 3))
+  expect_untuned_advice(sketch.game())
+}
+
+test "a game is followed across the limit on chains of three" (seed: u32) {
+  var rng = random.new(seed), sketch = Sketch.new()
+  sketch.add_tangle(edit rng, rng.between(1, 3), 7, [0, 1, 1, 2, 2, 3, 20])
+  for _ in 0..max_threes + rng.between(-3, 2) { sketch.add_chain(3) }
+  expect_untuned_advice(sketch.game())
 }

@@ -3,7 +3,6 @@ import fences {
   Advice, Fence, FieldMap, Game, GaveUp, Grid, Guess, Sacrifice, Solver, Suggestion, TooTangled,
 }
 import random
-import ../quick/pool { max_fields }
 import ./samples { Sketch }
 
 test "a suggestion is a guess when solving gives up" {
@@ -102,7 +101,7 @@ fn solve_or_guess(
 test "a solver that suggests keeps in step with one that solves" (seed: u32, is_large: Bool) {
   var rng = random.new(seed), sketch = Sketch.new()
   sketch.add_tangle(edit rng, rng.between(2, 3), 8, [0, 0, 1, 1, 2, 3, 5])
-  sketch.add_chain(if is_large { max_fields } else { rng.below(6) })
+  sketch.add_chain(if is_large { 300 } else { rng.below(6) })
   var game = sketch.game(), suggesting = Solver.new(), solving = Solver.new()
   while not game.is_over() {
     (limit, pick) = ((1 << rng.below(8)) - 1, rng.below(100))

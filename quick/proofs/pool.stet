@@ -3,9 +3,9 @@ part of pool
 
 proof fn what_a_step_does(pool: Pool, length: Int) {
   spec step = chain_steps[length]
-  spec added = step.added[Int(pool.long_chain() > 0)]
+  spec added = step.added[Int(pool.bits & long_chain_mask != 0)]
 
-  require 0 <= length <= max_fields
+  require 0 <= length < 256
 
   claim added % 8 == 0
   claim Pool { bits: pool.bits ^ step.flipped }.parts().plus(Pool { bits: added }.parts())
@@ -15,6 +15,12 @@ proof fn what_a_step_does(pool: Pool, length: Int) {
   prove step.added[0] == if length < 3 { 0 } else if length == 3 { 8 } else { 512 * length }
   prove step.added[1] == if length < 3 { 0 } else if length == 3 { 8 } else { 512 * (length - 4) }
   flipping(pool.bits, step.flipped)
+  prove (pool.bits & long_chain_mask != 0) == (pool.parts().long_chain > 0) by bits
+  prove Pool { bits: added }.parts() == Parts {
+    ..Pool {}.parts(),
+    threes: Int(length == 3),
+    long_chain: if length < 4 { 0 } else { Int(added / 512) },
+  }
 }
 
 proof fn flipping(bits: u64, flipped: u64) {
@@ -32,24 +38,28 @@ proof fn flipping(bits: u64, flipped: u64) {
 proof fn nothing_carries(bits: u64, added: u64) {
   spec sum = Pool { bits }.parts().plus(Pool { bits: added }.parts())
 
-  require added % 8 == 0, sum.threes < 64, sum.long_chain < 256, sum.long_loop < 256
+  require added % 8 == 0, added < 1 << chain_top_at, sum.threes < 64, sum.long_loop <= max_fields
+  require Pool { bits }.long_chain() % 256 + Pool { bits: added }.long_chain() < 256
   require sum.fours < 64, sum.fives < 32, sum.sixes < 32, sum.sevens < 32
 
-  claim bits + added < 1 << pool_bits
-    and (u64(bits + added) ^ bits ^ added) & part_starts == 0 by bits
+  claim bits + added < 1 << 64 and not carries(bits, added) by bits
 }
 
 proof fn room_for_a_chain(pool: Pool, length: Int) {
   require length >= 1, pool.parts().fields() + length <= max_fields
+  require length != 3 or pool.parts().threes < max_threes
   claim pool.with_chain(length) returns _
 
-  step = chain_steps[length]
-  what_a_step_does(pool, length)
-  nothing_carries(pool.bits ^ step.flipped, step.added[Int(pool.long_chain() > 0)])
+  step = chain_steps[length % 256]
+  what_a_step_does(pool, length % 256)
+  if length < 4 {
+    nothing_carries(pool.bits ^ step.flipped, step.added[Int(pool.bits & long_chain_mask != 0)])
+  }
 }
 
 proof fn room_for_a_loop(pool: Pool, length: Int) {
   require length >= 1, pool.parts().fields() + length <= max_fields
+  require not (4 <= length < 8) or pool.parts().loops_of(length) < max_loops[length - 4]
   claim pool.with_loop(length) returns _
 
   if 4 <= length < 8 { nothing_carries(pool.bits, u64(1) << loops_at[length - 4]) }
