@@ -18,6 +18,18 @@ pub fn piece_count(corridor: Corridor) -> Int {
   if is_independent(corridor) { 0 } else { 1 + Int(low_end(corridor) == high_end(corridor)) }
 }
 
+// Returns the pieces of corridors that aren't on any map, each of which is a piece of its own.
+pub fn own_pieces(corridors: [Corridor]) -> List<u64> {
+  var pieces = List<u64>(), count = 0
+  for corridor in corridors {
+    size = piece_count(corridor)
+    pieces.push(if size == 0 { 0 } else { only(count) | only(count + size - 1) })
+    count += size
+  }
+
+  pieces
+}
+
 // Makes a piece of each corridor at a junction. There must be no more than a board has slots.
 pub fn Origin.of(sheet: Sheet, reduced: Reduced) -> Origin {
   var origin = Origin { ..Origin.empty(), outside: sheet.outside }, count = 0

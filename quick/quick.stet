@@ -4,14 +4,16 @@ import ../solver/corridor { Corridor, Offer, is_independent, offer_of }
 import ../solver/reduce { Reduced }
 import ../solver/sheet { Sheet }
 import ./board { Position, first_of }
-import ./pieces { Origin }
+import ./pieces { Origin, own_pieces }
 import ./room { has_room_for }
 import ./searcher { Question, Searcher }
 
-pub type Quick { origin: Origin, searcher: Searcher }
+// The searcher's pieces are those of `origin`, or else of the corridors that `bound` was last
+// given.
+pub type Quick { origin: Origin, handed_over: List<Corridor>, searcher: Searcher }
 
 pub fn Quick.new(max_bytes: Size) -> Quick {
-  Quick { origin: Origin.empty(), searcher: Searcher.new(max_bytes) }
+  Quick { origin: Origin.empty(), handed_over: [], searcher: Searcher.new(max_bytes) }
 }
 
 // The position that was last loaded. `tangle` leaves out its chains and loops. After a
@@ -29,6 +31,7 @@ pub fn Quick.load(edit self, sheet: Sheet, reduced: Reduced, fields: Int) -> Roo
 
 fn Quick.start_from(edit self, sheet: Sheet, reduced: Reduced) -> List<u64> {
   @origin = Origin.of(sheet, reduced)
+  @handed_over.clear()
   @searcher.clear()
   @origin.split(sheet, reduced) else panic("a position is made of its own pieces")
 }
@@ -49,10 +52,7 @@ pub fn Quick.gain(edit self, edit budget: Budget, root: Root) -> Int fails GaveU
     decreases high - low
 
     target = min(max(guess, low + 2), high)
-
-    // It's as if the opponent had left this position by a move that offered nothing.
-    offer = Offer { fields: 0, decline_cost: 0 }
-    guess = -@ask(edit budget, Question { offer, next: at, target: 2 - target })
+    guess = @bound_of(edit budget, at, target)
     if guess >= target { low = guess } else { high = guess }
   }
 
@@ -80,6 +80,33 @@ pub fn Quick.best_opening(edit self, edit budget: Budget, root: Root, gain: Int)
   }
 
   panic("no opening achieves the gain")
+}
+
+// Bounds the gain of a position that the general search has reached, or returns none if it doesn't
+// fit. Its junctions' labels must have no gaps. A root has to be loaded again afterwards.
+pub fn Quick.bound(
+  edit self,
+  edit budget: Budget,
+  corridors: [Corridor],
+  fields: Int,
+  target: Int,
+) -> Int? fails GaveUp {
+  if not has_room_for(corridors, fields) { return none }
+
+  if corridors != @handed_over[..] {
+    (@origin, @handed_over) = (Origin.empty(), copy corridors)
+    @searcher.clear()
+  }
+
+  pieces = own_pieces(corridors)
+  tangle = @searcher.board.load(corridors, pieces)
+  @bound_of(edit budget, Root { corridors, pieces, tangle, fields }.position(), target)
+}
+
+fn Quick.bound_of(edit self, edit budget: Budget, at: Position, target: Int) -> Int fails GaveUp {
+  // It's as if the opponent had left this position by a move that offered nothing.
+  offer = Offer { fields: 0, decline_cost: 0 }
+  -@ask(edit budget, Question { offer, next: at, target: 2 - target })
 }
 
 fn Quick.ask(edit self, edit budget: Budget, question: Question) -> Int fails GaveUp {

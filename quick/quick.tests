@@ -162,3 +162,23 @@ test "a position is loaded only if its pool can count all that might come of it"
   at.key.pool.list(edit listed)
   expect at.live == 0 and listed.size * length == fields
 }
+
+test "positions that are handed over get true bounds, between the turns of a game" (seed: u32) {
+  var rng = random.new(seed), quick = Quick.new(1 << 30), general = Search.new(1 << 30)
+  var budget = Budget.new()
+  games = List.filled_by(3, _ => random_tangle(edit rng, 9))
+  for _ in 0..12 {
+    var game = copy games[rng.below(games.size)]
+    _ = take_all(edit game)
+    if rng.chance(0.3) {
+      quick.expect_general_answers(game, edit rng)
+      continue
+    }
+
+    corridors = reduce(Sheet.new(game)).corridors
+    fields = game.map.field_count - game.scores.first - game.scores.second
+    (gain, step) = (general.gain(corridors, fields), 2 * rng.between(-2, 2))
+    bound = quick.bound(edit budget, corridors, fields, gain + step) else panic("it should fit")
+    expect if step <= 0 { gain + step <= bound <= gain } else { gain <= bound < gain + step }
+  }
+}

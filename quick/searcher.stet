@@ -1,7 +1,6 @@
 // Searches the positions of one board. It answers with bounds, as solver/search.stet explains.
 import ../solver/budget { Budget, GaveUp }
 import ../solver/corridor { Offer }
-import ../solver/memo { Bounds }
 import ./board { Board, Key, Position, Slot, Slots, each_slot, first_of, only, rest_of, slot_count }
 import ./choices { History, is_dominated }
 import ./control { Control }
@@ -94,13 +93,7 @@ simd fn Searcher.recall_or_work_out(edit self, at: Position, target: Int) -> Int
 
   searched_before = @budget.searched
   best = @work_out(at, target)
-  bounds = if best >= target {
-    Bounds { ..known, low: best }
-  } else {
-    Bounds { ..known, high: best }
-  }
-
-  @shapes.remember(shape, bounds, @budget.searched - searched_before)
+  @shapes.remember(shape, known.settling(target, best), @budget.searched - searched_before)
   best
 }
 

@@ -6,6 +6,11 @@ import ./labels { mix }
 // The gain of the player to move lies in low..=high.
 pub data Bounds { low: Int, high: Int }
 
+// Returns the bounds once a search has answered a target with another.
+pub inline fn Bounds.settling(self, target: Int, bound: Int) -> Bounds {
+  if bound >= target { Bounds { ..self, low: bound } } else { Bounds { ..self, high: bound } }
+}
+
 // An entry is a run of words: its low bound, its high bound, its effort, and then its key. The
 // effort is the bit width of the most positions that a search of it has taken.
 const low_at = 0

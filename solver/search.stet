@@ -5,6 +5,9 @@
 // settles. It answers with a bound: the gain is at least an answer that reaches the target, and at
 // most one that doesn't. Gains, targets and bounds all have the same parity as the number of
 // fields.
+//
+// Before it searches a position, it offers the question to a shortcut. That's given the budget, the
+// corridors, their fields and the target, and returns a bound or else none.
 import ./budget { Budget, GaveUp }
 import ./chains { Chains }
 import ./corridor { Corridor, Offer, is_independent }
@@ -13,6 +16,8 @@ import ./memo { Bounds, Memo }
 import ./moves { Move, MoveLister, index_of }
 import ./opening { open }
 import ./shrink { shrink }
+
+pub type Shortcut = fn(edit Budget, [Corridor], Int, Int) -> Int? fails GaveUp
 
 pub type Search {
   memo: Memo,
@@ -32,8 +37,18 @@ pub fn Search.new(memo_bytes: Size) -> Search {
   }
 }
 
+pub fn no_shortcut(edit _budget: Budget, _corridors: [Corridor], _fields: Int, _target: Int) -> Int?
+    fails GaveUp {
+  none
+}
+
 // Returns the gain of a position whose corridors and junctions have this many fields.
-pub fn Search.gain(edit self, corridors: [Corridor], fields: Int) -> Int fails GaveUp {
+pub fn Search.gain(
+  edit self,
+  corridors: [Corridor],
+  fields: Int,
+  shortcut: Shortcut = no_shortcut,
+) -> Int fails GaveUp {
   var low = -fields, high = fields
   while low < high {
     decreases high - low
@@ -42,7 +57,7 @@ pub fn Search.gain(edit self, corridors: [Corridor], fields: Int) -> Int fails G
 
     // It's as if the opponent had left this position by a move that offered nothing.
     offer = Offer { fields: 0, decline_cost: 0 }
-    bound = -@bound(Trial { offer, left: copy corridors, fields, target: 2 - target })
+    bound = -@bound(Trial { offer, left: copy corridors, fields, target: 2 - target }, shortcut)
     if bound >= target { low = bound } else { high = bound }
   }
 
@@ -50,10 +65,15 @@ pub fn Search.gain(edit self, corridors: [Corridor], fields: Int) -> Int fails G
 }
 
 // Returns the shortest of the sorted corridors whose opening achieves the position's gain.
-pub fn Search.best_opening(edit self, corridors: [Corridor], fields: Int, gain: Int) -> Int
-    fails GaveUp {
+pub fn Search.best_opening(
+  edit self,
+  corridors: [Corridor],
+  fields: Int,
+  gain: Int,
+  shortcut: Shortcut = no_shortcut,
+) -> Int fails GaveUp {
   for index in @lister.list(corridors).map(index_of).sorted() {
-    if @bound(Trial.of(corridors, index, fields, gain)) >= gain { return index }
+    if @bound(Trial.of(corridors, index, fields, gain), shortcut) >= gain { return index }
   }
 
   panic("no opening achieves the gain")
@@ -117,9 +137,9 @@ type Level {
 
 // Bounds the gain of a move. The search can go thousands of levels down, which is more than a
 // browser's stack holds, so it keeps them in a list.
-fn Search.bound(edit self, take first: Trial) -> Int fails GaveUp {
+fn Search.bound(edit self, take first: Trial, shortcut: Shortcut) -> Int fails GaveUp {
   var levels = List<Level>()
-  var settled = @begin(first, edit levels)
+  var settled = @begin(first, edit levels, shortcut)
 
   // allow(may-not-terminate): each level has fewer corridors, and tries each of its moves once.
   while edit levels.last() is some(level) {
@@ -128,39 +148,53 @@ fn Search.bound(edit self, take first: Trial) -> Int fails GaveUp {
       index = index_of(level.moves[level.tried])
       level.tried += 1
       trial = Trial.of(level.trial.left, index, level.trial.fields, level.target)
-      settled = @begin(trial, edit levels)
+      settled = @begin(trial, edit levels, shortcut)
     } else {
       trial = @finish(levels.remove(levels.size - 1))
-      settled = @carry_on(trial, edit levels)
+      settled = @carry_on(trial, edit levels, shortcut)
     }
   }
 
   settled else panic("a trial that isn't settled has a level")
 }
 
-inline fn Search.begin(edit self, take trial: Trial, edit levels: List<Level>) -> Int? {
+inline fn Search.begin(
+  edit self,
+  take trial: Trial,
+  edit levels: List<Level>,
+  shortcut: Shortcut,
+) -> Int? {
   if trial.plan is none { return trial.bound }
 
   trial.fields -= shrink(edit trial.left)
   @labeler.normalize(edit trial.left)
-  @carry_on(trial, edit levels)
+  @carry_on(trial, edit levels, shortcut)
 }
 
 // Returns a trial's bound, or else adds a level for its first question that needs a search.
-inline fn Search.carry_on(edit self, take trial: Trial, edit levels: List<Level>) -> Int? {
+inline fn Search.carry_on(
+  edit self,
+  take trial: Trial,
+  edit levels: List<Level>,
+  shortcut: Shortcut,
+) -> Int? {
   // allow(may-not-terminate): a trial has at most two questions.
   while trial.question() is some(target) {
     var known = Bounds { low: -trial.fields, high: trial.fields }
     if known.low < target <= known.high { known = @memo.find(trial.left) else known }
 
+    searched_before = @budget.searched
     if known.low >= target {
       trial.answer(known.low)
     } else if known.high < target {
       trial.answer(known.high)
     } else if trial.left.all(is_independent) {
       trial.answer(@gain_of_chains(trial.left))
+    } else if shortcut(edit @budget, trial.left, trial.fields, target) is some(bound) {
+      @memo.store(trial.left, known.settling(target, bound), @budget.searched - searched_before)
+      trial.answer(bound)
     } else {
-      (searched_before, best) = (@budget.searched, -trial.fields)
+      best = -trial.fields
       @budget.spend(1)
       moves = @lister.list(trial.left)
       levels.push(Level { trial, target, known, searched_before, moves, best })
@@ -173,13 +207,8 @@ inline fn Search.carry_on(edit self, take trial: Trial, edit levels: List<Level>
 
 // Remembers what a level found, and returns its trial with the question answered.
 inline fn Search.finish(edit self, take level: Level) -> Trial {
-  if level.best >= level.target {
-    level.known.low = level.best
-  } else {
-    level.known.high = level.best
-  }
-
-  @memo.store(level.trial.left, level.known, @budget.searched - level.searched_before)
+  bounds = level.known.settling(level.target, level.best)
+  @memo.store(level.trial.left, bounds, @budget.searched - level.searched_before)
   level.trial.answer(level.best)
   take level.trial
 }

@@ -188,7 +188,11 @@ pub fn Solver.suggest(
 fn Solver.gain_of(edit self, reduced: Reduced, loaded: Root?, fields: Int) -> Int {
   @gains.recall_or(edit @search, reduced.corridors, (edit search) => match loaded {
     some(root) => @quick.gain(edit search.budget, root)
-    none => search.gain(reduced.corridors, fields)
+    none => search.gain(
+      reduced.corridors,
+      fields,
+      (edit budget, corridors, left, target) => @quick.bound(edit budget, corridors, left, target),
+    )
   })
 }
 
@@ -198,7 +202,12 @@ fn Solver.best_opening(edit self, reduced: Reduced, loaded: Root?, fields: Int, 
   @search.budget.spend(1)
   @openings.recall_or(edit @search, reduced.corridors, (edit search) => match loaded {
     some(root) => @quick.best_opening(edit search.budget, root, gain)
-    none => search.best_opening(reduced.corridors, fields, gain)
+    none => search.best_opening(
+      reduced.corridors,
+      fields,
+      gain,
+      (edit budget, corridors, left, target) => @quick.bound(edit budget, corridors, left, target),
+    )
   })
 }
 

@@ -1,8 +1,12 @@
 // A search that gives up leaves its board halfway through a move, and its tables half filled.
 import fences { Advice, Game, GaveUp, Solver }
 import random { Rng }
+import ../quick/board { slot_count }
+import ../quick/pool { max_threes }
+import ../solver/search { Search }
 import ./judge { expect_best }
 import ./oracle { Oracle }
+import ./reference { advise }
 import ./samples { Sketch }
 
 // Some of these have a chain that's too long for the quick search's table.
@@ -98,4 +102,44 @@ test "a limit doesn't outlast its call" {
   game = endgame(edit rng, is_large: each(false, true))
   expect solver.solve(game, max_positions: 0) fails GaveUp {}
   expect solver.solve(game) succeeds
+}
+
+// The general search starts on these, and hands their later positions to the quick one. The oracle
+// would take too long over them, so they're compared with the untuned solver.
+fn crowded_endgame(edit rng: Rng) -> Game {
+  var sketch = Sketch.new()
+  sketch.add_tangle(edit rng, 2, 5, [0, 1, 1, 2, 3, 5])
+  if rng.chance(0.5) {
+    for _ in 0..slot_count { sketch.add_corridor(0, none, 0) }
+  } else {
+    for _ in 0..max_threes + 1 { sketch.add_chain(3) }
+  }
+
+  sketch.game()
+}
+
+test "wherever it gives up on a crowded game, it can search another and come back" (seed: u32) {
+  var rng = random.new(seed), search = Search.new(1 << 30)
+  game = crowded_endgame(edit rng)
+  other = if rng.chance(0.5) { crowded_endgame(edit rng) } else { endgame(edit rng, false) }
+  for limit in [0, 5, 50, 500] {
+    var solver = Solver.new()
+    _ = advice_within(edit solver, game, limit)
+    expect solver.solve(other) == advise(edit search, other)
+    expect solver.solve(game) == advise(edit search, game)
+  }
+}
+
+test "calls that give up on a crowded game carry on from each other" {
+  var rng = random.new(each(0..12)), solver = Solver.new(), unlimited = Solver.new()
+  game = crowded_endgame(edit rng)
+  advice = unlimited.solve(game)
+  needed = Size(unlimited.positions_searched())
+  var enough = Solver.new(), too_few = Solver.new()
+  expect advice_within(edit enough, game, needed) == advice
+  expect advice_within(edit too_few, game, needed - 1) is none
+
+  // As NOTES.md says, the limit has to cover one line of play, and one table of chains.
+  limit = max(needed / 2, 140)
+  expect any _ in 0..20 { advice_within(edit solver, game, limit) == advice }
 }
