@@ -110,7 +110,7 @@ fn extended(game: Game, field_count: Int, added: [Fence]) -> Game {
   Game.resume(map, numbers.filter(fence => not game.is_open(fence)), game.scores, game.turn)
 }
 
-fn fewest_open(game: Game, fence: Int) -> Int {
+pub fn fewest_open(game: Game, fence: Int) -> Int {
   (first, second) = game.map.fences[fence].fields()
   min(game.open_count(first), game.open_count(second else first))
 }

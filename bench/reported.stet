@@ -1,5 +1,6 @@
 // Endgames of grids that players have reported. No field is closed in any of them.
 import fences { Game, Grid }
+import ./maps { fewest_open }
 
 pub fn endgame_a() -> Game {
   Game.replay(Grid { rows: 12, columns: 13 }.map(), [
@@ -41,4 +42,14 @@ pub fn endgame_c() -> Game {
     300, 306, 312, 313, 317, 320, 321, 323, 325, 326, 328, 330, 331, 332, 334, 335, 336, 338, 340,
     341, 343, 344,
   ])
+}
+
+// A 100 by 100 grid with no safe move left.
+pub fn endgame_d() -> Game {
+  var game = Game.new(Grid { rows: 100, columns: 100 }.map())
+  for fence in game.open_fences().sorted_by(fence => fence.pow(3) % 1_000_003) {
+    if fewest_open(game, fence) >= 3 { game.draw(fence) }
+  }
+
+  game
 }
