@@ -1,16 +1,19 @@
 // Checks that a limit keeps an app from waiting, on optimized code.
 import fences { Game, Grid, Guess, Solver, Suggestion }
+import random { Rng }
+import ../bench/maps { safe_opening }
+import ../bench/played { played_down }
 import ../bench/reported { endgame_d }
 
-const limit = 100_000
-const time_limit = 2s
+// That's two seconds for a limit of 100,000.
+const time_per_position = 20us
 
-fn suggested(label: Str, game: Game) -> Suggestion {
+fn suggested(label: Str, game: Game, limit: Int = 100_000) -> Suggestion {
   var solver = Solver.new()
   start = Clock.monotonic()
   suggestion = solver.suggest(game, limit)
   took = Clock.monotonic() - start
-  if took > time_limit or solver.positions_searched() > limit {
+  if took > time_per_position * limit or solver.positions_searched() > limit {
     Log.line("{label}: {solver.positions_searched()} positions in {took}")
     panic("a suggestion took too long")
   }
@@ -36,4 +39,31 @@ fn check_reported_positions() {
   check_guess("D", game, Guess { moves: [59], gives_away: [59] })
 }
 
-fn main() { check_reported_positions() }
+// Returns a position from any stage of a game, on a grid of up to 100 by 100. Many have about as
+// many corridors as the quick search takes, since its slowest positions are there.
+fn random_position(edit rng: Rng) -> Game {
+  largest = if rng.chance(0.3) { 100 } else { 30 }
+  grid = Grid { rows: rng.between(8, largest), columns: rng.between(8, largest) }
+  if rng.chance(0.2) {
+    (map, drawn) = (grid.map(), rng.below(grid.rows * grid.columns))
+    return Game.replay(map, safe_opening(edit rng, map, drawn))
+  }
+
+  most = if rng.chance(0.7) { rng.between(25, 90) } else { rng.between(90, 3000) }
+  share = rng.float().powi(2)
+  played_down(edit rng, grid, most, share)
+}
+
+fn check_random_positions() {
+  var rng = random.new(1)
+  for number in 0..50 {
+    game = random_position(edit rng)
+    _ = suggested("position {number}", game)
+    if number % 10 == 0 { _ = suggested("position {number}", game, limit: 500_000) }
+  }
+}
+
+fn main() {
+  check_random_positions()
+  check_reported_positions()
+}
