@@ -82,6 +82,9 @@ pub fn Quick.best_opening(edit self, edit budget: Budget, root: Root, gain: Int)
   panic("no opening achieves the gain")
 }
 
+// A new board has to work out afresh who has control, which takes as long as this many positions.
+const fresh_start = 16
+
 // Bounds the gain of a position that the general search has reached, or returns none if it doesn't
 // fit. Its junctions' labels must have no gaps. A root has to be loaded again afterwards.
 pub fn Quick.bound(
@@ -94,6 +97,7 @@ pub fn Quick.bound(
   if not has_room_for(corridors, fields) { return none }
 
   if corridors != @handed_over[..] {
+    budget.spend(fresh_start)
     (@origin, @handed_over) = (Origin.empty(), copy corridors)
     @searcher.clear()
   }

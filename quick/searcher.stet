@@ -82,7 +82,14 @@ inline fn Searcher.remember(edit self, key: Key, target: Int, bound: Int) {
 }
 
 simd fn Searcher.recall_or_work_out(edit self, at: Position, target: Int) -> Int fails GaveUp {
+  // Control settles most of these, for far less than a lookup would cost.
+  if @control.bound(edit @board, at, target) is some(bound) {
+    @remember(at.key, target, bound)
+    return bound
+  }
+
   (shape, known) = @shapes.look_up(@board, at)
+  @budget.spend_on_look(shape.size)
   is_settled = known.low >= target or known.high < target
   @shapes.note(is_settled)
   if is_settled {

@@ -27,3 +27,12 @@ pub inline fn Budget.spend(edit self, positions: Int) fails GaveUp {
   if positions > @left() { fail GaveUp {} }
   @searched += positions
 }
+
+// Sorting and looking up this many corridors takes as long as working out a few small positions.
+pub const many_corridors = 32
+
+// Counts one look at a position, which is free unless it has many corridors. Without this, a limit
+// would allow a wait that grows with the size of the position.
+pub inline fn Budget.spend_on_look(edit self, corridor_count: Size) fails GaveUp {
+  @spend(corridor_count / many_corridors)
+}

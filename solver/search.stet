@@ -73,6 +73,8 @@ pub fn Search.best_opening(
   shortcut: Shortcut = no_shortcut,
 ) -> Int fails GaveUp {
   for index in @lister.list(corridors).map(index_of).sorted() {
+    // Chains and loops alone have three moves at most.
+    if not corridors.all(is_independent) { @budget.spend_on_look(corridors.size) }
     if @bound(Trial.of(corridors, index, fields, gain), shortcut) >= gain { return index }
   }
 
@@ -147,6 +149,7 @@ fn Search.bound(edit self, take first: Trial, shortcut: Shortcut) -> Int fails G
     if level.best < level.target and level.tried < level.moves.size {
       index = index_of(level.moves[level.tried])
       level.tried += 1
+      @budget.spend_on_look(level.trial.left.size)
       trial = Trial.of(level.trial.left, index, level.trial.fields, level.target)
       settled = @begin(trial, edit levels, shortcut)
     } else {

@@ -1,6 +1,7 @@
 // Searches that go thousands of moves deep. test/wasm.sh runs these again on a browser's stack.
 import fences { Fence, FieldMap, Game, GaveUp, Solver }
 import random
+import ../solver/budget { many_corridors }
 import ../solver/reduce { max_corridors }
 import ./samples { Sketch }
 
@@ -21,5 +22,8 @@ test "a search of any tangle that's allowed runs until its limit" {
   var rng = random.new(1), sketch = Sketch.new(), solver = Solver.new()
   (hub_count, longest) = (each(10, 100, 700), each(0, 1))
   sketch.add_tangle(edit rng, hub_count, max_corridors, [0, 0, longest])
-  expect solver.solve(sketch.game(), max_positions: max_corridors) fails GaveUp {}
+
+  // That's enough for one line of play, in which each position counts for its corridors.
+  limit = max_corridors + max_corridors * max_corridors / (2 * many_corridors)
+  expect solver.solve(sketch.game(), max_positions: limit) fails GaveUp {}
 }

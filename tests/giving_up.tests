@@ -1,5 +1,5 @@
 // A search that gives up leaves its board halfway through a move, and its tables half filled.
-import fences { Advice, Game, GaveUp, Solver }
+import fences { Advice, Game, GaveUp, Grid, Solver }
 import random { Rng }
 import ../quick/board { slot_count }
 import ../quick/pool { max_threes }
@@ -142,4 +142,13 @@ test "calls that give up on a crowded game carry on from each other" {
   // As NOTES.md says, the limit has to cover one line of play, and one table of chains.
   limit = max(needed / 2, 140)
   expect any _ in 0..20 { advice_within(edit solver, game, limit) == advice }
+}
+
+test "a move among thousands of corridors counts one for every 32 of them" {
+  var solver = Solver.new()
+  game = Game.new(Grid { rows: 40, columns: 40 }.map())
+
+  // There's 1 for the position, 3,280 / 32 for its first move, and 1 for the position after that.
+  expect advice_within(edit solver, game, 104) is none
+  expect solver.positions_searched() == 1 + 102 + 1
 }
