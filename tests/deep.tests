@@ -1,8 +1,12 @@
 // Searches that go thousands of moves deep. test/wasm.sh runs these again on a browser's stack.
 import fences { Fence, FieldMap, Game, GaveUp, Solver }
 import random
+import ../quick/board { slot_count }
+import ../quick/pool { max_loops, max_threes }
 import ../solver/budget { many_corridors }
 import ../solver/reduce { max_corridors }
+import ../solver/search { Search }
+import ./reference { advise }
 import ./samples { Sketch }
 
 test "the search can go as deep as the limit on corridors" {
@@ -26,4 +30,19 @@ test "a search of any tangle that's allowed runs until its limit" {
   // That's enough for one line of play, in which each position counts for its corridors.
   limit = max_corridors + max_corridors * max_corridors / (2 * many_corridors)
   expect solver.solve(sketch.game(), max_positions: limit) fails GaveUp {}
+}
+
+test "the quick search can go as deep as its board and its pool hold" {
+  set_time_limit(120s)
+
+  var sketch = Sketch.new(), solver = Solver.new()
+  hub = sketch.add_field()
+  for _ in 0..each(slot_count - 1, slot_count) { sketch.add_corridor(hub, none, 0) }
+  for _ in 0..max_threes { sketch.add_chain(3) }
+  for at, count in max_loops {
+    for _ in 0..count { sketch.add_loop(4 + at) }
+  }
+
+  var search = Search.new(1 << 30)
+  expect solver.solve(sketch.game()) == advise(edit search, sketch.game())
 }
