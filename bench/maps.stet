@@ -85,6 +85,19 @@ pub fn with_chains(game: Game, length: Int, count: Int = 1) -> Game {
   extended(game, count * length, added)
 }
 
+// The same for loops.
+pub fn with_loops(game: Game, length: Int, count: Int = 1) -> Game {
+  var added = List<Fence>()
+  for ring in 0..count {
+    first = game.map.field_count + ring * length
+    for step in 0..length {
+      added.push(:between(first + step, first + (step + 1) % length))
+    }
+  }
+
+  extended(game, count * length, added)
+}
+
 // Returns the game with a separate junction added, which has corridors of these lengths to the
 // outside.
 pub fn with_star(game: Game, lengths: [Int]) -> Game {
