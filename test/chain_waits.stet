@@ -1,5 +1,6 @@
 // Checks that huge endgames of just chains and loops take little time, on optimized code.
 import fences { Advice, FieldMap, Game, Solver }
+import random { Rng }
 import ../bench/maps { with_chains, with_loops }
 
 const time_limit = 2s
@@ -7,9 +8,11 @@ const time_limit = 2s
 fn solved(label: Str, game: Game) -> Advice {
   var solver = Solver.new()
   start = Clock.monotonic()
-  advice = solver.solve(game)
+
+  // One position for each field would be in proportion to the size, and it takes far fewer.
+  advice = solver.solve(game, max_positions: game.map.field_count)
   took = Clock.monotonic() - start
-  Console.print("{label.pad_end(48)} {took.ms()} ms")
+  Console.print("{label.pad_end(72)} {took.ms()} ms")
   if took > time_limit { panic("an endgame took too long") }
   advice
 }
@@ -35,4 +38,31 @@ fn check_reported_endgames() {
   if advice.margin != -1 or advice.gives_away.size != 4 { panic("the advice should open a loop") }
 }
 
-fn main() { check_reported_endgames() }
+// Returns about a million fields, shared among a few of the chains and loops that a grid can have.
+fn random_endgame(edit rng: Rng) -> (Game, Text) {
+  var game = Game.new(FieldMap.new(0, [])), label = ""
+  kinds = rng.between(2, 5)
+  for _ in 0..kinds {
+    length = if rng.chance(0.8) { rng.between(1, 4) } else { rng.between(5, 300) }
+    if rng.chance(0.5) {
+      game = with_chains(copy game, length, count: 1_000_000 / kinds / length)
+      label += "chains of {length}, "
+    } else {
+      even = 2 * max(length, 2)
+      game = with_loops(copy game, even, count: 1_000_000 / kinds / even)
+      label += "loops of {even}, "
+    }
+  }
+
+  (game, label.trim_suffix(", "))
+}
+
+fn main() {
+  var rng = random.new(1)
+  for _ in 0..20 {
+    (game, label) = random_endgame(edit rng)
+    _ = solved(label, game)
+  }
+
+  check_reported_endgames()
+}
