@@ -1,5 +1,5 @@
 // Solves a position that fits on a board. It gives the same answers as solver/search.stet, sooner.
-import ../solver/budget { Budget, GaveUp }
+import ../solver/budget { Budget, GaveUp, many_corridors }
 import ../solver/corridor { Corridor, Offer, is_independent, offer_of }
 import ../solver/reduce { Reduced }
 import ../solver/sheet { Sheet }
@@ -23,6 +23,11 @@ pub type Root { corridors: [Corridor], pieces: List<u64>, tangle: Position, fiel
 // Puts a position's corridors on the board, or returns none if they don't fit.
 pub fn Quick.load(edit self, sheet: Sheet, reduced: Reduced, fields: Int) -> Root? {
   if not has_room_for(reduced.corridors, fields) { return none }
+
+  // The general search needn't search chains and loops alone, which is quicker if there are many.
+  if reduced.corridors.size >= many_corridors and reduced.corridors.all(is_independent) {
+    return none
+  }
 
   pieces = @origin.split(sheet, reduced) else @start_from(sheet, reduced)
   tangle = @searcher.board.load(reduced.corridors, pieces)

@@ -1,4 +1,5 @@
-// Solves an endgame that has only chains and loops.
+// Solves an endgame that has only chains and loops. The search uses it when a loop is odd, which
+// formula.stet doesn't cover.
 //
 // They come in three kinds, by what it costs to decline them. Of two of a kind, it's never worse to
 // open the shorter: swapping them moves a few fields from the present offer to a later one, where

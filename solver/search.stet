@@ -11,6 +11,7 @@
 import ./budget { Budget, GaveUp }
 import ./chains { Chains }
 import ./corridor { Corridor, Offer, is_independent }
+import ./formula { gain_by_formula }
 import ./labels { Labeler }
 import ./memo { Bounds, Memo }
 import ./moves { Move, MoveLister, index_of }
@@ -217,9 +218,10 @@ inline fn Search.finish(edit self, take level: Level) -> Trial {
 }
 
 fn Search.gain_of_chains(edit self, corridors: [Corridor]) -> Int fails GaveUp {
-  positions = @chains.load(corridors)
+  by_formula = gain_by_formula(corridors)
+  positions = if by_formula is none { @chains.load(corridors) } else { 1 }
   @budget.spend(positions)
-  gain = @chains.gain()
+  gain = by_formula else @chains.gain()
   @memo.store(corridors, Bounds { low: gain, high: gain }, positions)
   gain
 }

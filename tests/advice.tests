@@ -158,7 +158,7 @@ test "the limit covers a large table of chains and loops" {
   var sketch = Sketch.new(), solver = Solver.new()
   for _ in 0..100 {
     sketch.add_chain(3)
-    sketch.add_loop(4)
+    sketch.add_loop(5)
   }
 
   expect solver.solve(sketch.game(), max_positions: 10_000) fails GaveUp {}

@@ -14,7 +14,7 @@ test "a hundred chains and loops of each kind are solved within the README's lim
   expect solver.solve(sketch.game(), max_positions: 1_000_000).margin == -2
 }
 
-// Chains of three and loops of four to seven do add work, as README.md says, so they're few here.
+// Chains of three and loops of four to seven can add work, as README.md says, so they're few here.
 test "hundreds of chains and loops add little work to any small endgame" (seed: u32) {
   var rng = random.new(seed), sketch = Sketch.new(), solver = Solver.new()
   if rng.chance(0.7) {
@@ -29,4 +29,14 @@ test "hundreds of chains and loops add little work to any small endgame" (seed: 
   }
 
   expect solver.solve(sketch.game(), max_positions: 10_000) succeeds
+}
+
+test "thousands of chains and even loops count as a few positions" (seed: u32) {
+  var rng = random.new(seed), sketch = Sketch.new(), solver = Solver.new()
+  for _ in 0..32 + rng.below(1 << rng.below(11)) {
+    sketch.add_chain(one_of(edit rng, [1, 2, 3, 3, 3, 3, 4, 7]))
+    sketch.add_loop(one_of(edit rng, [4, 4, 4, 6, 6, 8, 10]))
+  }
+
+  expect solver.solve(sketch.game(), max_positions: 5) succeeds
 }
