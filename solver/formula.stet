@@ -1,7 +1,9 @@
 // Works out the gain of an endgame of chains and loops from a few totals, if no loop has an odd
 // length. That covers every one that a square grid can have. The formula for the long ones is from
 // Daniel Allcock's "Best play in Dots and Boxes endgames".
-import ./corridor { Corridor, is_loop, length_of }
+part proofs/formula
+
+import ./corridor { Corridor, Offer, is_loop, length_of }
 
 // Returns the gain of the player who has to open one of these, or none if a loop is odd.
 pub fn gain_by_formula(corridors: [Corridor]) -> Int? {
