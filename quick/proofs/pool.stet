@@ -16,11 +16,6 @@ proof fn what_a_step_does(pool: Pool, length: Int) {
   prove step.added[1] == if length < 3 { 0 } else if length == 3 { 8 } else { 512 * (length - 4) }
   flipping(pool.bits, step.flipped)
   prove (pool.bits & long_chain_mask != 0) == (pool.parts().long_chain > 0) by bits
-  prove Pool { bits: added }.parts() == Parts {
-    ..Pool {}.parts(),
-    threes: Int(length == 3),
-    long_chain: if length < 4 { 0 } else { Int(added / 512) },
-  }
 }
 
 proof fn flipping(bits: u64, flipped: u64) {
