@@ -99,7 +99,8 @@ simd fn Searcher.recall_or_work_out(edit self, at: Position, target: Int) -> Int
   }
 
   searched_before = @budget.searched
-  best = @work_out(at, target)
+  best = @try_moves(at, target)
+  @remember(at.key, target, best)
   @shapes.remember(shape, known.settling(target, best), @budget.searched - searched_before)
   best
 }
