@@ -1,11 +1,7 @@
 # Notes
 
 ## Open questions
-- **May a favourite give a field away when another fence would give none?** The ticket "Favourite
-  fences" has a guess draw the first open favourite, but rule 8 below forbids that here, and the
-  ticket doesn't lift it. So rule 8 is kept: such a favourite is passed over, and the next is tried.
-  On a 5 by 5 grid with fences 0 and 5 drawn, favourites 6 and 28 guess 28, since 6 would give away
-  field 0. So an opening book can't give a field away early. To allow that, rule 8 has to change.
+None.
 
 ## Rules that must always hold
 1. The margin I'm told is the one that a plain search of every move would find. Reducing chains
@@ -23,6 +19,10 @@
 8. A guess never gives a field away when it could take everything and give none.
 9. Any margin or sacrifice that I'm told is exact, never guessed.
 10. My favourites never change an exact answer, or what the solver counts and remembers.
+11. The same calls on a new solver give me the same answers and counts, however busy the machine,
+    and no call counts more than its limit.
+12. At a limit of 100,000, I wait two seconds at most on any position of a grid up to 100 by 100,
+    and the wait grows no faster than the limit.
 
 ## Other rules that a user would notice
 - Of equally good moves, the solver opens the shortest corridor. So unless it's declining fields, it
@@ -33,8 +33,14 @@
   `memo_bytes` had room for it. If another game is asked about in between, only the large positions
   and the finished answers are kept.
 - So calls with the same limit may never get there if there's too little room, or if two games take
-  turns with one solver. Nor will they if the limit is too low to finish anything: less than the
-  moves in one line of play, or than one table of chains and loops. Raising it each time does.
+  turns with one solver. Nor will they if the limit is too low to finish anything: less than one
+  table of chains and loops, or than one line of play counts. With 32 corridors or more, that
+  includes looking again at the moves beside the line that are already settled. Raising the limit
+  each time does get there.
+- One call takes no more work, or hardly any, than drawing each open fence in turn and solving
+  what's left.
+- An endgame of just chains and even loops takes time in proportion to its size, and two seconds at
+  most for a million fields.
 - `memo_bytes` is shared among the solver's tables, each of which takes about a kilobyte at least.
 - A fence with the same field on both sides counts once toward that field, like an outer fence.
 - A map with no fields is a game that's already over, at 0 to 0.
@@ -70,5 +76,8 @@ favourites always give the same guess. It takes two seconds at most for any posi
   partway through the turn may name another.
 - Closed fields are owned by replay or by the given scores, which needn't be reachable by play.
 - Asking again at the same limit needn't ever finish.
-- The limits bound positions and the memo, not time or all memory.
+- The limits bound positions and the memo. There's no clock, and they don't bound all memory.
+- A favourite that would break rule 8 is passed over for the next. Once every fence gives something,
+  a favourite may give any amount.
+- A guess may lose a won game.
 - `TooTangled` counts corridors before merging.

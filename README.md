@@ -104,7 +104,7 @@ fn main() {
 | `game.draw(fence)` | Makes a move, and returns the fields that it closes. |
 | `game.scores`, `turn`, `open_fences()`, `is_open(fence)`, `is_closed(field)`, `is_over()` | Describe the position. |
 | `Solver.new(memo_bytes)` | Makes a solver. Keep it, since what it remembers makes a game's later turns quick, and can help with other games. Its memo takes memory as it needs it, up to 256 MiB by default. |
-| `solver.solve(game, max_positions)` | Returns `Advice` for the player to move. If it would have to search more than `max_positions`, it fails with `GaveUp`. By default there's no limit. |
+| `solver.solve(game, max_positions)` | Returns `Advice` for the player to move. If it would have to search more than `max_positions`, it fails with `GaveUp`. A large position [counts as several](#what-a-limit-counts). By default there's no limit. |
 | `Guess.of(game, pick, favourites)` | Returns a `Guess`, with no solver. It has `best_move()`, `moves` and `gives_away`, as `Advice` does. By default the pick is 0 and there are no favourites. The same game, pick and favourites always give the same guess. |
 | `solver.suggest(game, max_positions, pick, favourites)` | Returns a `Suggestion`. The limit is required, and can be 0. The pick and the favourites are as for `Guess.of`. The solver remembers what it would from `solve`. |
 
@@ -128,16 +128,23 @@ be taken now, and contracts each run of fields with two open fences into one *co
 word. A corridor is a chain, a loop, or a link to a *junction*, which is a field with three or more.
 The solver searches a corridor at a time, and remembers the reduced positions that it meets. It
 compares them in full, and never by a hash alone. It has two searches, which give the same answers:
-- **quick/** takes a position with at most 64 corridors at junctions and 159 open fields. A corridor
-  from a junction back to itself counts as two. A position is two words: a bitmask of corridors, and
-  its chains and loops. Many are settled with no search, by working out who keeps control and the
-  least that this is worth. It searches about three million positions a second.
-- **solver/search.stet** takes any other, at up to a million a second. That falls to a few thousand
-  when there are thousands of corridors. It solves chains and loops alone by a table.
+- **quick/** takes a position with at most 64 corridors at junctions. A corridor from a junction
+  back to itself counts as two. A position is two words: a bitmask of corridors, and its chains and
+  loops. Many are settled with no search, by working out who keeps control and the least that this
+  is worth. It searches about three million positions a second on small grids, and one million on
+  large ones.
+- **solver/search.stet** takes any other, and hands each later position that fits to the quick one.
+  It solves chains and loops alone by a formula, or by a table if a loop is odd.
 
-Both cancel equal short chains and loops, and merge long ones, so those add little work. That leaves
-chains of three and loops of four to seven, whose numbers multiply. A thousand of each take
-3 million positions and 25 ms. Beside a junction, a few hundred of them can take seconds or more.
+Both cancel equal short chains and loops, and merge long ones, so those add little work however many
+fields they bring. That leaves chains of three and loops of four to seven.
+- With no junction, **chains and even loops,** which are all that a square grid can have, take time
+  in proportion to their size. A million fields take 50 to 200 ms.
+- **One odd loop makes the work multiply,** as the number of chains of three times the number of
+  loops of four to seven. A thousand of each take 2 million positions and 15 ms, and ten thousand of
+  each take a hundred times that. That's any loop of three, five, seven, nine and so on, unless it
+  cancels or merges into an even one.
+- Beside a junction those numbers multiply too, and a few hundred can take seconds or more.
 
 bench/app.stet plays 2,410 endgames as an app would, with one solver, and asks for advice on all
 31,000 turns. On one core that takes 2.1 s and 10 MiB, nearly all of it on each game's first turn.
@@ -169,6 +176,31 @@ that limit, a call can take about 130 MiB on top of `memo_bytes`.
 A guess takes a few passes over the map, a sort, and one pass over the favourites. On a 1000 by 1000
 grid, the positions in test/large_guesses.stet take 35 to 250 ms, even with every fence a favourite.
 A suggestion takes as long as `solve`, plus any guess.
+
+### Where the work steps up
+Beyond the quick search's limits, the moves that it takes to get within them are searched without
+its shortcuts, so the work climbs with each such move. No grid up to 362 by 362 has too many fields.
+
+| Past this | The work grows by |
+|-|-|
+| A margin or a merged chain or loop of about 250 fields | Up to about four times, once. The quick search keeps these in a slower memo. |
+| 64 corridors at junctions, which a 16 by 16 grid may have when no safe move is left | About 10 to 15 times for each three more corridors. An endgame that control would have settled at once can go from under a millisecond to 40 ms with the first one or two. Most such positions are out of reach already. |
+| 131,071 open fields, once chains and loops are cancelled and merged | In one endgame, nothing for one field more, about twice for 15, and over 40 times for 85. It can reach hundreds of times. |
+| 63 chains of three, 63 loops of four, or 31 loops of five, six or seven, counting up to 25 that the junctions might still make | In one endgame, up to twice for one more, and six times for four more. It can reach hundreds of times too. |
+
+### What a limit counts
+`max_positions` and `positions_searched()` count the positions that are worked out and not
+remembered. A cell of the table of chains and loops is one, and so is a use of the formula. Large
+positions count as several, so that the wait keeps in step with the limit:
+- **A position with 32 corridors or more counts one more for each whole 32,** every time that the
+  general search tries one of its moves, or the quick search looks it up by its shape. That's so
+  even if the answer is remembered. So a move on an empty 40 by 40 grid counts 103. An endgame with
+  no junction left is exempt.
+- Handing a new position to the quick search counts 16.
+
+At a limit of 100,000, a call on a grid of up to 100 by 100 comes back within two seconds in a
+native build. An empty 5 by 5 grid takes 0.05 s, and an empty 40 by 40 takes 0.25 s. The slowest of
+2,500 random positions took 0.75 s, and of 1,800 maps that were made to be awkward, 1.2 s.
 
 ## What's proved
 These hold on every map, for each call that returns. **That the margin is right and the advised move
@@ -227,16 +259,21 @@ fence.
 That's where this proof stops. The solver's two searches also pack corridors, merge and cancel
 chains, and skip moves. That they still find the same margin and a best move is only tested.
 
+**The formula for chains and even loops,** once short ones are cancelled and long ones merged
+- For any numbers of them, its gain is that of the best opening, where the opponent takes everything
+  or declines the fewest. Adding up the totals that it's given is only tested.
+
 **The quick search's packing**
-- It keeps a position's chains and loops in one word, which has room for any of up to 159 fields in
-  all. Adding or opening one never spills into the count of another kind.
+- It keeps a position's chains and loops in one word, which has room for any of up to 131,071 fields
+  in all, with up to 63 chains of three, 63 loops of four, and 31 each of five, six and seven.
+  Adding or opening one never spills into the count of another kind.
 - The tables in quick/table.stet give a key only bounds that were stored for that key since they
   were last cleared, or 0 for the empty position. That different positions get different keys is
   only tested, and so is the other memo (solver/memo.stet), which both searches use.
 
 ## What's checked at run time
-It isn't proved that a search keeps its chains and loops within 159 fields, or its bounds within the
-255 either way that a table holds. If one ever didn't fit its bits, the call would panic.
+It isn't proved that a search keeps its chains and loops within those limits, or that it only gives
+a table what an entry can hold. If one ever didn't fit its bits, the call would panic.
 
 ## What's only tested
 - **The searches' answers,** and so the margin itself, which corridor is opened, and that
@@ -245,12 +282,12 @@ It isn't proved that a search keeps its chains and loops within 159 fields, or i
   | Compared with | On |
   |-|-|
   | A plain search | Every position of small random maps, and games of up to 17 fences |
-  | The oracle | Games of about a dozen corridors, made to reach each shortcut, or to cross the limits of 64 corridors and 159 fields |
+  | The oracle | Games of about a dozen corridors, made to reach each shortcut, or to cross the limits of 64 corridors and 255 fields |
   | The oracle, in a build (test/endgames.stet) | An app's games, from when 20 corridors are left |
-  | The untuned solver (tests/reference.tests, test/app.sh) | Random maps, and all 31,000 turns of bench/app.stet |
+  | The untuned solver (tests/reference.tests, test/app.sh) | Random maps, games that cross the limits on fields and on chains of three, and all 31,000 turns of bench/app.stet |
 
   Beyond about 20 corridors, unless most are alike, only the untuned solver is there to compare with.
-  It uses the package's own general search.
+  It uses the package's own general search, with nothing handed to the quick one.
 - That nothing the solver remembers changes the advice, whatever the memo's size, and even if it
   gives up on one game, searches another and comes back.
 - That the searches count their work and give up only at their limit, and that the memo stays
@@ -260,6 +297,10 @@ It isn't proved that a search keeps its chains and loops within 159 fields, or i
   fence (and nothing at all if it declines or none is left), and that it always returns. They're
   compared with tests/plain_guess.tests, which tries every fence and every order of taking, on every
   position of small maps and through endgames of up to 60 fences or so.
+- **The waits,** on reported and random positions: that cancelled chains and longer chains add
+  little work, and one call does about as well as solving after each fence (test/waits.stet), that
+  a limit bounds the time (test/limited_waits.stet), and that a million fields of chains and even
+  loops take under two seconds (test/chain_waits.stet).
 - That a guess on a 1000 by 1000 grid takes under two seconds, even with every fence a favourite
   (test/large_guesses.stet).
 - That only a position with junctions and more than 4,096 corridors is refused as `TooTangled`.

@@ -1,4 +1,5 @@
-// Counts the positions that have been worked out rather than remembered, and limits them.
+// Counts the positions that have been worked out rather than remembered, and limits them. Large
+// ones count as several.
 
 // The search reached its limit before it had an answer.
 pub data GaveUp {}

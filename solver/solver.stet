@@ -61,7 +61,8 @@ pub fn Solver.new(memo_bytes: Size = 256 << 20) -> Solver {
   }
 }
 
-// Returns how many positions this solver has had to work out, over all of its calls.
+// Returns how many positions this solver has had to work out, over all of its calls. One with 32
+// corridors or more counts as several, here and toward max_positions, as README.md explains.
 pub fn Solver.positions_searched(self) -> Int { @search.budget.searched }
 
 // The time that this takes can double with each few corridors that meet at junctions. To bound it,
