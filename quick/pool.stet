@@ -6,7 +6,6 @@
 //   first would cost just those four. The same goes for loops of at least eight.
 part proofs/pool
 
-import hint
 import ../solver/corridor { Corridor, Offer, no_end, outside, pack }
 import ./parts { Parts }
 
@@ -69,7 +68,6 @@ pub inline fn Pool.with_chain(self, length: Int) -> Pool {
   (bits, added) = (@bits ^ step.flipped, step.added[Int(@bits & long_chain_mask != 0)])
   proof what_a_step_does(self, length % 256)
   if length >= 256 or (carries(bits, added) and length > 3) {
-    hint.cold_path()
     return @with_long_chain(if @long_chain() > 0 { @long_chain() + length - 4 } else { length })
   }
 
