@@ -17,9 +17,11 @@ fn solved(label: Str, game: Game) -> Advice {
   advice
 }
 
-fn threes_and_fours(threes: Int, fours: Int) -> Advice {
+fn threes_and_fours(threes: Int, fours: Int, drawn: Int? = none) -> Advice {
   chains = with_chains(Game.new(FieldMap.new(0, [])), length: 3, count: threes)
-  solved("{threes} threes and {fours} fours", with_loops(chains, length: 4, count: fours))
+  var game = with_loops(chains, length: 4, count: fours)
+  if drawn is some(fence) { game.draw(fence) }
+  solved("{threes} threes and {fours} fours", game)
 }
 
 fn check_reported_endgames() {
@@ -36,6 +38,7 @@ fn check_reported_endgames() {
 
   advice = threes_and_fours(1, 100_001)
   if advice.margin != -1 or advice.gives_away.size != 4 { panic("the advice should open a loop") }
+  if threes_and_fours(1, 100_001, drawn: 1).margin != 3 { panic("the chain should lose by 3") }
 }
 
 // Returns about a million fields, shared among a few of the chains and loops that a grid can have.
