@@ -7,16 +7,17 @@ None.
 1. The margin I'm told is the one that a plain search of every move would find. Reducing chains
    never changes it, and nor does anything that the solver remembers from other games.
 2. If I play the moves that I'm advised to, they're legal and I get at least that margin. A guess
-   isn't advice, and can lose a margin that I was told earlier.
+   isn't advice, and can lose a game that was won, or a margin that I was told earlier.
 3. A fence scores every field that it closes, even two, and earns just one extra turn. A fence that
    closes nothing ends my turn.
 4. At the end, the two scores add up to exactly the number of fields.
-5. Advice tells me of a sacrifice exactly when it does better than taking everything, and it gives
-   away just the fields that it names.
+5. Advice tells me of a sacrifice, which only ever declines two or four fields, exactly when that
+   does better than taking everything. It gives away just the fields that it names.
 6. A map, a position or a move that makes no sense is refused, and changes nothing.
 7. In any position, at any limit, a suggestion or a guess gives me one whole legal turn, and tells
    me exactly which fields it gives away.
-8. A guess never gives a field away when it could take everything and give none.
+8. A guess never gives a field away when it could take everything and give none, even for one of my
+   favourites.
 9. Any margin or sacrifice that I'm told is exact, never guessed.
 10. My favourites never change an exact answer, or what the solver counts and remembers.
 11. The same calls on a new solver give me the same answers and counts, however busy the machine,
@@ -25,25 +26,33 @@ None.
     and the wait grows no faster than the limit.
 
 ## Other rules that a user would notice
+These are the ones that neither SPEC.md nor README.md gives.
+
+### Maps and games
+- A fence with the same field on both sides counts once toward that field, like an outer fence.
+- A map with no fields is a game that's already over, at 0 to 0.
+- The scores that a game is resumed with needn't be reachable by play.
+
+### Advice
 - Of equally good moves, the solver opens the shortest corridor. So unless it's declining fields, it
   gives nothing away if a move that gives nothing is as good.
-- If taking everything and declining give the same margin, it takes everything.
-- A sacrifice is reported all through the turn that ends with it, and not only on its last move.
+- A sacrifice is reported all through the turn that ends with it, and not only on its last move. If
+  several are equally good, asking again partway through the turn may name another.
+- One call takes no more work, or hardly any, than drawing each open fence in turn and solving
+  what's left.
+
+### Limits
+- The limits bound positions and the memo. There's no clock, and they don't bound all memory.
+- `memo_bytes` is shared among the solver's tables, each of which takes about a kilobyte at least.
+- `TooTangled` counts corridors before any are cancelled or merged.
 - After a call gives up, the next call about that game carries on from what it finished, as far as
   `memo_bytes` had room for it. If another game is asked about in between, only the large positions
   and the finished answers are kept.
-- So calls with the same limit may never get there if there's too little room, or if two games take
-  turns with one solver. Nor will they if the limit is too low to finish anything: less than one
-  table of chains and loops, or than one line of play counts. With 32 corridors or more, that
-  includes looking again at the moves beside the line that are already settled. Raising the limit
-  each time does get there.
-- One call takes no more work, or hardly any, than drawing each open fence in turn and solving
-  what's left.
-- An endgame of just chains and even loops takes time in proportion to its size, and two seconds at
-  most for a million fields.
-- `memo_bytes` is shared among the solver's tables, each of which takes about a kilobyte at least.
-- A fence with the same field on both sides counts once toward that field, like an outer fence.
-- A map with no fields is a game that's already over, at 0 to 0.
+- Raising the limit each time gets an answer in the end, but asking again at the same limit needn't.
+  There may be too little room, or two games may take turns with one solver. Or the limit may be too
+  low to finish anything: less than one table of chains and loops, or than one line of play counts.
+  With 32 corridors or more, that includes looking again at the moves beside the line that are
+  already settled.
 
 ### Guesses
 To *decline* is to end a turn as a sacrifice does: take all but two fields, or all but four where
@@ -53,31 +62,9 @@ would pay.
 1. Consider the position after taking everything. A guess declines exactly when it can, every fence
    open there would give up control, and more fields are open there than it would decline. It
    declines two in preference to four, and chooses them as a sacrifice would.
-2. Otherwise it takes everything. Unless that ends the game, it then draws the first *favourite*
-   that's still open, whatever the pick. Numbers that aren't fences of the map are passed over. If
-   any fence would give nothing away, so are the favourites that would give something.
-3. If no favourite is left, it draws a fence that gives away the fewest fields, counting all that
-   the opponent could take in one turn.
+2. Otherwise it takes everything. Unless that ends the game, it then draws a favourite, if the
+   rules for those in README.md leave one.
+3. If none is left, it draws a fence that gives away the fewest fields, counting all that the
+   opponent could take in one turn.
 4. Of those fences, it keeps the ones that don't give up control, if there are any.
 5. Of the k that remain, in rising order, it draws the one at place pick modulo k, counting from 0.
-
-Favourites don't change what a guess takes, or whether and how it declines. The same game, pick and
-favourites always give the same guess. It takes two seconds at most for any position of a 1000 by
-1000 grid, even if every fence is a favourite.
-
-### Suggestions
-- A suggestion is exact just when solving with that solver and limit would succeed, as it always
-  does for a finished game. Otherwise it's the guess for that game, pick and favourites, and says
-  why.
-- It counts no more positions than its limit, and the solver remembers what it would from solving.
-
-### Settled by the owner, as built
-- A sacrifice is only declining two or four fields. If several are equally good, asking again
-  partway through the turn may name another.
-- Closed fields are owned by replay or by the given scores, which needn't be reachable by play.
-- Asking again at the same limit needn't ever finish.
-- The limits bound positions and the memo. There's no clock, and they don't bound all memory.
-- A favourite that would break rule 8 is passed over for the next. Once every fence gives something,
-  a favourite may give any amount.
-- A guess may lose a won game.
-- `TooTangled` counts corridors before merging.
