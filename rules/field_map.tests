@@ -16,3 +16,15 @@ test "a map that makes no sense is refused" {
   expect FieldMap.new(3, [:between(0, 2)]) fails :field_without_a_fence(1)
   expect FieldMap.new(Int.max_value(), [:outer(0)]) fails :field_without_a_fence(1)
 }
+
+test "a refusal says what was wrong with the map" {
+  expect refusal_of(-1, []) == "a map can't have a negative number of fields"
+  expect refusal_of(2, [:outer(0), :between(1, 2)])
+    == "fence 1 borders a field that isn't on the map"
+  expect refusal_of(3, [:between(0, 2)]) == "field 1 has no fence, so nobody could close it"
+}
+
+fn refusal_of(field_count: Int, fences: List<Fence>) -> Text {
+  _ = FieldMap.new(field_count, fences) catch error { return "{error}" }
+  panic("the map was accepted")
+}

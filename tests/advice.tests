@@ -131,6 +131,33 @@ test "four fields of a loop are given up only for more than four" {
   expect tied.sacrifice is none and tied.margin == 0 and tied.gives_away == [4, 5, 6, 7]
 }
 
+test "a resumed game's margin counts the point for whoever has it" {
+  var sketch = Sketch.new()
+  sketch.add_chain(3)
+  sketch.add_chain(5)
+  (first, margin) = each((1, 2), (0, 4))
+  game = Game.resume(sketch.game().map, [0, 1], Scores { first, second: 1 - first }, :second)
+  expect solve(game) == Advice {
+    moves: [3],
+    margin,
+    gives_away: [1, 2],
+    sacrifice: Sacrifice { fence: 3, fields: [1, 2], advantage: 6 },
+  }
+}
+
+test "a fence with the same field on both sides is played like an outer one" {
+  map = FieldMap.new(4, [
+    :between(0, 0),
+    :between(0, 1),
+    :between(1, 2),
+    :between(2, 2),
+    :between(3, 3),
+    :outer(3),
+  ])
+
+  expect solve(Game.new(map)) == Advice { moves: [4], margin: 2, gives_away: [3], sacrifice: none }
+}
+
 test "a finished game has a margin and no move" {
   map = FieldMap.new(3, [:outer(0), :between(1, 2)])
   game = Game.resume(map, [0, 1], Scores { first: 1, second: 2 }, :first)

@@ -1,5 +1,5 @@
 // A search that gives up leaves its board halfway through a move, and its tables half filled.
-import fences { Advice, Game, GaveUp, Grid, Solver }
+import fences { Advice, Fence, FieldMap, Game, GaveUp, Grid, Solver }
 import random { Rng }
 import ../quick/board { slot_count }
 import ../quick/pool { max_threes }
@@ -95,6 +95,40 @@ test "a limit that's just enough gets the advice, and one less doesn't" {
   var enough = Solver.new(), too_few = Solver.new()
   expect advice_within(edit enough, game, needed) == advice
   expect advice_within(edit too_few, game, needed - 1) is none
+}
+
+// Checks the advice and its count, and that a limit of just that count is enough.
+fn expect_count(game: Game, advice: Advice, count: Size) {
+  var unlimited = Solver.new(), enough = Solver.new(), too_few = Solver.new()
+  expect unlimited.solve(game) == advice and unlimited.positions_searched() == count
+  expect advice_within(edit enough, game, count) == advice
+  expect advice_within(edit too_few, game, count - 1) is none
+}
+
+test "a hundred chains of three and a hundred loops of five count 20,302" {
+  var sketch = Sketch.new()
+  for _ in 0..100 { sketch.add_chain(3) }
+  for _ in 0..100 { sketch.add_loop(5) }
+  advice = Advice { moves: [1], margin: -2, gives_away: [0, 1, 2], sacrifice: none }
+  expect_count(sketch.game(), advice, 20_302)
+}
+
+test "a field with one fence too many for the quick search counts 119" {
+  game = Game.new(FieldMap.new(1, List.filled(65, Fence.outer(0))))
+  expect_count(game, Advice { moves: [0], margin: 1, gives_away: [], sacrifice: none }, 119)
+}
+
+fn failure_on_grid(side: Int, limit: Size?) -> Text {
+  var solver = Solver.new()
+  game = Game.new(Grid { rows: side, columns: side }.map())
+  _ = solver.solve(game, limit) catch error { return "{error}" }
+  panic("the grid was solved")
+}
+
+test "a failure says which limit was reached" {
+  expect failure_on_grid(45, none)
+    == "the position has 4140 corridors, and with junctions the limit is 4096"
+  expect failure_on_grid(5, 1000) == "the position wasn't solved within max_positions"
 }
 
 test "a limit doesn't outlast its call" {

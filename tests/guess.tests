@@ -1,5 +1,5 @@
 // Checks guesses as a user would get them.
-import fences { Fence, FieldMap, Game, Grid, Guess }
+import fences { Advice, Fence, FieldMap, Game, Grid, Guess, Solver }
 import random { Rng }
 import ./plain_guess { PlainGuess }
 import ./samples { Sketch, each_position, random_map }
@@ -117,6 +117,27 @@ test "a favourite that gives a field away is passed over while any fence gives n
   game = Game.replay(Grid { rows: 5, columns: 5 }.map(), [0, 5])
   expect Guess.of(game, favourites: [6, 11, 28]) == Guess { moves: [28], gives_away: [] }
   expect Guess.of(game, favourites: [6, 11]) == Guess { moves: [1], gives_away: [] }
+}
+
+test "once every fence gives something away, a favourite may give any amount" {
+  game = Game.new(FieldMap.new(21, chain(0, 0) + chain(1, 20)))
+  expect Guess.of(game) == Guess { moves: [0], gives_away: [0] }
+  expect Guess.of(game, favourites: [2])
+    == Guess { moves: [2], gives_away: List.filled_by(20, at => at + 1) }
+
+  var solver = Solver.new()
+  expect solver.suggest(game, max_positions: 1000, favourites: [2])
+    == :exact(Advice { moves: [0], margin: 19, gives_away: [0], sacrifice: none })
+}
+
+test "a guess can lose a game that was won" {
+  map = Grid { rows: 3, columns: 3 }.map()
+  var game = Game.replay(map, [12, 4, 20, 0, 17, 23, 21, 6, 15, 1, 2, 10, 13])
+  var solver = Solver.new()
+  expect solver.solve(game) == Advice { moves: [18], margin: 7, gives_away: [6], sacrifice: none }
+  expect Guess.of(game) == Guess { moves: [22], gives_away: [] }
+  game.draw(22)
+  expect solver.solve(game).margin == 7
 }
 
 // Returns a list that may have repeats, drawn fences, and numbers just outside the map.
