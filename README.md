@@ -284,9 +284,9 @@ a table what an entry can hold. If one ever didn't fit its bits, the call would 
   | A plain search | Every position of small random maps, and games of up to 17 fences |
   | The oracle | Games of about a dozen corridors, made to reach each shortcut, or to cross the limits of 64 corridors and 255 fields |
   | The oracle, in a build (test/endgames.stet) | An app's games, from when 20 corridors are left |
-  | The untuned solver (tests/reference.tests, test/app.sh) | Random maps, games that cross the limits on fields and on chains of three, and all 31,000 turns of bench/app.stet |
+  | The reference solver (tests/reference.tests, test/app.sh) | Random maps, games that cross the limits on fields and on chains of three, and all 31,000 turns of bench/app.stet |
 
-  Beyond about 20 corridors, unless most are alike, only the untuned solver is there to compare
+  Beyond about 20 corridors, unless most are alike, only the reference solver is there to compare
   with. It uses the package's own general search, with nothing handed to the quick one.
 - That nothing the solver remembers changes the advice, whatever the memo's size, and even if it
   gives up on one game, searches another and comes back.

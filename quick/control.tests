@@ -1,7 +1,6 @@
 import random
 import ../solver/corridor { Corridor, is_independent, outside, pack }
-import ../solver/search { Search }
-import ../tests/reference { reduce, take_all }
+import ../tests/reference { Reference, reduce, take_all }
 import ../tests/samples { random_tangle }
 
 fn loaded(corridors: [Corridor]) -> (Board, Position) {
@@ -37,14 +36,14 @@ test "two loops can't share a junction" {
 }
 
 test "control never promises more than the general search finds" (seed: u32) {
-  var rng = random.new(seed), search = Search.new(1 << 30)
+  var rng = random.new(seed), reference = Reference.new()
   for size in 2..12 {
     var game = random_tangle(edit rng, size)
     _ = take_all(edit game)
     if game.is_over() { continue }
 
     corridors = reduce(game).corridors
-    gain = search.gain(corridors, game.map.field_count - game.scores.first - game.scores.second)
+    gain = reference.gain(corridors, game.map.field_count - game.scores.first - game.scores.second)
     expect (bound_of(corridors, gain) else gain) == gain
     expect (bound_of(corridors, gain + 2) else gain) == gain
   }

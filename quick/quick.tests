@@ -1,25 +1,24 @@
 import random { Rng }
 import ../rules/game { Game }
 import ../solver/reduce { reduce }
-import ../solver/search { Search }
 import ../tests/oracle { Oracle }
-import ../tests/reference { take_all }
+import ../tests/reference { Reference, take_all }
 import ../tests/samples { Sketch, random_tangle }
 import ./board { slot_count }
 import ./pool { max_fields, max_loops, max_threes }
 
 // Plays at random, and compares the two searches on every turn.
 fn Quick.expect_general_answers(edit self, take game: Game, edit rng: Rng) {
-  var budget = Budget.new(), general = Search.new(1 << 30)
+  var budget = Budget.new(), reference = Reference.new()
   _ = take_all(edit game)
   while rng.choice(game.open_fences()) is some(fence) {
     reduced = reduce(Sheet.new(game))
     fields = game.map.field_count - game.scores.first - game.scores.second
     root = @load(Sheet.new(game), reduced, fields) else panic("it should fit")
-    gain = general.gain(reduced.corridors, fields)
+    gain = reference.gain(reduced.corridors, fields)
     expect @gain(edit budget, root) == gain
     expect @best_opening(edit budget, root, gain)
-      == general.best_opening(reduced.corridors, fields, gain)
+      == reference.best_opening(reduced.corridors, fields, gain)
     game.draw(fence)
     _ = take_all(edit game)
   }
@@ -111,10 +110,10 @@ test "each bound is true when the gain is in the hundreds" (seed: u32) {
     if rng.chance(0.5) { sketch.add_chain(length) } else { sketch.add_loop(length) }
   }
 
-  var game = sketch.game(), general = Search.new(1 << 30)
+  var game = sketch.game(), reference = Reference.new()
   _ = take_all(edit game)
   fields = game.map.field_count - game.scores.first - game.scores.second
-  gain = general.gain(reduce(Sheet.new(game)).corridors, fields)
+  gain = reference.gain(reduce(Sheet.new(game)).corridors, fields)
 
   // Low targets come first, so that their bounds are in the table for the later ones.
   quick.expect_true_bounds(
@@ -164,7 +163,7 @@ test "a position is loaded only if its pool can count all that might come of it"
 }
 
 test "positions that are handed over get true bounds, between the turns of a game" (seed: u32) {
-  var rng = random.new(seed), quick = Quick.new(1 << 30), general = Search.new(1 << 30)
+  var rng = random.new(seed), quick = Quick.new(1 << 30), reference = Reference.new()
   var budget = Budget.new()
   games = List.filled_by(3, _ => random_tangle(edit rng, 9))
   for _ in 0..12 {
@@ -177,7 +176,7 @@ test "positions that are handed over get true bounds, between the turns of a gam
 
     corridors = reduce(Sheet.new(game)).corridors
     fields = game.map.field_count - game.scores.first - game.scores.second
-    (gain, step) = (general.gain(corridors, fields), 2 * rng.between(-2, 2))
+    (gain, step) = (reference.gain(corridors, fields), 2 * rng.between(-2, 2))
     bound = quick.bound(edit budget, corridors, fields, gain + step) else panic("it should fit")
     expect if step <= 0 { gain + step <= bound <= gain } else { gain <= bound < gain + step }
   }

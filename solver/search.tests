@@ -1,13 +1,14 @@
+// These ask the general search through a Reference, which hands nothing to the quick one.
 import random
 import ../rules/field_map { FieldMap }
 import ../rules/game { Game }
 import ../rules/grid { Grid }
 import ../tests/oracle { Oracle }
 import ../tests/plain { Plain }
-import ../tests/reference { reduce, take_all }
+import ../tests/reference { Reference, reduce, take_all }
 import ../tests/samples { Sketch, each_position, one_of, random_map }
 
-fn Search.expect_plain_gains(edit self, map: FieldMap) {
+fn Reference.expect_plain_gains(edit self, map: FieldMap) {
   plain = Plain.new(map.field_count, map.fences)
   each_position(map, game => {
     var rest = game
@@ -24,18 +25,18 @@ fn Search.expect_plain_gains(edit self, map: FieldMap) {
 }
 
 test "it agrees with a plain search in every position of a small grid" {
-  var search = Search.new(1 << 30)
+  var search = Reference.new()
   search.expect_plain_gains(Grid { rows: 2, columns: 2 }.map())
 }
 
 test "it agrees with a plain search on any map, whatever it remembers of others" (seed: u32) {
-  var rng = random.new(seed), search = Search.new(1 << 30)
+  var rng = random.new(seed), search = Reference.new()
   for _ in 0..3 { search.expect_plain_gains(random_map(edit rng, 9)) }
 }
 
 // Both searches cancel and merge them, so comparing the two wouldn't show a wrong rule.
 test "it agrees with the oracle when there are many chains and loops" (seed: u32) {
-  var rng = random.new(seed), sketch = Sketch.new(), search = Search.new(1 << 30)
+  var rng = random.new(seed), sketch = Sketch.new(), search = Reference.new()
   sketch.add_tangle(edit rng, rng.between(1, 2), 4, [0, 1, 2, 3, 4, 7])
   for _ in 0..3 {
     sketch.add_chain(one_of(edit rng, [1, 2, 3, 4, 4, 5, 9]))
@@ -56,7 +57,7 @@ test "it agrees with the oracle when there are many chains and loops" (seed: u32
 // These results are from the literature on Dots and Boxes.
 test "the first player wins 2 by 2 by two, and loses 2 by 3 by two and 3 by 3 by three" {
   (rows, columns, gain) = each((2, 2, 2), (2, 3, -2), (3, 3, -3))
-  var search = Search.new(1 << 30)
+  var search = Reference.new()
   corridors = reduce(Game.new(Grid { rows, columns }.map())).corridors
   expect search.gain(corridors, rows * columns) == gain
 }

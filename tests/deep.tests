@@ -5,8 +5,7 @@ import ../quick/board { slot_count }
 import ../quick/pool { max_loops, max_threes }
 import ../solver/budget { many_corridors }
 import ../solver/reduce { max_corridors }
-import ../solver/search { Search }
-import ./reference { advise }
+import ./reference { Reference }
 import ./samples { Sketch }
 
 test "the search can go as deep as the limit on corridors" {
@@ -43,6 +42,6 @@ test "the quick search can go as deep as its board and its pool hold" {
     for _ in 0..count { sketch.add_loop(4 + at) }
   }
 
-  var search = Search.new(1 << 30)
-  expect solver.solve(sketch.game()) == advise(edit search, sketch.game())
+  var reference = Reference.new()
+  reference.check(edit solver, sketch.game())
 }

@@ -3,10 +3,9 @@ import fences { Advice, Fence, FieldMap, Game, GaveUp, Grid, Solver }
 import random { Rng }
 import ../quick/board { slot_count }
 import ../quick/pool { max_threes }
-import ../solver/search { Search }
 import ./judge { expect_best }
 import ./oracle { Oracle }
-import ./reference { advise }
+import ./reference { Reference }
 import ./samples { Sketch }
 
 // Some of these have a chain that's too long for the quick search's table.
@@ -139,7 +138,7 @@ test "a limit doesn't outlast its call" {
 }
 
 // The general search starts on these, and hands their later positions to the quick one. The oracle
-// would take too long over them, so they're compared with the untuned solver.
+// would take too long over them, so they're compared with the reference solver.
 fn crowded_endgame(edit rng: Rng) -> Game {
   var sketch = Sketch.new()
   sketch.add_tangle(edit rng, 2, 5, [0, 1, 1, 2, 3, 5])
@@ -153,14 +152,14 @@ fn crowded_endgame(edit rng: Rng) -> Game {
 }
 
 test "wherever it gives up on a crowded game, it can search another and come back" (seed: u32) {
-  var rng = random.new(seed), search = Search.new(1 << 30)
+  var rng = random.new(seed), reference = Reference.new()
   game = crowded_endgame(edit rng)
   other = if rng.chance(0.5) { crowded_endgame(edit rng) } else { endgame(edit rng, false) }
   for limit in [0, 5, 50, 500] {
     var solver = Solver.new()
     _ = advice_within(edit solver, game, limit)
-    expect solver.solve(other) == advise(edit search, other)
-    expect solver.solve(game) == advise(edit search, game)
+    reference.check(edit solver, other)
+    reference.check(edit solver, game)
   }
 }
 

@@ -2,9 +2,8 @@
 import fences { Fence, FieldMap, Game, GaveUp, Grid, Player, Solver }
 import random { Rng }
 import ../bench/maps { Shape }
-import ../solver/search { Search }
 import ./plain { Plain }
-import ./reference { advise }
+import ./reference { Reference }
 import ./samples { Sketch, random_map, random_tangle }
 
 fn margin_for(game: Game, player: Player) -> Int {
@@ -73,26 +72,25 @@ test "parts that are alike aren't searched in every order" {
 }
 
 // Takes turns among several games, so that the solver has to tell them apart.
-fn expect_untuned_advice(take games: List<Game>, edit rng: Rng) {
-  var solver = Solver.new(), search = Search.new(1 << 30)
+fn check_interleaved_games(take games: List<Game>, edit rng: Rng) {
+  var solver = Solver.new(), reference = Reference.new()
   while not games.all(game => game.is_over()) {
     edit game = games[rng.below(games.size)]
-    advice = solver.solve(game)
-    expect advice == advise(edit search, game)
+    advice = reference.check(edit solver, game)
     fence = (if rng.chance(0.3) { rng.choice(game.open_fences()) } else { advice.best_move() })
       else continue
     game.draw(fence)
   }
 }
 
-test "the advice is the untuned solver's on random maps" (seed: u32) {
+test "the advice is the reference solver's on random maps" (seed: u32) {
   var rng = random.new(seed)
   first = random_tangle(edit rng, 12)
   second = Game.new(random_map(edit rng, 16))
-  expect_untuned_advice([first, second], edit rng)
+  check_interleaved_games([first, second], edit rng)
 }
 
-test "the advice is the untuned solver's in an app's endgames" {
+test "the advice is the reference solver's in an app's endgames" {
   set_time_limit(120s)
 
   var rng = random.new(each(0..3))
@@ -104,5 +102,5 @@ test "the advice is the untuned solver's in an app's endgames" {
   }
 
   game = Game.replay(map, maps.safe_opening(edit rng, map, none))
-  expect_untuned_advice([game], edit rng)
+  check_interleaved_games([game], edit rng)
 }

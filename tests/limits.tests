@@ -5,10 +5,9 @@ import random { Rng }
 import ../quick/board { slot_count }
 import ../quick/pieces { piece_count }
 import ../quick/pool { max_fields, max_threes }
-import ../solver/search { Search }
 import ./judge { expect_best_in_games, play_a_turn }
 import ./oracle { Oracle }
-import ./reference { advise, reduce, take_all }
+import ./reference { Reference, reduce, take_all }
 import ./samples { Sketch }
 
 // Returns the slots and the fields that the search would be given.
@@ -84,12 +83,10 @@ test "the advice is perfect with margins on either side of the table's widest" (
 }
 
 // These are beyond the oracle. Short corridors go first, so the limit is crossed on the way.
-fn expect_untuned_advice(take game: Game) {
-  var solver = Solver.new(), search = Search.new(1 << 30)
+fn follow_checked_advice(take game: Game) {
+  var solver = Solver.new(), reference = Reference.new()
   while not game.is_over() {
-    advice = solver.solve(game)
-    expect advice == advise(edit search, game)
-    for fence in advice.moves { game.draw(fence) }
+    for fence in reference.check(edit solver, game).moves { game.draw(fence) }
   }
 }
 
@@ -100,12 +97,12 @@ test "a game is followed across the limit on fields" {
   sketch.add_tangle(edit rng, rng.between(1, 3), 7, [0, 1, 1, 2, 2, 3, 20])
   sketch.add_chain(1)
   fill(edit sketch, edit rng, max_fields + rng.between(1, 3))
-  expect_untuned_advice(sketch.game())
+  follow_checked_advice(sketch.game())
 }
 
 test "a game is followed across the limit on chains of three" (seed: u32) {
   var rng = random.new(seed), sketch = Sketch.new()
   sketch.add_tangle(edit rng, rng.between(1, 3), 7, [0, 1, 1, 2, 2, 3, 20])
   for _ in 0..max_threes + rng.between(-3, 2) { sketch.add_chain(3) }
-  expect_untuned_advice(sketch.game())
+  follow_checked_advice(sketch.game())
 }

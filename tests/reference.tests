@@ -1,16 +1,37 @@
-// The solver as it was before it was tuned, to compare whole answers with. It draws each fence on a
-// real Game, and leaves every position to the general search.
+// The reference solver, to compare whole answers with where the oracle would take too long. It uses
+// the package's own general search, with its merging and its formula, but hands nothing to the
+// quick one. So it can't show a fault in the general search. The rest is its own code, which draws
+// each fence on a real Game.
 import ../rules/game { Game }
 import ../solver/corridor { Corridor, End, first_junction, no_end, outside, pack }
 import ../solver/search { Search }
-import ../solver/solver { Advice, Sacrifice }
+import ../solver/solver { Advice, Sacrifice, Solver }
 
-pub fn advise(edit search: Search, game: Game) -> Advice {
+pub type Reference { search: Search }
+
+pub fn Reference.new() -> Reference { Reference { search: Search.new(1 << 30) } }
+
+pub fn Reference.gain(edit self, corridors: [Corridor], fields: Int) -> Int {
+  @search.gain(corridors, fields)
+}
+
+pub fn Reference.best_opening(edit self, corridors: [Corridor], fields: Int, gain: Int) -> Int {
+  @search.best_opening(corridors, fields, gain)
+}
+
+// Checks that a solver gives the same advice as this one, and returns it.
+pub fn Reference.check(edit self, edit solver: Solver, game: Game) -> ignorable Advice {
+  advice = solver.solve(game)
+  expect advice == @advise(game)
+  advice
+}
+
+fn Reference.advise(edit self, game: Game) -> Advice {
   var rest = copy game
   var taken = take_all(edit rest)
   reduced = reduce(rest)
   fields_left = game.map.field_count - rest.scores.first - rest.scores.second
-  later = search.gain(reduced.corridors, fields_left)
+  later = @gain(reduced.corridors, fields_left)
 
   lead = game.scores.of(game.turn) - game.scores.of(game.turn.opponent())
   greedy_margin = lead + taken.fields.size + later
@@ -26,7 +47,7 @@ pub fn advise(edit search: Search, game: Game) -> Advice {
   }
 
   if not rest.is_over() {
-    opening = search.best_opening(reduced.corridors, fields_left, later)
+    opening = @best_opening(reduced.corridors, fields_left, later)
     taken.moves.push(reduced.openings[opening])
   }
 
