@@ -1,8 +1,8 @@
-// Keeps the answers to the positions that a caller has asked about. The board's search forgets one
+// Keeps the answers to the positions that a caller has asked about. The quick search forgets one
 // game when it turns to another, and this saves it from solving the same position again.
+import ./budget { Budget }
 import ./corridor { Corridor }
 import ./memo { Bounds, Memo }
-import ./search { Search }
 
 // A number for each position, as both of its bounds.
 pub type Answers { memo: Memo }
@@ -11,15 +11,15 @@ pub fn Answers.new(max_bytes: Size) -> Answers { Answers { memo: Memo.new(max_by
 
 pub fn Answers.recall_or<E>(
   edit self,
-  edit search: Search,
+  edit budget: Budget,
   corridors: [Corridor],
-  work_out: fn(edit Search) -> Int fails E,
+  work_out: fn(edit Budget) -> Int fails E,
 ) -> Int {
   if @memo.find(corridors) is some(known) { return known.low }
 
-  searched_before = search.budget.searched
-  answer = work_out(edit search)
-  searched = search.budget.searched - searched_before
+  searched_before = budget.searched
+  answer = work_out(edit budget)
+  searched = budget.searched - searched_before
   if searched > 0 {
     @memo.store(corridors, Bounds { low: answer, high: answer }, searched)
   }

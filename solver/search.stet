@@ -20,13 +20,7 @@ import ./shrink { shrink }
 
 pub type Shortcut = fn(edit Budget, [Corridor], Int, Int) -> Int? fails GaveUp
 
-pub type Search {
-  memo: Memo,
-  chains: Chains,
-  labeler: Box<Labeler>,
-  lister: Box<MoveLister>,
-  pub budget: Budget,
-}
+pub type Search { memo: Memo, chains: Chains, labeler: Box<Labeler>, lister: Box<MoveLister> }
 
 pub fn Search.new(memo_bytes: Size) -> Search {
   Search {
@@ -34,7 +28,6 @@ pub fn Search.new(memo_bytes: Size) -> Search {
     chains: Chains.new(),
     labeler: Labeler.new(),
     lister: MoveLister.new(),
-    budget: Budget.new(),
   }
 }
 
@@ -46,6 +39,7 @@ pub fn no_shortcut(edit _budget: Budget, _corridors: [Corridor], _fields: Int, _
 // Returns the gain of a position whose corridors and junctions have this many fields.
 pub fn Search.gain(
   edit self,
+  edit budget: Budget,
   corridors: [Corridor],
   fields: Int,
   shortcut: Shortcut = no_shortcut,
@@ -58,7 +52,8 @@ pub fn Search.gain(
 
     // It's as if the opponent had left this position by a move that offered nothing.
     offer = Offer { fields: 0, decline_cost: 0 }
-    bound = -@bound(Trial { offer, left: copy corridors, fields, target: 2 - target }, shortcut)
+    trial = Trial { offer, left: copy corridors, fields, target: 2 - target }
+    bound = -@bound(edit budget, trial, shortcut)
     if bound >= target { low = bound } else { high = bound }
   }
 
@@ -68,6 +63,7 @@ pub fn Search.gain(
 // Returns the shortest of the sorted corridors whose opening achieves the position's gain.
 pub fn Search.best_opening(
   edit self,
+  edit budget: Budget,
   corridors: [Corridor],
   fields: Int,
   gain: Int,
@@ -75,8 +71,9 @@ pub fn Search.best_opening(
 ) -> Int fails GaveUp {
   for index in @lister.list(corridors).map(index_of).sorted() {
     // Chains and loops alone have three moves at most.
-    if not corridors.all(is_independent) { @budget.spend_on_look(corridors.size) }
-    if @bound(Trial.of(corridors, index, fields, gain), shortcut) >= gain { return index }
+    if not corridors.all(is_independent) { budget.spend_on_look(corridors.size) }
+    trial = Trial.of(corridors, index, fields, gain)
+    if @bound(edit budget, trial, shortcut) >= gain { return index }
   }
 
   panic("no opening achieves the gain")
@@ -140,9 +137,10 @@ type Level {
 
 // Bounds the gain of a move. The search can go thousands of levels down, which is more than a
 // browser's stack holds, so it keeps them in a list.
-fn Search.bound(edit self, take first: Trial, shortcut: Shortcut) -> Int fails GaveUp {
+fn Search.bound(edit self, edit budget: Budget, take first: Trial, shortcut: Shortcut) -> Int
+    fails GaveUp {
   var levels = List<Level>()
-  var settled = @begin(first, edit levels, shortcut)
+  var settled = @begin(edit budget, first, edit levels, shortcut)
 
   // allow(may-not-terminate): each level has fewer corridors, and tries each of its moves once.
   while edit levels.last() is some(level) {
@@ -150,12 +148,12 @@ fn Search.bound(edit self, take first: Trial, shortcut: Shortcut) -> Int fails G
     if level.best < level.target and level.tried < level.moves.size {
       index = index_of(level.moves[level.tried])
       level.tried += 1
-      @budget.spend_on_look(level.trial.left.size)
+      budget.spend_on_look(level.trial.left.size)
       trial = Trial.of(level.trial.left, index, level.trial.fields, level.target)
-      settled = @begin(trial, edit levels, shortcut)
+      settled = @begin(edit budget, trial, edit levels, shortcut)
     } else {
-      trial = @finish(levels.remove(levels.size - 1))
-      settled = @carry_on(trial, edit levels, shortcut)
+      trial = @finish(budget, levels.remove(levels.size - 1))
+      settled = @carry_on(edit budget, trial, edit levels, shortcut)
     }
   }
 
@@ -164,6 +162,7 @@ fn Search.bound(edit self, take first: Trial, shortcut: Shortcut) -> Int fails G
 
 inline fn Search.begin(
   edit self,
+  edit budget: Budget,
   take trial: Trial,
   edit levels: List<Level>,
   shortcut: Shortcut,
@@ -172,12 +171,13 @@ inline fn Search.begin(
 
   trial.fields -= shrink(edit trial.left)
   @labeler.normalize(edit trial.left)
-  @carry_on(trial, edit levels, shortcut)
+  @carry_on(edit budget, trial, edit levels, shortcut)
 }
 
 // Returns a trial's bound, or else adds a level for its first question that needs a search.
 inline fn Search.carry_on(
   edit self,
+  edit budget: Budget,
   take trial: Trial,
   edit levels: List<Level>,
   shortcut: Shortcut,
@@ -187,19 +187,19 @@ inline fn Search.carry_on(
     var known = Bounds { low: -trial.fields, high: trial.fields }
     if known.low < target <= known.high { known = @memo.find(trial.left) else known }
 
-    searched_before = @budget.searched
+    searched_before = budget.searched
     if known.low >= target {
       trial.answer(known.low)
     } else if known.high < target {
       trial.answer(known.high)
     } else if trial.left.all(is_independent) {
-      trial.answer(@gain_of_chains(trial.left))
-    } else if shortcut(edit @budget, trial.left, trial.fields, target) is some(bound) {
-      @memo.store(trial.left, known.settling(target, bound), @budget.searched - searched_before)
+      trial.answer(@gain_of_chains(edit budget, trial.left))
+    } else if shortcut(edit budget, trial.left, trial.fields, target) is some(bound) {
+      @memo.store(trial.left, known.settling(target, bound), budget.searched - searched_before)
       trial.answer(bound)
     } else {
       best = -trial.fields
-      @budget.spend(1)
+      budget.spend(1)
       moves = @lister.list(trial.left)
       levels.push(Level { trial, target, known, searched_before, moves, best })
       return none
@@ -210,17 +210,18 @@ inline fn Search.carry_on(
 }
 
 // Remembers what a level found, and returns its trial with the question answered.
-inline fn Search.finish(edit self, take level: Level) -> Trial {
+inline fn Search.finish(edit self, budget: Budget, take level: Level) -> Trial {
   bounds = level.known.settling(level.target, level.best)
-  @memo.store(level.trial.left, bounds, @budget.searched - level.searched_before)
+  @memo.store(level.trial.left, bounds, budget.searched - level.searched_before)
   level.trial.answer(level.best)
   take level.trial
 }
 
-fn Search.gain_of_chains(edit self, corridors: [Corridor]) -> Int fails GaveUp {
+fn Search.gain_of_chains(edit self, edit budget: Budget, corridors: [Corridor]) -> Int
+    fails GaveUp {
   by_formula = gain_by_formula(corridors)
   positions = if by_formula is none { @chains.load(corridors) } else { 1 }
-  @budget.spend(positions)
+  budget.spend(positions)
   gain = by_formula else @chains.gain()
   @memo.store(corridors, Bounds { low: gain, high: gain }, positions)
   gain

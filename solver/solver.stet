@@ -7,7 +7,7 @@ import ../theory/minimax
 import ../theory/offers { gain_by_taking, take_all_or_decline, take_all_unless_declining }
 import ../theory/taking { a_settled_part_has_no_capture, after_taking_all }
 import ./answers { Answers }
-import ./budget { GaveUp }
+import ./budget { Budget, GaveUp }
 import ./captures {
   decline, lists_what_can_be_taken, on_offer, refusal, take_all, takes_everything,
 }
@@ -43,7 +43,7 @@ pub data Sacrifice {
 
 // A solver remembers the positions that it has seen, so keep one for as long as you can. It can be
 // used for any number of games and maps.
-pub type Solver { search: Search, quick: Quick, gains: Answers, openings: Answers }
+pub type Solver { budget: Budget, search: Search, quick: Quick, gains: Answers, openings: Answers }
 
 // That's room for the hardest thousand or so.
 const max_answer_bytes = 128 << 10
@@ -54,6 +54,7 @@ pub fn Solver.new(memo_bytes: Size = 256 << 20) -> Solver {
   answer_bytes = min(memo_bytes / 32, max_answer_bytes)
   quarter = (memo_bytes - 2 * answer_bytes) / 4
   Solver {
+    budget: Budget.new(),
     search: Search.new(quarter),
     quick: Quick.new(3 * quarter),
     gains: Answers.new(answer_bytes),
@@ -63,7 +64,7 @@ pub fn Solver.new(memo_bytes: Size = 256 << 20) -> Solver {
 
 // Returns how many positions this solver has had to work out, over all of its calls. One with 32
 // corridors or more counts as several, here and toward max_positions, as README.md explains.
-pub fn Solver.positions_searched(self) -> Int { @search.budget.searched }
+pub fn Solver.positions_searched(self) -> Int { @budget.searched }
 
 // The time that this takes can double with each few corridors that meet at junctions. To bound it,
 // pass max_positions. A call that gives up still remembers the positions that it finished,
@@ -100,7 +101,7 @@ pub fn Solver.solve(edit self, game: Game, max_positions: Size? = none) -> Advic
     }
   }
 
-  @search.budget.allow(max_positions)
+  @budget.allow(max_positions)
   var sheet = Sheet.new(game)
   var taken = take_all(edit sheet)
   reduced = reduce(sheet)
@@ -187,12 +188,13 @@ pub fn Solver.suggest(
 
 // Returns the gain of a position in which there's nothing to take.
 fn Solver.gain_of(edit self, reduced: Reduced, loaded: Root?, fields: Int) -> Int {
-  @gains.recall_or(edit @search, reduced.corridors, (edit search) => match loaded {
-    some(root) => @quick.gain(edit search.budget, root)
-    none => search.gain(
+  @gains.recall_or(edit @budget, reduced.corridors, (edit budget) => match loaded {
+    some(root) => @quick.gain(edit budget, root)
+    none => @search.gain(
+      edit budget,
       reduced.corridors,
       fields,
-      (edit budget, corridors, left, target) => @quick.bound(edit budget, corridors, left, target),
+      (edit rest, corridors, left, target) => @quick.bound(edit rest, corridors, left, target),
     )
   })
 }
@@ -200,14 +202,15 @@ fn Solver.gain_of(edit self, reduced: Reduced, loaded: Root?, fields: Int) -> In
 // Returns the first of its corridors whose opening achieves that gain.
 fn Solver.best_opening(edit self, reduced: Reduced, loaded: Root?, fields: Int, gain: Int) -> Int {
   // Naming the best move counts as a position, even if it's remembered.
-  @search.budget.spend(1)
-  @openings.recall_or(edit @search, reduced.corridors, (edit search) => match loaded {
-    some(root) => @quick.best_opening(edit search.budget, root, gain)
-    none => search.best_opening(
+  @budget.spend(1)
+  @openings.recall_or(edit @budget, reduced.corridors, (edit budget) => match loaded {
+    some(root) => @quick.best_opening(edit budget, root, gain)
+    none => @search.best_opening(
+      edit budget,
       reduced.corridors,
       fields,
       gain,
-      (edit budget, corridors, left, target) => @quick.bound(edit budget, corridors, left, target),
+      (edit rest, corridors, left, target) => @quick.bound(edit rest, corridors, left, target),
     )
   })
 }

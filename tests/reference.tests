@@ -3,6 +3,7 @@
 // quick one. So it can't show a fault in the general search. The rest is its own code, which draws
 // each fence on a real Game.
 import ../rules/game { Game }
+import ../solver/budget { Budget }
 import ../solver/corridor { Corridor, End, first_junction, no_end, outside, pack }
 import ../solver/search { Search }
 import ../solver/solver { Advice, Sacrifice, Solver }
@@ -12,11 +13,13 @@ pub type Reference { search: Search }
 pub fn Reference.new() -> Reference { Reference { search: Search.new(1 << 30) } }
 
 pub fn Reference.gain(edit self, corridors: [Corridor], fields: Int) -> Int {
-  @search.gain(corridors, fields)
+  var budget = Budget.new()
+  @search.gain(edit budget, corridors, fields)
 }
 
 pub fn Reference.best_opening(edit self, corridors: [Corridor], fields: Int, gain: Int) -> Int {
-  @search.best_opening(corridors, fields, gain)
+  var budget = Budget.new()
+  @search.best_opening(edit budget, corridors, fields, gain)
 }
 
 // Checks that a solver gives the same advice as this one, and returns it.
