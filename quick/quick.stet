@@ -1,14 +1,15 @@
 // Solves a position that fits on a board. It gives the same answers as solver/search.stet, sooner.
-import ../solver/budget { Budget, GaveUp, many_corridors }
+import ../solver/budget { Budget, GaveUp }
 import ../solver/corridor { Corridor, Offer, is_independent, offer_of }
 import ../solver/reduce { Reduced }
+import ../solver/search { Helper }
 import ../solver/sheet { Sheet }
 import ./board { Position, first_of }
 import ./pieces { Origin, own_pieces }
 import ./room { has_room_for }
 import ./searcher { Question, Searcher }
 
-// The searcher's pieces are those of `origin`, or else of the corridors that `bound` was last
+// The searcher's pieces are those of `origin`, or else of the corridors that `take_over` was last
 // given.
 pub type Quick { origin: Origin, handed_over: List<Corridor>, searcher: Searcher }
 
@@ -23,11 +24,6 @@ pub type Root { corridors: [Corridor], pieces: List<u64>, tangle: Position, fiel
 // Puts a position's corridors on the board, or returns none if they don't fit.
 pub fn Quick.load(edit self, sheet: Sheet, reduced: Reduced, fields: Int) -> Root? {
   if not has_room_for(reduced.corridors, fields) { return none }
-
-  // The general search needn't search chains and loops alone, which is quicker if there are many.
-  if reduced.corridors.size >= many_corridors and reduced.corridors.all(is_independent) {
-    return none
-  }
 
   pieces = @origin.split(sheet, reduced) else @start_from(sheet, reduced)
   tangle = @searcher.board.load(reduced.corridors, pieces)
@@ -90,26 +86,27 @@ pub fn Quick.best_opening(edit self, edit budget: Budget, root: Root, gain: Int)
 // A new board has to work out afresh who has control, which takes as long as this many positions.
 const fresh_start = 16
 
-// Bounds the gain of a position that the general search has reached, or returns none if it doesn't
-// fit. Its junctions' labels must have no gaps. A root has to be loaded again afterwards.
-pub fn Quick.bound(
-  edit self,
-  edit budget: Budget,
-  corridors: [Corridor],
-  fields: Int,
-  target: Int,
-) -> Int? fails GaveUp {
-  if not has_room_for(corridors, fields) { return none }
+pub Quick is Helper {
+  // Takes any position that fits. A root has to be loaded again afterwards.
+  fn take_over(
+    edit self,
+    edit budget: Budget,
+    corridors: [Corridor],
+    fields: Int,
+    target: Int,
+  ) -> Int? fails GaveUp {
+    if not has_room_for(corridors, fields) { return none }
 
-  if corridors != @handed_over[..] {
-    budget.spend(fresh_start)
-    (@origin, @handed_over) = (Origin.empty(), copy corridors)
-    @searcher.clear()
+    if corridors != @handed_over[..] {
+      budget.spend(fresh_start)
+      (@origin, @handed_over) = (Origin.empty(), copy corridors)
+      @searcher.clear()
+    }
+
+    pieces = own_pieces(corridors)
+    tangle = @searcher.board.load(corridors, pieces)
+    @bound_of(edit budget, Root { corridors, pieces, tangle, fields }.position(), target)
   }
-
-  pieces = own_pieces(corridors)
-  tangle = @searcher.board.load(corridors, pieces)
-  @bound_of(edit budget, Root { corridors, pieces, tangle, fields }.position(), target)
 }
 
 fn Quick.bound_of(edit self, edit budget: Budget, at: Position, target: Int) -> Int fails GaveUp {

@@ -177,7 +177,7 @@ test "positions that are handed over get true bounds, between the turns of a gam
     corridors = reduce(Sheet.new(game)).corridors
     fields = game.map.field_count - game.scores.first - game.scores.second
     (gain, step) = (reference.gain(corridors, fields), 2 * rng.between(-2, 2))
-    bound = quick.bound(edit budget, corridors, fields, gain + step) else panic("it should fit")
+    bound = quick.take_over(edit budget, corridors, fields, gain + step) else panic("it should fit")
     expect if step <= 0 { gain + step <= bound <= gain } else { gain <= bound < gain + step }
   }
 }

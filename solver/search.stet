@@ -5,9 +5,6 @@
 // settles. It answers with a bound: the gain is at least an answer that reaches the target, and at
 // most one that doesn't. Gains, targets and bounds all have the same parity as the number of
 // fields.
-//
-// Before it searches a position, it offers the question to a shortcut. That's given the budget, the
-// corridors, their fields and the target, and returns a bound or else none.
 import ./budget { Budget, GaveUp }
 import ./chains { Chains }
 import ./corridor { Corridor, Offer, is_independent }
@@ -18,7 +15,12 @@ import ./moves { Move, MoveLister, index_of }
 import ./opening { open }
 import ./shrink { shrink }
 
-pub type Shortcut = fn(edit Budget, [Corridor], Int, Int) -> Int? fails GaveUp
+// Before it searches a position, the search offers the question to a helper. That answers with a
+// bound, or returns none to leave it to the search. The junctions' labels have no gaps.
+pub trait Helper {
+  take_over(edit self, edit budget: Budget, corridors: [Corridor], fields: Int, target: Int) -> Int?
+    fails GaveUp
+}
 
 pub type Search { memo: Memo, chains: Chains, labeler: Box<Labeler>, lister: Box<MoveLister> }
 
@@ -31,18 +33,13 @@ pub fn Search.new(memo_bytes: Size) -> Search {
   }
 }
 
-pub fn no_shortcut(edit _budget: Budget, _corridors: [Corridor], _fields: Int, _target: Int) -> Int?
-    fails GaveUp {
-  none
-}
-
 // Returns the gain of a position whose corridors and junctions have this many fields.
 pub fn Search.gain(
   edit self,
   edit budget: Budget,
   corridors: [Corridor],
   fields: Int,
-  shortcut: Shortcut = no_shortcut,
+  edit helper: any Helper,
 ) -> Int fails GaveUp {
   var low = -fields, high = fields
   while low < high {
@@ -53,7 +50,7 @@ pub fn Search.gain(
     // It's as if the opponent had left this position by a move that offered nothing.
     offer = Offer { fields: 0, decline_cost: 0 }
     trial = Trial { offer, left: copy corridors, fields, target: 2 - target }
-    bound = -@bound(edit budget, trial, shortcut)
+    bound = -@bound(edit budget, trial, edit helper)
     if bound >= target { low = bound } else { high = bound }
   }
 
@@ -67,13 +64,13 @@ pub fn Search.best_opening(
   corridors: [Corridor],
   fields: Int,
   gain: Int,
-  shortcut: Shortcut = no_shortcut,
+  edit helper: any Helper,
 ) -> Int fails GaveUp {
   for index in @lister.list(corridors).map(index_of).sorted() {
     // Chains and loops alone have three moves at most.
     if not corridors.all(is_independent) { budget.spend_on_look(corridors.size) }
     trial = Trial.of(corridors, index, fields, gain)
-    if @bound(edit budget, trial, shortcut) >= gain { return index }
+    if @bound(edit budget, trial, edit helper) >= gain { return index }
   }
 
   panic("no opening achieves the gain")
@@ -137,10 +134,10 @@ type Level {
 
 // Bounds the gain of a move. The search can go thousands of levels down, which is more than a
 // browser's stack holds, so it keeps them in a list.
-fn Search.bound(edit self, edit budget: Budget, take first: Trial, shortcut: Shortcut) -> Int
+fn Search.bound(edit self, edit budget: Budget, take first: Trial, edit helper: any Helper) -> Int
     fails GaveUp {
   var levels = List<Level>()
-  var settled = @begin(edit budget, first, edit levels, shortcut)
+  var settled = @begin(edit budget, first, edit levels, edit helper)
 
   // allow(may-not-terminate): each level has fewer corridors, and tries each of its moves once.
   while edit levels.last() is some(level) {
@@ -150,10 +147,10 @@ fn Search.bound(edit self, edit budget: Budget, take first: Trial, shortcut: Sho
       level.tried += 1
       budget.spend_on_look(level.trial.left.size)
       trial = Trial.of(level.trial.left, index, level.trial.fields, level.target)
-      settled = @begin(edit budget, trial, edit levels, shortcut)
+      settled = @begin(edit budget, trial, edit levels, edit helper)
     } else {
       trial = @finish(budget, levels.remove(levels.size - 1))
-      settled = @carry_on(edit budget, trial, edit levels, shortcut)
+      settled = @carry_on(edit budget, trial, edit levels, edit helper)
     }
   }
 
@@ -165,13 +162,13 @@ inline fn Search.begin(
   edit budget: Budget,
   take trial: Trial,
   edit levels: List<Level>,
-  shortcut: Shortcut,
+  edit helper: any Helper,
 ) -> Int? {
   if trial.plan is none { return trial.bound }
 
   trial.fields -= shrink(edit trial.left)
   @labeler.normalize(edit trial.left)
-  @carry_on(edit budget, trial, edit levels, shortcut)
+  @carry_on(edit budget, trial, edit levels, edit helper)
 }
 
 // Returns a trial's bound, or else adds a level for its first question that needs a search.
@@ -180,7 +177,7 @@ inline fn Search.carry_on(
   edit budget: Budget,
   take trial: Trial,
   edit levels: List<Level>,
-  shortcut: Shortcut,
+  edit helper: any Helper,
 ) -> Int? {
   // allow(may-not-terminate): a trial has at most two questions.
   while trial.question() is some(target) {
@@ -194,7 +191,7 @@ inline fn Search.carry_on(
       trial.answer(known.high)
     } else if trial.left.all(is_independent) {
       trial.answer(@gain_of_chains(edit budget, trial.left))
-    } else if shortcut(edit budget, trial.left, trial.fields, target) is some(bound) {
+    } else if helper.take_over(edit budget, trial.left, trial.fields, target) is some(bound) {
       @memo.store(trial.left, known.settling(target, bound), budget.searched - searched_before)
       trial.answer(bound)
     } else {

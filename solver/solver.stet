@@ -1,5 +1,4 @@
 // Turns a game into a reduced position for the search, and the search's answer back into fences.
-import ../quick/quick { Quick, Root }
 import ../rules/game { Game }
 import ../rules/layout { Layout, over_when_all_closed }
 import ../theory/declining { a_side_ends_closed }
@@ -13,7 +12,7 @@ import ./captures {
 }
 import ./guess { Guess, Pick }
 import ./reduce { Reduced, TooTangled, reduce }
-import ./search { Search }
+import ./searches { Job, Searches }
 import ./sheet { Sheet }
 import ./suggestion { Suggestion }
 
@@ -43,7 +42,7 @@ pub data Sacrifice {
 
 // A solver remembers the positions that it has seen, so keep one for as long as you can. It can be
 // used for any number of games and maps.
-pub type Solver { budget: Budget, search: Search, quick: Quick, gains: Answers, openings: Answers }
+pub type Solver { budget: Budget, searches: Searches, gains: Answers, openings: Answers }
 
 // That's room for the hardest thousand or so.
 const max_answer_bytes = 128 << 10
@@ -52,11 +51,9 @@ const max_answer_bytes = 128 << 10
 // positions, which costs time but never changes an answer.
 pub fn Solver.new(memo_bytes: Size = 256 << 20) -> Solver {
   answer_bytes = min(memo_bytes / 32, max_answer_bytes)
-  quarter = (memo_bytes - 2 * answer_bytes) / 4
   Solver {
     budget: Budget.new(),
-    search: Search.new(quarter),
-    quick: Quick.new(3 * quarter),
+    searches: Searches.new(memo_bytes - 2 * answer_bytes),
     gains: Answers.new(answer_bytes),
     openings: Answers.new(answer_bytes),
   }
@@ -106,8 +103,8 @@ pub fn Solver.solve(edit self, game: Game, max_positions: Size? = none) -> Advic
   var taken = take_all(edit sheet)
   reduced = reduce(sheet)
   fields_left = game.map.field_count - game.scores.first - game.scores.second - taken.fields.size
-  loaded = @quick.load(sheet, reduced, fields_left)
-  later = @gain_of(reduced, loaded, fields_left)
+  job = @searches.assign(sheet, reduced, fields_left)
+  later = @gain_of(reduced, job)
 
   lead = game.scores.of(game.turn) - game.scores.of(game.turn.opponent())
   greedy_margin = lead + taken.fields.size + later
@@ -134,7 +131,7 @@ pub fn Solver.solve(edit self, game: Game, max_positions: Size? = none) -> Advic
 
   proof over_when_all_closed(sheet.layout())
   if fields_left > 0 {
-    fence = reduced.openings[@best_opening(reduced, loaded, fields_left, later)]
+    fence = reduced.openings[@best_opening(reduced, job, later)]
     proof a_settled_part_has_no_capture(sheet.layout(), sheet.layout(), fence)
     taken.moves.push(fence)
     sheet.draw(fence, edit taken.fields)
@@ -187,31 +184,18 @@ pub fn Solver.suggest(
 }
 
 // Returns the gain of a position in which there's nothing to take.
-fn Solver.gain_of(edit self, reduced: Reduced, loaded: Root?, fields: Int) -> Int {
-  @gains.recall_or(edit @budget, reduced.corridors, (edit budget) => match loaded {
-    some(root) => @quick.gain(edit budget, root)
-    none => @search.gain(
-      edit budget,
-      reduced.corridors,
-      fields,
-      (edit rest, corridors, left, target) => @quick.bound(edit rest, corridors, left, target),
-    )
+fn Solver.gain_of(edit self, reduced: Reduced, job: Job) -> Int {
+  @gains.recall_or(edit @budget, reduced.corridors, (edit budget) => {
+    @searches.gain(edit budget, job)
   })
 }
 
 // Returns the first of its corridors whose opening achieves that gain.
-fn Solver.best_opening(edit self, reduced: Reduced, loaded: Root?, fields: Int, gain: Int) -> Int {
+fn Solver.best_opening(edit self, reduced: Reduced, job: Job, gain: Int) -> Int {
   // Naming the best move counts as a position, even if it's remembered.
   @budget.spend(1)
-  @openings.recall_or(edit @budget, reduced.corridors, (edit budget) => match loaded {
-    some(root) => @quick.best_opening(edit budget, root, gain)
-    none => @search.best_opening(
-      edit budget,
-      reduced.corridors,
-      fields,
-      gain,
-      (edit rest, corridors, left, target) => @quick.bound(edit rest, corridors, left, target),
-    )
+  @openings.recall_or(edit @budget, reduced.corridors, (edit budget) => {
+    @searches.best_opening(edit budget, job, gain)
   })
 }
 

@@ -3,23 +3,37 @@
 // quick one. So it can't show a fault in the general search. The rest is its own code, which draws
 // each fence on a real Game.
 import ../rules/game { Game }
-import ../solver/budget { Budget }
+import ../solver/budget { Budget, GaveUp }
 import ../solver/corridor { Corridor, End, first_junction, no_end, outside, pack }
-import ../solver/search { Search }
+import ../solver/search { Helper, Search }
 import ../solver/solver { Advice, Sacrifice, Solver }
 
 pub type Reference { search: Search }
 
 pub fn Reference.new() -> Reference { Reference { search: Search.new(1 << 30) } }
 
+type NoHelp {}
+
+NoHelp is Helper {
+  fn take_over(
+    edit self,
+    edit _budget: Budget,
+    _corridors: [Corridor],
+    _fields: Int,
+    _target: Int,
+  ) -> Int? fails GaveUp {
+    none
+  }
+}
+
 pub fn Reference.gain(edit self, corridors: [Corridor], fields: Int) -> Int {
-  var budget = Budget.new()
-  @search.gain(edit budget, corridors, fields)
+  var budget = Budget.new(), helper = NoHelp {}
+  @search.gain(edit budget, corridors, fields, edit helper)
 }
 
 pub fn Reference.best_opening(edit self, corridors: [Corridor], fields: Int, gain: Int) -> Int {
-  var budget = Budget.new()
-  @search.best_opening(edit budget, corridors, fields, gain)
+  var budget = Budget.new(), helper = NoHelp {}
+  @search.best_opening(edit budget, corridors, fields, gain, edit helper)
 }
 
 // Checks that a solver gives the same advice as this one, and returns it.
