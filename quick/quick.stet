@@ -9,12 +9,19 @@ import ./pieces { Origin, own_pieces }
 import ./room { has_room_for }
 import ./searcher { Question, Searcher }
 
-// The searcher's pieces are those of `origin`, or else of the corridors that `take_over` was last
-// given.
-pub type Quick { origin: Origin, handed_over: List<Corridor>, searcher: Searcher }
+pub type Quick { source: Source, searcher: Searcher }
+
+// Where the searcher's pieces came from: a position of some game, or the corridors that the general
+// search last handed over. What it remembers by pieces has to be cleared when this changes.
+type Source = game(Origin) | handed_over(List<Corridor>)
 
 pub fn Quick.new(max_bytes: Size) -> Quick {
-  Quick { origin: Origin.empty(), handed_over: [], searcher: Searcher.new(max_bytes) }
+  Quick { source: :game(Origin.empty()), searcher: Searcher.new(max_bytes) }
+}
+
+fn Quick.start_from(edit self, take source: Source) {
+  @source = source
+  @searcher.clear()
 }
 
 // The position that was last loaded. `tangle` leaves out its chains and loops. After a
@@ -25,16 +32,24 @@ pub type Root { corridors: [Corridor], pieces: List<u64>, tangle: Position, fiel
 pub fn Quick.load(edit self, sheet: Sheet, reduced: Reduced, fields: Int) -> Root? {
   if not has_room_for(reduced.corridors, fields) { return none }
 
-  pieces = @origin.split(sheet, reduced) else @start_from(sheet, reduced)
+  pieces = @source.split(sheet, reduced) else @start_game(sheet, reduced)
   tangle = @searcher.board.load(reduced.corridors, pieces)
   Root { corridors: reduced.corridors, pieces, tangle, fields }
 }
 
-fn Quick.start_from(edit self, sheet: Sheet, reduced: Reduced) -> List<u64> {
-  @origin = Origin.of(sheet, reduced)
-  @handed_over.clear()
-  @searcher.clear()
-  @origin.split(sheet, reduced) else panic("a position is made of its own pieces")
+// Returns the pieces of each of a game's corridors, or none unless they all come from this source.
+fn Source.split(self, sheet: Sheet, reduced: Reduced) -> List<u64>? {
+  match self {
+    :game(origin) => origin.split(sheet, reduced)
+    // Those pieces are on no map, but chains and loops need none.
+    :handed_over(_) if reduced.corridors.all(is_independent) => own_pieces(reduced.corridors)
+    :handed_over(_) => none
+  }
+}
+
+fn Quick.start_game(edit self, sheet: Sheet, reduced: Reduced) -> List<u64> {
+  @start_from(:game(Origin.of(sheet, reduced)))
+  @source.split(sheet, reduced) else panic("a position is made of its own pieces")
 }
 
 fn Root.position(self, left_out: Int? = none) -> Position {
@@ -53,7 +68,7 @@ pub fn Quick.gain(edit self, edit budget: Budget, root: Root) -> Int fails GaveU
     decreases high - low
 
     target = min(max(guess, low + 2), high)
-    guess = @bound_of(edit budget, at, target)
+    guess = @ask_about_position(edit budget, at, target)
     if guess >= target { low = guess } else { high = guess }
   }
 
@@ -69,12 +84,14 @@ pub fn Quick.best_opening(edit self, edit budget: Budget, root: Root, gain: Int)
 
     if is_independent(corridor) {
       (offer, next) = (offer_of(corridor), root.position(left_out: index))
-      if @ask(edit budget, Question { offer, next, target: gain }) >= gain { return index }
+      if @ask_about_move(edit budget, Question { offer, next, target: gain }) >= gain {
+        return index
+      }
     } else {
       slot = first_of(root.pieces[index])
       offer = @searcher.board.offer(at, slot)
       next = @searcher.board.open(at, slot)
-      bound = @ask(edit budget, Question { offer, next, target: gain })
+      bound = @ask_about_move(edit budget, Question { offer, next, target: gain })
       @searcher.board.undo(slot)
       if bound >= gain { return index }
     }
@@ -97,25 +114,25 @@ pub Quick is Helper {
   ) -> Int? fails GaveUp {
     if not has_room_for(corridors, fields) { return none }
 
-    if corridors != @handed_over[..] {
+    if not (@source is :handed_over(last) and corridors == last[..]) {
       budget.spend(fresh_start)
-      (@origin, @handed_over) = (Origin.empty(), copy corridors)
-      @searcher.clear()
+      @start_from(:handed_over(copy corridors))
     }
 
     pieces = own_pieces(corridors)
     tangle = @searcher.board.load(corridors, pieces)
-    @bound_of(edit budget, Root { corridors, pieces, tangle, fields }.position(), target)
+    @ask_about_position(edit budget, Root { corridors, pieces, tangle, fields }.position(), target)
   }
 }
 
-fn Quick.bound_of(edit self, edit budget: Budget, at: Position, target: Int) -> Int fails GaveUp {
+fn Quick.ask_about_position(edit self, edit budget: Budget, at: Position, target: Int) -> Int
+    fails GaveUp {
   // It's as if the opponent had left this position by a move that offered nothing.
   offer = Offer { fields: 0, decline_cost: 0 }
-  -@ask(edit budget, Question { offer, next: at, target: 2 - target })
+  -@ask_about_move(edit budget, Question { offer, next: at, target: 2 - target })
 }
 
-fn Quick.ask(edit self, edit budget: Budget, question: Question) -> Int fails GaveUp {
+fn Quick.ask_about_move(edit self, edit budget: Budget, question: Question) -> Int fails GaveUp {
   answer = @searcher.attempt(question, budget.left())
   budget.spend(@searcher.budget.searched)
   answer else fail GaveUp {}

@@ -1,5 +1,6 @@
 import random { Rng }
 import ../rules/game { Game }
+import ../solver/corridor { first_junction, outside, pack }
 import ../solver/reduce { reduce }
 import ../tests/oracle { Oracle }
 import ../tests/reference { Reference, take_all }
@@ -53,7 +54,7 @@ fn Quick.expect_true_bounds(edit self, game: Game, gain: Int, edit rng: Rng, fir
       target,
     }
 
-    bound = @ask(edit budget, question)
+    bound = @ask_about_move(edit budget, question)
     expect if bound >= target { -gain >= bound } else { -gain <= bound }
   }
 }
@@ -70,7 +71,7 @@ test "each bound is true, whether it's worked out or found by its pieces or its 
   for _ in 0..3 {
     var game = copy start
     _ = take_all(edit game)
-    quick.origin = Origin.empty()
+    quick.source = :game(Origin.empty())
     while rng.choice(game.open_fences()) is some(fence) {
       for _ in 0..1000 { quick.searcher.shapes.note(was_hit: uses_shapes) }
       quick.expect_true_bounds(game, oracle.gain(game), edit rng)
@@ -179,5 +180,27 @@ test "positions that are handed over get true bounds, between the turns of a gam
     (gain, step) = (reference.gain(corridors, fields), 2 * rng.between(-2, 2))
     bound = quick.take_over(edit budget, corridors, fields, gain + step) else panic("it should fit")
     expect if step <= 0 { gain + step <= bound <= gain } else { gain <= bound < gain + step }
+  }
+}
+
+test "a hand-over starts afresh after a game with junctions, but not after one with just chains" {
+  var sketch = Sketch.new(), quick = Quick.new(1 << 20), budget = Budget.new()
+  sketch.add_chain(5)
+  has_junction = each(false, true)
+  if has_junction {
+    hub = sketch.add_field()
+    for _ in 0..3 { sketch.add_corridor(hub, none, 1) }
+  }
+
+  star = List.filled(3, pack(0, outside, first_junction))
+  _ = quick.take_over(edit budget, star, fields: 1, target: 1)
+  sheet = Sheet.new(sketch.game())
+  expect quick.load(sheet, reduce(sheet), sheet.outside) is not none
+
+  budget.allow(0)
+  if has_junction {
+    expect quick.take_over(edit budget, star, fields: 1, target: 1) fails GaveUp {}
+  } else {
+    expect quick.take_over(edit budget, star, fields: 1, target: 1) == 1
   }
 }

@@ -49,7 +49,7 @@ pub data Question { offer: Offer, next: Position, target: Int }
 // again.
 pub fn Searcher.attempt(edit self, question: Question, max_positions: Int) -> Int? {
   @budget = Budget.new(max_positions)
-  @bound_after(question.offer, question.next, question.target) catch GaveUp {} { return none }
+  @bound_move(question.offer, question.next, question.target) catch GaveUp {} { return none }
 }
 
 // The table's widest bounds, even or odd, can settle a target that's this far from 0.
@@ -61,7 +61,8 @@ inline fn is_for_table(key: Key, target: Int) -> Bool {
   key.pool.bits >> pool_bits == 0 and -reach <= target <= reach
 }
 
-inline fn Searcher.bound(edit self, at: Position, target: Int) -> Int {
+// Bounds the gain of a position, from the table if it can.
+inline fn Searcher.bound_position(edit self, at: Position, target: Int) -> Int {
   if is_for_table(at.key, target) {
     known = @table.find(at.key)
     if known.low >= target { return known.low }
@@ -166,7 +167,7 @@ inline fn Searcher.try_short_corridors(edit self, at: Position, target: Int) -> 
     if not is_dominated(@board, at, slot) {
       length = Int(@board.passages[slot].length)
       next = @board.open(at, slot)
-      later = @bound(next, 2 - target - length)
+      later = @bound_position(next, 2 - target - length)
       @board.undo(slot)
       best = max(best, -length - later)
       @history.note(slot, best >= target)
@@ -184,7 +185,7 @@ inline fn Searcher.try_the_rest(edit self, at: Position, target: Int) -> Int {
   // Opening a chain of three or more always loses, so it's only tried for a target below 0.
   var best = if target >= 0 { (target & 1) - 2 } else { -unbounded }
   if at.key.pool.open_short() is some((offer, pool)) {
-    later = @bound(at.after_offer(offer, pool), 2 - target - offer.fields)
+    later = @bound_position(at.after_offer(offer, pool), 2 - target - offer.fields)
     best = max(best, -offer.fields - later)
   }
 
@@ -196,11 +197,11 @@ inline fn Searcher.try_the_rest(edit self, at: Position, target: Int) -> Int {
   }
 
   if best < target < 0 and at.key.pool.open_chain() is some((offer, pool)) {
-    best = max(best, @bound_after(offer, at.after_offer(offer, pool), target))
+    best = max(best, @bound_move(offer, at.after_offer(offer, pool), target))
   }
 
   if best < target and at.key.pool.open_loop() is some((offer, pool)) {
-    best = max(best, @bound_after(offer, at.after_offer(offer, pool), target))
+    best = max(best, @bound_move(offer, at.after_offer(offer, pool), target))
   }
 
   best
@@ -218,19 +219,19 @@ inline fn Searcher.bound_by_opening(edit self, at: Position, slot: Slot, target:
   if ceiling(offer, target) < target { return ceiling(offer, target) }
 
   next = @board.open(at, slot)
-  bound = @bound_after(offer, next, target)
+  bound = @bound_move(offer, next, target)
   @board.undo(slot)
   bound
 }
 
 // Bounds the gain of one move. To reach the target, it has to do so whether the opponent declines
 // the offer or takes it all.
-simd fn Searcher.bound_after(edit self, offer: Offer, next: Position, target: Int) -> Int
+simd fn Searcher.bound_move(edit self, offer: Offer, next: Position, target: Int) -> Int
     fails GaveUp {
   if ceiling(offer, target) < target { return ceiling(offer, target) }
 
   too_much = 2 - target - offer.fields
-  if offer.decline_cost == 0 { return -offer.fields - @bound(next, too_much) }
+  if offer.decline_cost == 0 { return -offer.fields - @bound_position(next, too_much) }
 
   lost = offer.fields - 2 * offer.decline_cost
   if is_for_table(next.key, target + lost) and is_for_table(next.key, too_much) {
@@ -242,7 +243,7 @@ simd fn Searcher.bound_after(edit self, offer: Offer, next: Position, target: In
   // The opponent's likelier plan comes first, since the other isn't needed if it works.
   var worst = unbounded, takes = next.short != 0 or next.key.pool.open_short() is not none
   for _ in 0..2 {
-    later = @bound(next, if takes { too_much } else { target + lost })
+    later = @bound_position(next, if takes { too_much } else { target + lost })
     worst = min(worst, if takes { -offer.fields - later } else { later - lost })
     if worst < target { break }
     takes = not takes

@@ -50,7 +50,7 @@ pub fn Search.gain(
     // It's as if the opponent had left this position by a move that offered nothing.
     offer = Offer { fields: 0, decline_cost: 0 }
     trial = Trial { offer, left: copy corridors, fields, target: 2 - target }
-    bound = -@bound(edit budget, trial, edit helper)
+    bound = -@bound_move(edit budget, trial, edit helper)
     if bound >= target { low = bound } else { high = bound }
   }
 
@@ -70,7 +70,7 @@ pub fn Search.best_opening(
     // Chains and loops alone have three moves at most.
     if not corridors.all(is_independent) { budget.spend_on_look(corridors.size) }
     trial = Trial.of(corridors, index, fields, gain)
-    if @bound(edit budget, trial, edit helper) >= gain { return index }
+    if @bound_move(edit budget, trial, edit helper) >= gain { return index }
   }
 
   panic("no opening achieves the gain")
@@ -134,8 +134,12 @@ type Level {
 
 // Bounds the gain of a move. The search can go thousands of levels down, which is more than a
 // browser's stack holds, so it keeps them in a list.
-fn Search.bound(edit self, edit budget: Budget, take first: Trial, edit helper: any Helper) -> Int
-    fails GaveUp {
+fn Search.bound_move(
+  edit self,
+  edit budget: Budget,
+  take first: Trial,
+  edit helper: any Helper,
+) -> Int fails GaveUp {
   var levels = List<Level>()
   var settled = @begin(edit budget, first, edit levels, edit helper)
 
