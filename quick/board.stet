@@ -5,6 +5,7 @@ import ../solver/corridor {
   offer_of, outside, pack,
 }
 import ./pool { Pool }
+import ./worth { corridor_worth, junction_worth, loop_worth }
 
 pub const slot_count = 64
 
@@ -44,8 +45,7 @@ pub data Position {
   lasting_worth: Int = 0,
 }
 
-// Returns the number of fields, less eight for each loop and four for each other opening that's
-// left. There's one of those for each corridor, less one for each junction, which will join two.
+// See worth.stet.
 pub inline fn Position.worth(self) -> Int { @lasting_worth + @key.pool.short_worth() }
 
 // A corridor on the board. Its `near` end is always a junction.
@@ -81,9 +81,7 @@ pub fn Board.load(edit self, corridors: [Corridor], pieces: [u64]) -> Position {
   used = ends_used(corridors)
   @around[..used].fill(0)
   @touching[..used].fill(0)
-
-  // A junction is one field, and saves one opening.
-  at.lasting_worth = 5 * (used - first_junction)
+  at.lasting_worth = junction_worth * (used - first_junction)
 
   for index, corridor in corridors {
     if is_independent(corridor) { continue }
@@ -107,7 +105,7 @@ pub fn Board.load(edit self, corridors: [Corridor], pieces: [u64]) -> Position {
     }
 
     @touching[passage.near] |= passage.pieces
-    at.lasting_worth += length_of(corridor) - 4
+    at.lasting_worth += corridor_worth(length_of(corridor))
     at.key.pieces |= passage.pieces
     at.add(slots, passage)
   }
@@ -125,7 +123,7 @@ inline fn Position.add(edit self, slots: Slots, passage: Passage) {
 
 pub fn Position.add_to_pool(edit self, corridor: Corridor) {
   length = length_of(corridor)
-  @lasting_worth += worth_in_pool(offer_of(corridor))
+  @lasting_worth += lasting_worth_of(offer_of(corridor))
   @key.pool = if is_loop(corridor) {
     @key.pool.with_loop(length)
   } else {
@@ -168,7 +166,7 @@ pub inline fn Board.open(edit self, at: Position, slot: Slot) -> Position {
   Passage { pieces, length, near, far } = @passages[slot]
   next.key.pieces ^= pieces
   next.live &= ~pieces
-  next.lasting_worth += 4 - Int(length)
+  next.lasting_worth -= corridor_worth(length)
 
   var other_end = far
   if near == far {
@@ -177,7 +175,7 @@ pub inline fn Board.open(edit self, at: Position, slot: Slot) -> Position {
       stem = @passages[first_of(@at_end(near, next.live))]
       next.key.pieces ^= stem.pieces
       next.live &= ~stem.pieces
-      next.lasting_worth -= Int(stem.length) + 1
+      next.lasting_worth -= corridor_worth(stem.length) + junction_worth
       other_end = stem.near ^ stem.far ^ near
     }
   }
@@ -219,9 +217,10 @@ inline fn Board.join_at(edit self, edit at: Position, junction: End, saved_at: I
     far: min(a_end, b_end),
   }
 
-  // Two ways to the outside make a chain, and the two ends of a ring make a loop.
+  // Two ways to the outside make a chain, and the two ends of a ring make a loop. If either is
+  // too short to be declined, its worth doesn't last, and the pool counts it instead.
   if pair & at.links == 0 {
-    at.lasting_worth += (4 - Int(joined.length)) * Int(joined.length < 3)
+    at.lasting_worth -= corridor_worth(joined.length) * Int(joined.length < 3)
     at.key = Key {
       pieces: at.key.pieces ^ joined.pieces,
       pool: at.key.pool.with_chain(joined.length),
@@ -231,8 +230,10 @@ inline fn Board.join_at(edit self, edit at: Position, junction: End, saved_at: I
   }
 
   if pair & at.rings != 0 {
-    at.lasting_worth -= if a.length >= 3 { 8 } else { Int(a.length) + 1 }
-    at.key = Key { pieces: at.key.pieces ^ a.pieces, pool: at.key.pool.with_loop(a.length + 1) }
+    length = Int(a.length) + 1
+    lasting = if length < 4 { 0 } else { loop_worth(length) }
+    at.lasting_worth += lasting - corridor_worth(a.length) - junction_worth
+    at.key = Key { pieces: at.key.pieces ^ a.pieces, pool: at.key.pool.with_loop(length) }
     return
   }
 
@@ -271,11 +272,12 @@ pub inline fn Position.after_offer(self, offer: Offer, pool: Pool) -> Position {
   Position {
     ..self,
     key: Key { pieces: @key.pieces, pool },
-    lasting_worth: @lasting_worth - worth_in_pool(offer),
+    lasting_worth: @lasting_worth - lasting_worth_of(offer),
   }
 }
 
-inline fn worth_in_pool(offer: Offer) -> Int {
+// Returns a chain's corridor_worth or a loop's loop_worth, or 0 if that doesn't last.
+inline fn lasting_worth_of(offer: Offer) -> Int {
   if offer.decline_cost == 0 { 0 } else { offer.fields - 2 * offer.decline_cost }
 }
 

@@ -6,6 +6,7 @@
 // 0. That's far quicker to find than a gain, as each cluster of short corridors has its own.
 import ./board { Board, Key, Passage, Position, Slots, each_slot, first_of, only, rest_of }
 import ./table { Table }
+import ./worth { loop_cost, opening_cost }
 
 // The work doubles with each corridor of a cluster, and triples with each cycle.
 const max_cluster = 6
@@ -39,10 +40,10 @@ pub inline fn Control.bound(edit self, edit board: Board, at: Position, target: 
 
   // A bound below 0 would be true too, but it seldom settles enough to pay for finding it.
   needed = max(min(target, 2 - target), 0)
-  var assured = at.worth() + 4
+  var assured = at.worth() + opening_cost
   if assured < needed { return none }
 
-  assured -= 8 * @most_loops_in(board, at.links & at.live, at.links)
+  assured -= loop_cost * @most_loops_in(board, at.links & at.live, at.links)
   if assured < needed { return none }
 
   nimber = try @nimber(edit board, at, at.short)

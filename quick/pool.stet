@@ -8,6 +8,7 @@ part proofs/pool
 
 import ../solver/corridor { Corridor, Offer, no_end, outside, pack }
 import ./parts { Parts }
+import ./worth { corridor_worth, loop_worth }
 
 // The most fields that a pool, or a position that has one, may have. The two lengths below are wide
 // enough for that many.
@@ -29,8 +30,13 @@ const loops_at = [17, 23, 28, 33]
 const long_loop_at = 38
 const chain_top_at = 55
 
-const long_chain_mask = u64((255 << long_chain_at) + (511 << chain_top_at))
+// The long chain's length is `low + low_limit * top`, with `low` at long_chain_at and `top` at
+// chain_top_at.
+const low_limit = 1 << 8
+const top_limit = 1 << (64 - chain_top_at)
+const long_chain_mask = u64(((low_limit - 1) << long_chain_at) + ((top_limit - 1) << chain_top_at))
 
+// This spells the layout out again, so that the proofs check the constants above.
 pub spec fn Pool.parts(self) -> Parts {
   Parts {
     ones: Int(@bits & 1),
@@ -64,21 +70,27 @@ pub inline fn Pool.with_chain(self, length: Int) -> Pool {
   require length >= 0
   claim result.parts() == @parts().with_chain(length)
 
-  step = chain_steps[length % 256]
+  step = chain_steps[length % low_limit]
   (bits, added) = (@bits ^ step.flipped, step.added[Int(@bits & long_chain_mask != 0)])
-  proof what_a_step_does(self, length % 256)
-  if length >= 256 or (carries(bits, added) and length > 3) {
+  proof what_a_step_does(self, length % low_limit)
+
+  // A step only adds to the long chain's low byte, whose carry would land in the loops of four. So
+  // a length that outgrows the byte is written out in full. If a chain of three carries, it's their
+  // count that's full, and `plus` panics.
+  if length >= low_limit or (carries(bits, added) and is_long_chain(length)) {
     return @with_long_chain(if @long_chain() > 0 { @long_chain() + length - 4 } else { length })
   }
 
   plus(bits, added)
 }
 
+inline fn is_long_chain(length: Int) -> Bool { length >= 4 }
+
 // Replaces the long chain. A length of 0 leaves none.
 inline fn Pool.with_long_chain(self, length: Int) -> Pool {
   claim result.parts() == Parts { ..@parts(), long_chain: length } by bits
 
-  (low, top) = (u64(length) % 256, u64(length) / 256)
+  (low, top) = (u64(length) % low_limit, u64(length) / low_limit)
   Pool { bits: (@bits & ~long_chain_mask) | (low << long_chain_at) | (top << chain_top_at) }
 }
 
@@ -104,7 +116,7 @@ inline fn plus(bits: u64, added: u64) -> Pool {
 // What a chain of each length does to a pool. What it adds depends on whether there's a long chain.
 data Step { flipped: u64 = 0, added: [u64; 2] = [0, 0] }
 
-const chain_steps: List<Step> = List.filled_by(256, length => match length {
+const chain_steps: List<Step> = List.filled_by(low_limit, length => match length {
   0 => Step {}
   1 | 2 => Step { flipped: u64(length) }
   3 => Step { added: [1 << threes_at, 1 << threes_at] }
@@ -205,11 +217,13 @@ pub inline fn Pool.short_count(self) -> Int { (@bits % (1 << threes_at)).count_o
 // Returns their share of a position's worth.
 pub inline fn Pool.short_worth(self) -> Int { short_worths[Int(@bits % (1 << threes_at))] }
 
-// The offers of one and two cost four each, and the loop of three costs eight.
-const short_worths = [0, -3, -2, -5, -5, -8, -7, -10]
+const short_worths: List<Int> = List.filled_by(1 << threes_at, bits => {
+  (ones, twos, triangles) = (bits & 1, (bits >> 1) & 1, bits >> 2)
+  ones * corridor_worth(1) + twos * corridor_worth(2) + triangles * loop_worth(3)
+})
 
 inline fn Pool.long_chain(self) -> Int {
-  Int((@bits >> long_chain_at) % 256 + 256 * (@bits >> chain_top_at))
+  Int((@bits >> long_chain_at) % low_limit + low_limit * (@bits >> chain_top_at))
 }
 
 inline fn Pool.long_loop(self) -> Int { Int((@bits % (1 << chain_top_at)) >> long_loop_at) }

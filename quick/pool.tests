@@ -2,7 +2,8 @@ import ../solver/chains { Chains }
 import ../solver/corridor { Corridor, is_loop, length_of, no_end, outside, pack }
 import ./table { pool_bits }
 
-// However a pool of this many fields is made up, it fits in the table.
+// However a pool of this many fields is made up, no count is full and it fits an entry of the
+// table. One more would allow 32 loops of five.
 const few_fields = 159
 
 fn gain_of(pool: Pool, edit known: Map<u64, Int>) -> Int {
@@ -48,7 +49,7 @@ test "a pool has the gain of the chains and loops that went into it" (parts: Lis
   expect_same_gain(parts.first_items(few_fields / 11).map(part => chain_or_loop(part.0, part.1)))
 }
 
-test "a pool has room for 159 fields, in pieces of any one length" {
+test "a small pool keeps its gain and fits a table entry, in parts of any one length" {
   for length in 1..=few_fields {
     for is_closed in [false, true] {
       expect_same_gain(List.filled(few_fields / length, chain_or_loop(length, is_closed)))

@@ -5,7 +5,7 @@ import ./board { Board, Key, Position, Slot, Slots, each_slot, first_of, only, r
 import ./choices { History, is_dominated }
 import ./control { Control }
 import ./shapes { Shapes, unbounded }
-import ./table { Table, pool_bits }
+import ./table { Table, max_bound, pool_bits }
 
 pub type Searcher {
   pub board: Board,
@@ -52,13 +52,25 @@ pub fn Searcher.attempt(edit self, question: Question, max_positions: Int) -> In
   @bound_move(question.offer, question.next, question.target) catch GaveUp {} { return none }
 }
 
-// The table's widest bounds, even or odd, can settle a target that's this far from 0.
-const reach = table.unbounded - 1
+// The table's widest bounds, even or odd, can settle a target that's this far from 0. Further out,
+// the bounds of a key with no entry would seem to settle it.
+const reach = max_bound - 1
+
+inline fn is_in_reach(target: Int) -> Bool { -reach <= target <= reach }
 
 // The table's entries are too small for a chain, a loop or a target of hundreds of fields. Those
 // are left to the shapes.
 inline fn is_for_table(key: Key, target: Int) -> Bool {
-  key.pool.bits >> pool_bits == 0 and -reach <= target <= reach
+  key.pool.bits >> pool_bits == 0 and is_in_reach(target)
+}
+
+// Returns whether the table can be asked about what any short corridor leaves. Unlike is_for_table,
+// this ignores the pool. Only storing a pool that's too wide would do harm: looking one up matches
+// no entry, and so settles no target that's in reach.
+inline fn are_short_moves_in_reach(target: Int) -> Bool {
+  claim result == every length in 0..=2 { is_in_reach(2 - target - length) }
+
+  2 - reach <= target <= reach
 }
 
 // Bounds the gain of a position, from the table if it can.
@@ -124,7 +136,7 @@ inline fn Searcher.try_moves(edit self, at: Position, target: Int) -> Int {
 // the table has, and the moves that it doesn't settle.
 inline fn Searcher.look_up_short_corridors(edit self, at: Position, target: Int) -> (Int, Slots) {
   var best = -unbounded, untried = at.short & ~at.rings, left = untried
-  if not (2 - reach <= target <= reach) { return (best, untried) }
+  if not are_short_moves_in_reach(target) { return (best, untried) }
 
   if at.key.pool.open_short() is some((_, pool)) {
     @table.prefetch(Key { pieces: at.key.pieces, pool })

@@ -28,17 +28,18 @@ const bound_mask = u64((1 << bound_bits) - 1)
 const pool_at = 2 * bound_bits
 const bias = 1 << (bound_bits - 1)
 
-// A bound that says nothing is this far from 0, or further.
-pub const unbounded = bias - 1
+// The widest bound that an entry holds. A key with no entry gets bounds this wide or wider, which
+// say nothing, since its true gain may be far beyond them.
+pub const max_bound = bias - 1
 
-type Bound = Int where -unbounded <= it <= unbounded
+type Bound = Int where -max_bound <= it <= max_bound
 
 // An entry has room for a pool of this many bits.
 pub const pool_bits = 64 - pool_at
 
 // An unused entry says that the empty position has a gain of 0, which is true.
 const finished = u64((bias << bound_bits) + bias)
-const unknown = u64((bias + unbounded) << bound_bits)
+const unknown = u64((bias + max_bound) << bound_bits)
 
 // This is just under a power of two, so that a large table doesn't spill into one more huge page.
 const least_buckets = 15
@@ -60,7 +61,7 @@ pub spec fn are_own(key: Key, bounds: Bounds, history: [Told]) -> Bool {
 
 spec fn is_own(told: Told, history: [Told]) -> Bool {
   history.has(told)
-    or told.bound == (if told.is_low { -bias } else { unbounded })
+    or told.bound == (if told.is_low { -bias } else { max_bound })
     or (told.key == Key {} and told.bound == 0)
 }
 

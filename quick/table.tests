@@ -1,13 +1,13 @@
 import ./pool { Pool }
 
-const nothing_known = Bounds { low: -bias, high: unbounded }
+const nothing_known = Bounds { low: -bias, high: max_bound }
 
 fn numbered(number: Int) -> Key {
   Key { pieces: u64(number / 4) << 50, pool: Pool { bits: u64(number % 4) << (pool_bits - 2) } }
 }
 
 fn bounds_for(number: Int) -> Bounds {
-  Bounds { low: number % 300 - unbounded, high: unbounded - number % 299 }
+  Bounds { low: number % 300 - max_bound, high: max_bound - number % 299 }
 }
 
 test "a key gets its own bounds or none, however small the table is" {
@@ -29,4 +29,12 @@ test "a key gets its own bounds or none, however small the table is" {
   expect max_bytes < 1 << 20 or kept > 2500
   table.clear()
   expect table.find(numbered(5000)) == nothing_known
+}
+
+test "a pool that's too wide for an entry isn't mistaken for one that fits" {
+  var table = Table.new(0)
+  table.tighten(numbered(5), 7, is_low: true)
+  Key { pieces, pool } = each(numbered(5), Key {})
+  wide = Pool { bits: pool.bits | (u64(1) << each(pool_bits..64)) }
+  expect table.find(Key { pieces, pool: wide }) == nothing_known
 }

@@ -5,7 +5,7 @@ proof fn what_a_step_does(pool: Pool, length: Int) {
   spec step = chain_steps[length]
   spec added = step.added[Int(pool.bits & long_chain_mask != 0)]
 
-  require 0 <= length < 256
+  require 0 <= length < low_limit
 
   claim added % 8 == 0
   claim Pool { bits: pool.bits ^ step.flipped }.parts().plus(Pool { bits: added }.parts())
@@ -34,7 +34,7 @@ proof fn nothing_carries(bits: u64, added: u64) {
   spec sum = Pool { bits }.parts().plus(Pool { bits: added }.parts())
 
   require added % 8 == 0, added < 1 << chain_top_at, sum.threes < 64, sum.long_loop <= max_fields
-  require Pool { bits }.long_chain() % 256 + Pool { bits: added }.long_chain() < 256
+  require Pool { bits }.long_chain() % low_limit + Pool { bits: added }.long_chain() < low_limit
   require sum.fours < 64, sum.fives < 32, sum.sixes < 32, sum.sevens < 32
 
   claim bits + added < 1 << 64 and not carries(bits, added) by bits
@@ -45,8 +45,8 @@ proof fn room_for_a_chain(pool: Pool, length: Int) {
   require length != 3 or pool.parts().threes < max_threes
   claim pool.with_chain(length) returns _
 
-  step = chain_steps[length % 256]
-  what_a_step_does(pool, length % 256)
+  step = chain_steps[length % low_limit]
+  what_a_step_does(pool, length % low_limit)
   if length < 4 {
     nothing_carries(pool.bits ^ step.flipped, step.added[Int(pool.bits & long_chain_mask != 0)])
   }
