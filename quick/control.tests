@@ -1,4 +1,5 @@
 import random
+import ../rules/game { open_field_count }
 import ../solver/corridor { Corridor, is_independent, outside, pack }
 import ../tests/reference { Reference, reduce, take_all }
 import ../tests/samples { random_tangle }
@@ -43,7 +44,7 @@ test "control never promises more than the general search finds" (seed: u32) {
     if game.is_over() { continue }
 
     corridors = reduce(game).corridors
-    gain = reference.gain(corridors, game.map.field_count - game.scores.first - game.scores.second)
+    gain = reference.gain(corridors, open_field_count(game))
     expect (bound_of(corridors, gain) else gain) == gain
     expect (bound_of(corridors, gain + 2) else gain) == gain
   }

@@ -1,5 +1,5 @@
 import random { Rng }
-import ../rules/game { Game }
+import ../rules/game { Game, open_field_count }
 import ../solver/corridor { first_junction, outside, pack }
 import ../solver/reduce { reduce }
 import ../tests/oracle { Oracle }
@@ -14,7 +14,7 @@ fn Quick.expect_general_answers(edit self, take game: Game, edit rng: Rng) {
   _ = take_all(edit game)
   while rng.choice(game.open_fences()) is some(fence) {
     reduced = reduce(Sheet.new(game))
-    fields = game.map.field_count - game.scores.first - game.scores.second
+    fields = open_field_count(game)
     root = @load(Sheet.new(game), reduced, fields) else panic("it should fit")
     gain = reference.gain(reduced.corridors, fields)
     expect @gain(edit budget, root) == gain
@@ -43,7 +43,7 @@ test "it agrees with the general search when it looks up small positions by shap
 // The gain only takes a few targets, so it could hide a bound that's wrong for another.
 fn Quick.expect_true_bounds(edit self, game: Game, gain: Int, edit rng: Rng, first: [Int] = []) {
   reduced = reduce(Sheet.new(game))
-  fields = game.map.field_count - game.scores.first - game.scores.second
+  fields = open_field_count(game)
   root = @load(Sheet.new(game), reduced, fields) else panic("it should fit")
   var budget = Budget.new(), targets = [-6, -4, -2, 0, 0, 2, 2, 4, 6].map(step => step - gain)
   rng.shuffle(edit targets)
@@ -113,7 +113,7 @@ test "each bound is true when the gain is in the hundreds" (seed: u32) {
 
   var game = sketch.game(), reference = Reference.new()
   _ = take_all(edit game)
-  fields = game.map.field_count - game.scores.first - game.scores.second
+  fields = open_field_count(game)
   gain = reference.gain(reduce(Sheet.new(game)).corridors, fields)
 
   // Low targets come first, so that their bounds are in the table for the later ones.
@@ -176,7 +176,7 @@ test "positions that are handed over get true bounds, between the turns of a gam
     }
 
     corridors = reduce(Sheet.new(game)).corridors
-    fields = game.map.field_count - game.scores.first - game.scores.second
+    fields = open_field_count(game)
     (gain, step) = (reference.gain(corridors, fields), 2 * rng.between(-2, 2))
     bound = quick.take_over(edit budget, corridors, fields, gain + step) else panic("it should fit")
     expect if step <= 0 { gain + step <= bound <= gain } else { gain <= bound < gain + step }

@@ -212,6 +212,18 @@ pub fn Game.is_over(self) -> Bool {
   @open.is_empty()
 }
 
+// These two aren't methods, since a Game's methods are the package's public calls.
+pub fn open_field_count(game: Game) -> Int {
+  claim result == game.map.field_count - game.layout().closed_count()
+
+  game.map.field_count - game.scores.first - game.scores.second
+}
+
+// Returns a player's score less the opponent's.
+pub fn lead_of(game: Game, player: Player) -> Int {
+  game.scores.of(player) - game.scores.of(player.opponent())
+}
+
 // Draws a fence for the player whose turn it is, and returns the fields that it closes.
 pub fn Game.draw(edit self, fence: Int) -> ignorable List<Int> fails MoveError {
   spec player = old @turn

@@ -60,6 +60,12 @@ test "a replay follows the turn through a fence that closes two fields" {
   expect game.scores == Scores { first: 0, second: 2 } and game.turn == :second
 }
 
+test "a closed field isn't counted as open, and puts whoever closed it in the lead" {
+  game = Game.replay(Grid { rows: 1, columns: 3 }.map(), [0, 3, 4, 7])
+  expect open_field_count(game) == 2
+  expect lead_of(game, :first) == -1 and lead_of(game, :second) == 1
+}
+
 test "a game is resumed with the scores and the turn that are given" {
   scores = Scores { first: 1, second: 0 }
   turn = each(Player.all)

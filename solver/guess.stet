@@ -1,5 +1,5 @@
 // Chooses a turn by rules of thumb, for when there's no time to search. NOTES.md gives the rules.
-import ../rules/game { Game }
+import ../rules/game { Game, open_field_count }
 import ../rules/layout { Layout, over_when_all_closed }
 import ../theory/declining { a_side_ends_closed }
 import ../theory/taking { after_taking_all, is_settled }
@@ -43,7 +43,7 @@ pub fn Guess.of(game: Game, pick: Pick = 0, favourites: [Int] = []) -> Guess {
 
   var sheet = Sheet.new(game)
   var taken = take_all(edit sheet)
-  fields_left = game.map.field_count - game.scores.first - game.scores.second - taken.fields.size
+  fields_left = open_field_count(game) - taken.fields.size
   prove identical(sheet.layout(), rest)
     and fields_left == rest.map.field_count - rest.closed_count()
   proof over_when_all_closed(sheet.layout())

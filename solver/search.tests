@@ -1,7 +1,7 @@
 // These ask the general search through a Reference, which hands nothing to the quick one.
 import random
 import ../rules/field_map { FieldMap }
-import ../rules/game { Game }
+import ../rules/game { Game, open_field_count }
 import ../rules/grid { Grid }
 import ../tests/oracle { Oracle }
 import ../tests/plain { Plain }
@@ -14,7 +14,7 @@ fn Reference.expect_plain_gains(edit self, map: FieldMap) {
     var rest = game
     _ = take_all(edit rest)
     reduced = reduce(rest)
-    fields = map.field_count - rest.scores.first - rest.scores.second
+    fields = open_field_count(rest)
     gain = @gain(reduced.corridors, fields)
     expect gain == plain.gain(rest.open_fences())
     if fields > 0 {
@@ -47,7 +47,7 @@ test "it agrees with the oracle when there are many chains and loops" (seed: u32
   var oracle = Oracle.new(game)
   _ = take_all(edit game)
   while rng.choice(game.open_fences()) is some(fence) {
-    fields = game.map.field_count - game.scores.first - game.scores.second
+    fields = open_field_count(game)
     expect search.gain(reduce(game).corridors, fields) == oracle.gain(game)
     game.draw(fence)
     _ = take_all(edit game)

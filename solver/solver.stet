@@ -1,5 +1,5 @@
 // Turns a game into a reduced position for the search, and the search's answer back into fences.
-import ../rules/game { Game }
+import ../rules/game { Game, lead_of, open_field_count }
 import ../rules/layout { Layout, over_when_all_closed }
 import ../theory/declining { a_side_ends_closed }
 import ../theory/minimax
@@ -102,11 +102,11 @@ pub fn Solver.solve(edit self, game: Game, max_positions: Size? = none) -> Advic
   var sheet = Sheet.new(game)
   var taken = take_all(edit sheet)
   reduced = reduce(sheet)
-  fields_left = game.map.field_count - game.scores.first - game.scores.second - taken.fields.size
+  fields_left = open_field_count(game) - taken.fields.size
   job = @searches.assign(sheet, reduced, fields_left)
   later = @gain_of(reduced, job)
 
-  lead = game.scores.of(game.turn) - game.scores.of(game.turn.opponent())
+  lead = lead_of(game, game.turn)
   greedy_margin = lead + taken.fields.size + later
   cheapest = refusal(game, sheet, taken)
 
@@ -210,7 +210,8 @@ spec fn is_real_sacrifice(start: Layout, advice: Advice, sacrifice: Sacrifice) -
 }
 
 // The margin is the plain search's. There's a sacrifice exactly when taking everything does worse,
-// and then its moves get that margin against any reply.
+// and then its moves get that margin against any reply. This spells out the lead, so that it checks
+// lead_of too.
 spec fn is_plain_verdict(game: Game, advice: Advice) -> Bool {
   (start, lead) = (game.layout(), game.scores.of(game.turn) - game.scores.of(game.turn.opponent()))
   (end, advantage) = (start.after(advice.moves), minimax.gain(start) - gain_by_taking(start))

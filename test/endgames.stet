@@ -3,6 +3,7 @@
 import fences { FieldMap, Game, Grid, Solver }
 import random { Rng }
 import ../bench/maps { Shape, random_map, safe_opening }
+import ../rules/game { lead_of }
 import ../solver/captures { take_all }
 import ../solver/reduce { reduce }
 import ../solver/sheet { Sheet }
@@ -26,9 +27,8 @@ fn play(edit solver: Solver, edit rng: Rng, map: FieldMap, drawn_count: Int? = n
     var after = copy game
     for move in advice.moves { after.draw(move) }
     if is_in_reach(game) {
-      (player, opponent) = (game.turn, game.turn.opponent())
-      best = game.scores.of(player) - game.scores.of(opponent) + oracle.gain(game)
-      got = after.scores.of(player) - after.scores.of(opponent) - oracle.gain(after)
+      best = lead_of(game, game.turn) + oracle.gain(game)
+      got = lead_of(after, game.turn) - oracle.gain(after)
       if advice.margin != best or got != best {
         panic("the advice promises {advice.margin} and gets {got}, but the margin is {best}")
       }

@@ -1,16 +1,13 @@
 // Checks the solver's advice as a user would get it.
 import fences { Advice, FieldMap, Game, GaveUp, Grid, Sacrifice, Scores, Solver }
 import random
+import ../rules/game { lead_of }
 import ./plain { Plain }
 import ./samples { Sketch, each_position, random_map }
 
 fn solve(game: Game) -> Advice {
   var solver = Solver.new()
   solver.solve(game)
-}
-
-fn lead(game: Game) -> Int {
-  game.scores.of(game.turn) - game.scores.of(game.turn.opponent())
 }
 
 // Closes fields for as long as any fence does, and returns them in order.
@@ -29,7 +26,7 @@ fn closes_any(game: Game, fence: Int) -> Bool {
 }
 
 fn expect_perfect(advice: Advice, game: Game, plain: Plain) {
-  expect advice.margin == lead(game) + plain.gain(game.open_fences())
+  expect advice.margin == lead_of(game, game.turn) + plain.gain(game.open_fences())
   expect (advice.best_move() is none) == game.is_over()
   if advice.best_move() is some(fence) {
     open = game.open_fences()
@@ -53,7 +50,7 @@ fn expect_perfect(advice: Advice, game: Game, plain: Plain) {
     expect_no_safe_move_as_good(greedy, plain)
   }
 
-  advantage = advice.margin - (lead(greedy) + plain.gain(greedy.open_fences()))
+  advantage = advice.margin - (lead_of(greedy, greedy.turn) + plain.gain(greedy.open_fences()))
   expect (advice.sacrifice is not none) == (advantage > 0)
   if advice.sacrifice is some(sacrifice) {
     expect sacrifice.advantage == advantage and advice.moves.last() == sacrifice.fence

@@ -1,7 +1,7 @@
 // Checks advice against the oracle. That the moves are one legal turn is proved, so this looks at
 // what isn't: the margin, whether the moves get it, and the choice among equally good ones.
 import random { Rng }
-import ../rules/game { Game }
+import ../rules/game { Game, lead_of }
 import ../solver/corridor { length_of }
 import ../solver/solver { Advice, Solver }
 import ./oracle { Oracle }
@@ -29,7 +29,7 @@ pub fn expect_best(advice: Advice, game: Game, edit oracle: Oracle) {
 fn margin_after(game: Game, moves: [Int], edit oracle: Oracle) -> Int {
   var after = copy game
   for fence in moves { after.draw(fence) }
-  lead = after.scores.of(game.turn) - after.scores.of(game.turn.opponent())
+  lead = lead_of(after, game.turn)
   if after.turn == game.turn { lead + oracle.gain(after) } else { lead - oracle.gain(after) }
 }
 

@@ -1,14 +1,11 @@
 // Positions that are too large to check one by one, or for a plain search to solve at all.
-import fences { Fence, FieldMap, Game, GaveUp, Grid, Player, Solver }
+import fences { Fence, FieldMap, Game, GaveUp, Grid, Solver }
 import random { Rng }
 import ../bench/maps { Shape }
+import ../rules/game { lead_of }
 import ./plain { Plain }
 import ./reference { Reference }
 import ./samples { Sketch, random_map, random_tangle }
-
-fn margin_for(game: Game, player: Player) -> Int {
-  game.scores.of(player) - game.scores.of(player.opponent())
-}
 
 test "the margin is a plain search's all through games of 17 fences" {
   set_time_limit(120s)
@@ -19,8 +16,7 @@ test "the margin is a plain search's all through games of 17 fences" {
   for _ in 0..100 {
     var game = Game.new(map)
     while rng.choice(game.open_fences()) is some(fence) {
-      expect solver.solve(game).margin
-        == margin_for(game, game.turn) + plain.gain(game.open_fences())
+      expect solver.solve(game).margin == lead_of(game, game.turn) + plain.gain(game.open_fences())
       game.draw(fence)
     }
   }
@@ -55,8 +51,8 @@ test "the advice gets its margin against itself, and no less against mistakes" (
   }
 
   expect game.scores.first + game.scores.second == game.map.field_count
-  expect margin_for(game, :first) >= promised
-  expect makes_mistakes or margin_for(game, :first) == promised
+  expect lead_of(game, :first) >= promised
+  expect makes_mistakes or lead_of(game, :first) == promised
 }
 
 test "a search of the largest empty grid that's allowed can be stopped" {

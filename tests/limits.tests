@@ -5,6 +5,7 @@ import random { Rng }
 import ../quick/board { slot_count }
 import ../quick/pieces { piece_count }
 import ../quick/pool { max_fields, max_threes }
+import ../rules/game { open_field_count }
 import ./judge { expect_best_in_games, play_a_turn }
 import ./oracle { Oracle }
 import ./reference { Reference, reduce, take_all }
@@ -14,7 +15,7 @@ import ./samples { Sketch }
 fn size_of(game: Game) -> (Int, Int) {
   var rest = copy game
   _ = take_all(edit rest)
-  fields = game.map.field_count - rest.scores.first - rest.scores.second
+  fields = open_field_count(rest)
   (reduce(rest).corridors.sum(piece_count), fields)
 }
 
