@@ -68,7 +68,9 @@ inline fn is_for_table(key: Key, target: Int) -> Bool {
 // this ignores the pool. Only storing a pool that's too wide would do harm: looking one up matches
 // no entry, and so settles no target that's in reach.
 inline fn are_short_moves_in_reach(target: Int) -> Bool {
-  claim result == every length in 0..=2 { is_in_reach(2 - target - length) }
+  claim if result {
+    every length in 0..=2 { is_in_reach(2 - target - length) }
+  }
 
   2 - reach <= target <= reach
 }
