@@ -3,7 +3,8 @@
 // that two builds can be compared.
 import fences { Advice, FieldMap, Game, Grid, Solver }
 import random { Rng }
-import ./maps { Shape, random_map, safe_opening }
+import ../samples/openings { safe_opening }
+import ../samples/tilings { Shape, random_tiling }
 
 data Endgame { map: FieldMap, drawn: List<Int> }
 
@@ -88,7 +89,7 @@ fn main() {
   app.time("10 by 10", 30, (edit rng) => endgame(edit rng, square(10)))
   for shape in Shape.all {
     app.time(shape.name, 100, (edit rng) => {
-      map = random_map(edit rng, shape)
+      map = random_tiling(edit rng, shape)
       endgame(edit rng, map)
     })
   }

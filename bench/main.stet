@@ -1,7 +1,7 @@
 // Times the solver on grids. Each line uses one new solver for all of its games.
 import fences { Game, Grid, Solver }
 import random { Rng }
-import ./maps { safe_opening }
+import ../samples/openings { safe_opening }
 
 // Walls a grid off into chains and loops of random lengths, two rows at a time.
 fn chains_and_loops(edit rng: Rng, grid: Grid) -> Game {

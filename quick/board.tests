@@ -1,8 +1,8 @@
 import random { Rng }
 import ../rules/game { Game }
+import ../samples/small { random_map }
 import ../solver/opening { open }
 import ../tests/reference { reduce, take_all }
-import ../tests/samples { random_map }
 
 fn Board.expect_holds(self, at: Position, corridors: [Corridor]) {
   var listed = List<Corridor>(), pooled = Position {}

@@ -1,8 +1,8 @@
 import random
 import ../rules/game { open_field_count }
+import ../samples/small { random_tangle }
 import ../solver/corridor { Corridor, is_independent, outside, pack }
 import ../tests/reference { Reference, reduce, take_all }
-import ../tests/samples { random_tangle }
 
 fn loaded(corridors: [Corridor]) -> (Board, Position) {
   var board = Board.new()

@@ -1,10 +1,11 @@
 import random { Rng }
 import ../rules/game { Game, open_field_count }
+import ../samples/sketch { Sketch }
+import ../samples/small { random_tangle }
 import ../solver/corridor { first_junction, outside, pack }
 import ../solver/reduce { reduce }
 import ../tests/oracle { Oracle }
 import ../tests/reference { Reference, take_all }
-import ../tests/samples { Sketch, random_tangle }
 import ./board { slot_count }
 import ./pool { max_fields, max_loops, max_threes }
 

@@ -1,7 +1,8 @@
 import random
 import ../rules/field_map { FieldMap }
+import ../samples/sketch { Sketch }
+import ../samples/small { each_position, random_map }
 import ../tests/plain { Plain }
-import ../tests/samples { Sketch, each_position, random_map }
 
 fn declined(game: Game) -> Run? {
   var sheet = Sheet.new(game)

@@ -1,6 +1,6 @@
+import ../samples/sketch { Sketch }
 import ../tests/plain { Plain }
 import ../tests/reference { reduce }
-import ../tests/samples { Sketch }
 import ./corridor { no_end, outside, pack }
 
 fn gain_of(corridors: [Corridor]) -> Int {

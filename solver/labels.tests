@@ -1,8 +1,8 @@
 import random
 import ../rules/game { Game }
 import ../rules/grid { Grid }
+import ../samples/small { random_map }
 import ../tests/reference { reduce, take_all }
-import ../tests/samples { random_map }
 
 fn normalized(game: Game) -> List<Corridor> {
   var corridors = reduce(game).corridors, labeler = Labeler.new()

@@ -1,6 +1,6 @@
 import random
+import ../samples/small { each_position, random_map }
 import ../tests/reference { decline, reduce, take_all }
-import ../tests/samples { each_position, random_map }
 import ./corridor { is_independent, is_loop, outside }
 
 fn opened(corridors: [Corridor], index: Int) -> (Offer, List<Corridor>) {

@@ -1,8 +1,9 @@
 import random
 import ../rules/game { Game }
 import ../rules/grid { Grid }
+import ../samples/sketch { Sketch }
+import ../samples/small { each_position, random_map }
 import ../tests/plain { Plain }
-import ../tests/samples { Sketch, each_position, random_map }
 import ./captures { take_all }
 import ./corridor { length_of }
 

@@ -3,10 +3,11 @@ import random
 import ../rules/field_map { FieldMap }
 import ../rules/game { Game, open_field_count }
 import ../rules/grid { Grid }
+import ../samples/sketch { Sketch, one_of }
+import ../samples/small { each_position, random_map }
 import ../tests/oracle { Oracle }
 import ../tests/plain { Plain }
 import ../tests/reference { Reference, reduce, take_all }
-import ../tests/samples { Sketch, each_position, one_of, random_map }
 
 fn Reference.expect_plain_gains(edit self, map: FieldMap) {
   plain = Plain.new(map.field_count, map.fences)

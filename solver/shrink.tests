@@ -1,5 +1,5 @@
 import random
-import ../tests/samples { one_of }
+import ../samples/sketch { one_of }
 import ./chains { Chains }
 import ./corridor { length_of }
 

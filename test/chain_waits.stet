@@ -1,7 +1,7 @@
 // Checks that huge endgames of just chains and loops take little time, on optimized code.
 import fences { Advice, FieldMap, Game, Solver }
 import random { Rng }
-import ../bench/maps { with_chains, with_loops }
+import ../samples/sketch { with_chains, with_loops }
 
 const time_limit = 2s
 

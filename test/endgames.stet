@@ -2,8 +2,9 @@
 // the oracle from the first turn that's in its reach.
 import fences { FieldMap, Game, Grid, Solver }
 import random { Rng }
-import ../bench/maps { Shape, random_map, safe_opening }
 import ../rules/game { lead_of }
+import ../samples/openings { safe_opening }
+import ../samples/tilings { Shape, random_tiling }
 import ../solver/captures { take_all }
 import ../solver/reduce { reduce }
 import ../solver/sheet { Sheet }
@@ -48,7 +49,7 @@ fn main() {
     checked += play(edit solver, edit rng, Grid { rows: 5, columns: 5 }.map(), 24)
     checked += play(edit solver, edit rng, Grid { rows: 8, columns: 8 }.map())
     for shape in Shape.all {
-      map = random_map(edit rng, shape)
+      map = random_tiling(edit rng, shape)
       checked += play(edit solver, edit rng, map)
     }
   }

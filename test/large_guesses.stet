@@ -2,7 +2,7 @@
 // work, with no favourites and with every fence as one.
 import fences { FieldMap, Game, Grid, Guess, Solver }
 import random { Rng }
-import ../bench/maps { safe_opening }
+import ../samples/openings { fewest_open, safe_opening }
 
 const side = 1000
 const grid = Grid { rows: side, columns: side }
@@ -53,8 +53,7 @@ fn time_with_every_favourite(game: Game, pick: Int) -> Duration {
 // Returns 0 for a fence that's drawn, 1 for one that closes or offers a field, and otherwise 2.
 fn rank(game: Game, fence: Int) -> Int {
   if not game.is_open(fence) { return 0 }
-  (first, second) = game.map.fences[fence].fields()
-  if min(game.open_count(first), game.open_count(second else first)) <= 2 { 1 } else { 2 }
+  if fewest_open(game, fence) <= 2 { 1 } else { 2 }
 }
 
 // Returns the game in which only these fences are open.

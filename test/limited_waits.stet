@@ -1,9 +1,9 @@
 // Checks that a limit keeps an app from waiting, on optimized code.
 import fences { Game, Grid, Guess, Solver, Suggestion }
 import random { Rng }
-import ../bench/maps { safe_opening }
-import ../bench/played { played_down }
-import ../bench/reported { endgame_d }
+import ../samples/openings { safe_opening }
+import ./support/played { played_down }
+import ./support/reported { endgame_d }
 
 // That's two seconds for a limit of 100,000.
 const time_per_position = 20us

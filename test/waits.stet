@@ -1,9 +1,9 @@
 // Checks how long a player has to wait for an answer, on optimized code.
 import fences { Advice, FieldMap, Game, Grid, Solver }
 import random { Rng }
-import ../bench/maps { with_chains, with_star }
-import ../bench/played { played_down }
-import ../bench/reported { endgame_a, endgame_b, endgame_c }
+import ../samples/sketch { with_chains, with_star }
+import ./support/played { played_down }
+import ./support/reported { endgame_a, endgame_b, endgame_c }
 
 const time_limit = 2s
 

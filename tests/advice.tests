@@ -2,8 +2,9 @@
 import fences { Advice, FieldMap, Game, GaveUp, Grid, Sacrifice, Scores, Solver }
 import random
 import ../rules/game { lead_of }
+import ../samples/sketch { Sketch }
+import ../samples/small { each_position, random_map }
 import ./plain { Plain }
-import ./samples { Sketch, each_position, random_map }
 
 fn solve(game: Game) -> Advice {
   var solver = Solver.new()
@@ -133,7 +134,7 @@ test "a resumed game's margin counts the point for whoever has it" {
   sketch.add_chain(3)
   sketch.add_chain(5)
   (first, margin) = each((1, 2), (0, 4))
-  game = Game.resume(sketch.game().map, [0, 1], Scores { first, second: 1 - first }, :second)
+  game = Game.resume(sketch.map(), [0, 1], Scores { first, second: 1 - first }, :second)
   expect solve(game) == Advice {
     moves: [3],
     margin,

@@ -3,10 +3,10 @@ import fences { Fence, FieldMap, Game, GaveUp, Solver }
 import random
 import ../quick/board { slot_count }
 import ../quick/pool { max_loops, max_threes }
+import ../samples/sketch { Sketch }
 import ../solver/budget { many_corridors }
 import ../solver/reduce { max_corridors }
 import ./reference { Reference }
-import ./samples { Sketch }
 
 test "the search can go as deep as the limit on corridors" {
   set_time_limit(120s)

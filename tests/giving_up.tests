@@ -3,10 +3,10 @@ import fences { Advice, Fence, FieldMap, Game, GaveUp, Grid, Solver }
 import random { Rng }
 import ../quick/board { slot_count }
 import ../quick/pool { max_threes }
+import ../samples/sketch { Sketch }
 import ./judge { expect_best }
 import ./oracle { Oracle }
 import ./reference { Reference }
-import ./samples { Sketch }
 
 // Some of these have a chain that's too long for the quick search's table.
 fn endgame(edit rng: Rng, is_large: Bool) -> Game {

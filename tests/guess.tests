@@ -1,8 +1,9 @@
 // Checks guesses as a user would get them.
 import fences { Advice, Fence, FieldMap, Game, Grid, Guess, Solver }
 import random { Rng }
+import ../samples/sketch { Sketch }
+import ../samples/small { each_position, random_map }
 import ./plain_guess { PlainGuess }
-import ./samples { Sketch, each_position, random_map }
 
 fn chain(first: Int, last: Int) -> List<Fence> {
   [Fence.outer(first)] + links(first, last) + [Fence.outer(last)]
@@ -178,10 +179,8 @@ fn endgame(edit rng: Rng) -> Game {
     sketch.add_corridor(junction, if rng.chance(0.5) { some(0) } else { none }, shortest)
   }
 
-  map = sketch.game().map
-  var borders = copy map.fences
-  rng.shuffle(edit borders)
-  Game.new(FieldMap.new(map.field_count, borders))
+  sketch.shuffle_fences(edit rng)
+  sketch.game()
 }
 
 test "a guess follows the rules all through larger endgames" (seed: u32) {

@@ -1,11 +1,13 @@
 // Positions that are too large to check one by one, or for a plain search to solve at all.
 import fences { Fence, FieldMap, Game, GaveUp, Grid, Solver }
 import random { Rng }
-import ../bench/maps { Shape }
 import ../rules/game { lead_of }
+import ../samples/openings { safe_opening }
+import ../samples/sketch { Sketch }
+import ../samples/small { random_map, random_tangle }
+import ../samples/tilings { Shape, random_tiling }
 import ./plain { Plain }
 import ./reference { Reference }
-import ./samples { Sketch, random_map, random_tangle }
 
 test "the margin is a plain search's all through games of 17 fences" {
   set_time_limit(120s)
@@ -92,11 +94,11 @@ test "the advice is the reference solver's in an app's endgames" {
   var rng = random.new(each(0..3))
   shape = each(none, some(Shape.triangles), some(Shape.hexagons), some(Shape.irregular))
   map = if shape is some(kind) {
-    maps.random_map(edit rng, kind)
+    random_tiling(edit rng, kind)
   } else {
     Grid { rows: 7, columns: 7 }.map()
   }
 
-  game = Game.replay(map, maps.safe_opening(edit rng, map, none))
+  game = Game.replay(map, safe_opening(edit rng, map, none))
   check_interleaved_games([game], edit rng)
 }

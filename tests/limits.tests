@@ -6,10 +6,10 @@ import ../quick/board { slot_count }
 import ../quick/pieces { piece_count }
 import ../quick/pool { max_fields, max_threes }
 import ../rules/game { open_field_count }
+import ../samples/sketch { Sketch }
 import ./judge { expect_best_in_games, play_a_turn }
 import ./oracle { Oracle }
 import ./reference { Reference, reduce, take_all }
-import ./samples { Sketch }
 
 // Returns the slots and the fields that the search would be given.
 fn size_of(game: Game) -> (Int, Int) {
@@ -51,7 +51,7 @@ test "a game is followed across the limit on corridors" {
 
 // Adds a chain or a loop that brings the map to this many fields.
 fn fill(edit sketch: Sketch, edit rng: Rng, field_count: Int) {
-  length = field_count - sketch.game().map.field_count
+  length = field_count - sketch.map().field_count
   if rng.chance(0.7) { sketch.add_chain(length) } else { sketch.add_loop(length) }
 }
 
@@ -76,7 +76,7 @@ test "the advice is perfect with margins on either side of the table's widest" (
   if rng.chance(0.5) {
     fill(edit sketch, edit rng, field_count)
   } else {
-    length = field_count - sketch.game().map.field_count
+    length = field_count - sketch.map().field_count
     sketch.add_corridor(0, if rng.chance(0.5) { some(0) } else { none }, length)
   }
 

@@ -1,7 +1,7 @@
 // Endgames of a large map, in which most of the corridors are chains and loops.
 import fences { Solver }
 import random
-import ./samples { Sketch, one_of }
+import ../samples/sketch { Sketch, one_of }
 
 test "a hundred chains and loops of each kind are solved within the README's limit" {
   var sketch = Sketch.new(), solver = Solver.new()

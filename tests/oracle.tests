@@ -1,6 +1,6 @@
 import random
+import ../samples/small { each_position, random_map }
 import ./plain { Plain }
-import ./samples { each_position, random_map }
 
 // The proofs and tests/plain.tests each state the plain search, so this checks one by the other.
 test "the oracle agrees with the plain search in every position" (seed: u32) {

@@ -1,7 +1,8 @@
 // Games of dozens of fences, each kind made to reach one of the quick search's shortcuts.
 import random
+import ../samples/sketch { Sketch, one_of }
+import ../samples/small { random_tangle }
 import ./judge { expect_best_in_games }
-import ./samples { Sketch, one_of, random_tangle }
 
 test "merging long chains and loops changes no advice" (seed: u32) {
   var rng = random.new(seed), sketch = Sketch.new()

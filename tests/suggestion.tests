@@ -3,7 +3,7 @@ import fences {
   Advice, Fence, FieldMap, Game, GaveUp, Grid, Guess, Sacrifice, Solver, Suggestion, TooTangled,
 }
 import random
-import ./samples { Sketch }
+import ../samples/sketch { Sketch }
 
 test "a suggestion is a guess when solving gives up" {
   var solver = Solver.new()
@@ -44,7 +44,7 @@ test "an exact suggestion ignores the favourites" {
 fn opened_chains(lengths: [Int]) -> Game {
   var sketch = Sketch.new()
   for length in lengths { sketch.add_chain(length) }
-  Game.replay(sketch.game().map, [0])
+  Game.replay(sketch.map(), [0])
 }
 
 test "a suggestion is the advice when solving succeeds, whatever the pick" {

@@ -1,6 +1,6 @@
 // Endgames of grids that players have reported. No field is closed in any of them.
 import fences { Game, Grid }
-import ./maps { fewest_open }
+import ../../samples/openings { fewest_open }
 
 pub fn endgame_a() -> Game {
   Game.replay(Grid { rows: 12, columns: 13 }.map(), [

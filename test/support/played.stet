@@ -1,11 +1,11 @@
 // Positions from partway through games on large grids, with a chosen number of corridors left.
 import fences { Game, Grid }
 import random { Rng }
-import ../solver/captures { take_all }
-import ../solver/corridor { is_independent }
-import ../solver/reduce { reduce }
-import ../solver/sheet { Sheet }
-import ./maps { safe_opening }
+import ../../samples/openings { safe_opening }
+import ../../solver/captures { take_all }
+import ../../solver/corridor { is_independent }
+import ../../solver/reduce { reduce }
+import ../../solver/sheet { Sheet }
 
 // Plays on from when no safe move is left, until no more than `most` corridors end at junctions.
 // Each move opens one of the shortest `share` of those, and everything is taken.
