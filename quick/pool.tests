@@ -1,5 +1,5 @@
-import ../solver/chains { Chains }
-import ../solver/corridor { Corridor, is_loop, length_of, no_end, outside, pack }
+import ../samples/corridors { chain_of, gain_by_table, loop_of }
+import ../solver/corridor { Corridor, is_loop, length_of }
 import ./table { pool_bits }
 
 // However a pool of this many fields is made up, no count is full and it fits an entry of the
@@ -19,28 +19,22 @@ fn gain_of(pool: Pool, edit known: Map<u64, Int>) -> Int {
 }
 
 fn expect_same_gain(corridors: [Corridor]) {
-  var pool = Pool {}, chains = Chains.new(), known = Map<u64, Int>()
+  var pool = Pool {}, known = Map<u64, Int>()
   for corridor in corridors {
     length = length_of(corridor)
     pool = if is_loop(corridor) { pool.with_loop(length) } else { pool.with_chain(length) }
   }
 
-  _ = chains.load(corridors.sorted())
-  expect gain_of(pool, edit known) == chains.gain()
+  expect gain_of(pool, edit known) == gain_by_table(corridors)
   expect pool.bits >> pool_bits == 0 or corridors.sum(length_of) > few_fields
 
   var listed = List<Corridor>()
   pool.list(edit listed)
-  _ = chains.load(listed.sorted())
-  expect chains.gain() == gain_of(pool, edit known)
+  expect gain_by_table(listed) == gain_of(pool, edit known)
 }
 
 fn chain_or_loop(length: Int, is_closed: Bool) -> Corridor {
-  if is_closed and length > 1 {
-    pack(length, no_end, no_end)
-  } else {
-    pack(length, outside, outside)
-  }
+  if is_closed and length > 1 { loop_of(length) } else { chain_of(length) }
 }
 
 type Length = Int where 1 <= it <= 11
@@ -66,9 +60,9 @@ test "a pool has the gain of chains and loops of hundreds of fields" (
 }
 
 test "a long chain outgrows its byte without touching counts that are full" {
-  var corridors = List.filled(max_threes, chain_or_loop(3, false))
-  for at, count in max_loops { corridors.grow_by(count, chain_or_loop(4 + at, true)) }
-  for length in [255, each(4, 5, 260)] { corridors.push(chain_or_loop(length, false)) }
+  var corridors = List.filled(max_threes, chain_of(3))
+  for at, count in max_loops { corridors.grow_by(count, loop_of(4 + at)) }
+  for length in [255, each(4, 5, 260)] { corridors.push(chain_of(length)) }
   expect_same_gain(corridors)
 }
 

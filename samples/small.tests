@@ -41,6 +41,15 @@ pub fn random_tangle(edit rng: Rng, corridor_count: Int) -> Game {
   sketch.game()
 }
 
+// Returns a game of eight corridors at junctions, and perhaps a chain. A large one's chain is too
+// long for the quick search's table.
+pub fn small_endgame(edit rng: Rng, is_large: Bool) -> Game {
+  var sketch = Sketch.new()
+  sketch.add_tangle(edit rng, rng.between(2, 3), 8, [0, 0, 1, 1, 2, 3, 5])
+  sketch.add_chain(if is_large { 300 } else { rng.below(6) })
+  sketch.game()
+}
+
 fn random_end(edit rng: Rng, hub_count: Int) -> Int? {
   if rng.chance(0.25) { none } else { some(rng.below(hub_count)) }
 }

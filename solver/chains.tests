@@ -1,34 +1,26 @@
+import ../samples/corridors { chain_of, gain_by_table, loop_of }
 import ../samples/sketch { Sketch }
 import ../tests/plain { Plain }
 import ../tests/reference { reduce }
-import ./corridor { no_end, outside, pack }
-
-fn gain_of(corridors: [Corridor]) -> Int {
-  var chains = Chains.new()
-  _ = chains.load(corridors.sorted())
-  chains.gain()
-}
-
-fn chain(length: Int) -> Corridor { pack(length, outside, outside) }
-fn ring(length: Int) -> Corridor { pack(length, no_end, no_end) }
 
 test "endgames that can be worked out by hand" {
-  expect gain_of([]) == 0
-  expect gain_of([chain(5)]) == -5
-  expect gain_of([chain(3), chain(5)]) == -4
-  expect gain_of([chain(1), chain(3), chain(5)]) == 3
-  expect gain_of([ring(4), ring(4)]) == 0
-  expect gain_of([ring(3), ring(4)]) == 1
+  expect gain_by_table([]) == 0
+  expect gain_by_table([chain_of(5)]) == -5
+  expect gain_by_table([chain_of(3), chain_of(5)]) == -4
+  expect gain_by_table([chain_of(1), chain_of(3), chain_of(5)]) == 3
+  expect gain_by_table([loop_of(4), loop_of(4)]) == 0
+  expect gain_by_table([loop_of(3), loop_of(4)]) == 1
 }
 
 test "keeping control of long chains costs four fields for each but the last" {
-  expect gain_of(List.filled(1000, chain(7))) == -(7000 - 4 * 999)
+  expect gain_by_table(List.filled(1000, chain_of(7))) == -(7000 - 4 * 999)
 }
 
 test "loading counts each position of the table, so that a limit can refuse it" {
   (short, long, loops) = (each(0..3), each(0..3), each(0..3))
-  corridors =
-    List.filled(short, chain(2)) + List.filled(long, chain(3)) + List.filled(loops, ring(4))
+  corridors = List.filled(short, chain_of(2))
+    + List.filled(long, chain_of(3))
+    + List.filled(loops, loop_of(4))
   var chains = Chains.new()
   expect chains.load(corridors) == (short + 1) * (long + 1) * (loops + 1)
 }
@@ -47,14 +39,14 @@ test "it agrees with a plain search of the fences" (parts: List<Part>) {
 
   game = sketch.game()
   plain = Plain.new(game.map.field_count, game.map.fences)
-  expect gain_of(reduce(game).corridors) == plain.gain(game.open_fences())
+  expect gain_by_table(reduce(game).corridors) == plain.gain(game.open_fences())
 }
 
 // This reaches larger endgames than a search of the fences can.
 test "opening a longer one of a kind never does better" (parts: List<Part>) {
   corridors = parts.first_items(10).map(part => match part {
-    :chain(length) => chain(length)
-    :ring(length) => ring(length + 1)
+    :chain(length) => chain_of(length)
+    :ring(length) => loop_of(length + 1)
   })
 
   var gains: List<Int> = [0]
@@ -69,5 +61,5 @@ test "opening a longer one of a kind never does better" (parts: List<Part>) {
     gains.push(best)
   }
 
-  expect gain_of(corridors) == gains[gains.size - 1]
+  expect gain_by_table(corridors) == gains[gains.size - 1]
 }

@@ -1,4 +1,5 @@
-import ./corridor { no_end, outside, pack }
+import ../samples/corridors { chain_of, loop_of }
+import ./corridor { outside, pack }
 
 fn listed(corridors: [Corridor]) -> List<Corridor> {
   sorted = corridors.sorted()
@@ -7,8 +8,8 @@ fn listed(corridors: [Corridor]) -> List<Corridor> {
 }
 
 test "only the shortest chain or loop of each kind is listed" {
-  chains = [1, 2, 3, 5].map(length => pack(length, outside, outside))
-  loops = [3, 4, 6].map(length => pack(length, no_end, no_end))
+  chains = [1, 2, 3, 5].map(chain_of)
+  loops = [3, 4, 6].map(loop_of)
   expect listed(chains + loops) == [chains[0], chains[2], loops[1]]
 }
 

@@ -1,22 +1,21 @@
 import random
+import ../samples/corridors { chain_of, gain_by_table, loop_of }
 import ../samples/sketch { one_of }
-import ./chains { Chains }
 import ./corridor { length_of }
 
-fn chain(length: Int) -> Corridor { pack(length, outside, outside) }
-fn ring(length: Int) -> Corridor { pack(length, no_end, no_end) }
-
-fn gain_of(corridors: [Corridor]) -> Int {
-  var chains = Chains.new()
-  _ = chains.load(corridors.sorted())
-  chains.gain()
-}
-
 test "equal short offers cancel, long ones merge, and the rest are left alone" {
-  rest = [pack(1, outside, 2), pack(1, outside, 2), pack(9, 2, 2), chain(3), chain(3), ring(7)]
-  var corridors = rest + [1, 1, 1, 2, 4, 6].map(chain) + [2, 3, 8, 9].map(ring)
+  rest = [
+    pack(1, outside, 2),
+    pack(1, outside, 2),
+    pack(9, 2, 2),
+    chain_of(3),
+    chain_of(3),
+    loop_of(7),
+  ]
+  var corridors = rest + [1, 1, 1, 2, 4, 6].map(chain_of) + [2, 3, 8, 9].map(loop_of)
   expect shrink(edit corridors) == 2 + 4 + 4 + 8
-  expect corridors.sorted() == (rest[..] + [chain(1), ring(3), chain(6), ring(9)]).sorted()
+  expect corridors.sorted()
+    == (rest[..] + [chain_of(1), loop_of(3), chain_of(6), loop_of(9)]).sorted()
 }
 
 test "shrinking dozens of chains and loops keeps their gain" (seed: u32) {
@@ -26,11 +25,11 @@ test "shrinking dozens of chains and loops keeps their gain" (seed: u32) {
   lengths = List.filled_by(4, _ => rng.between(1, 10))
   before = List.filled_by(rng.below(40), _ => {
     length = one_of(edit rng, lengths)
-    if rng.chance(0.5) { chain(length) } else { ring(length + 1) }
+    if rng.chance(0.5) { chain_of(length) } else { loop_of(length + 1) }
   })
 
   var after = copy before
   fewer = shrink(edit after)
   expect fewer == before.sum(length_of) - after.sum(length_of)
-  expect gain_of(after) == gain_of(before)
+  expect gain_by_table(after) == gain_by_table(before)
 }

@@ -2,6 +2,7 @@
 import fences { Advice, FieldMap, Game, GaveUp, Grid, Sacrifice, Scores, Solver }
 import random
 import ../rules/game { lead_of }
+import ../samples/corridors { chain_of, game_of, loop_of }
 import ../samples/sketch { Sketch }
 import ../samples/small { each_position, random_map }
 import ./plain { Plain }
@@ -100,18 +101,8 @@ test "the advice is perfect all through games on larger maps" (seed: u32) {
   }
 }
 
-// Returns a game in which fence 0 has been drawn, beside a chain that's still whole.
-fn opened_beside_chain(take sketch: Sketch, length: Int) -> Game {
-  sketch.add_chain(length)
-  var game = sketch.game()
-  game.draw(0)
-  game
-}
-
 test "two fields of a chain are given up to win a longer one" {
-  var sketch = Sketch.new()
-  sketch.add_chain(3)
-  expect solve(opened_beside_chain(sketch, 5)) == Advice {
+  expect solve(game_of([chain_of(3), chain_of(5)], drawn: [0])) == Advice {
     moves: [1, 3],
     margin: 4,
     gives_away: [1, 2],
@@ -120,21 +111,17 @@ test "two fields of a chain are given up to win a longer one" {
 }
 
 test "four fields of a loop are given up only for more than four" {
-  var sketch = Sketch.new()
-  sketch.add_loop(4)
-  expect solve(opened_beside_chain(sketch, 5)).sacrifice
+  expect solve(game_of([loop_of(4), chain_of(5)], drawn: [0])).sacrifice
     == Sacrifice { fence: 2, fields: [0, 1, 2, 3], advantage: 2 }
 
-  tied = solve(opened_beside_chain(sketch, 4))
+  tied = solve(game_of([loop_of(4), chain_of(4)], drawn: [0]))
   expect tied.sacrifice is none and tied.margin == 0 and tied.gives_away == [4, 5, 6, 7]
 }
 
 test "a resumed game's margin counts the point for whoever has it" {
-  var sketch = Sketch.new()
-  sketch.add_chain(3)
-  sketch.add_chain(5)
+  map = game_of([chain_of(3), chain_of(5)]).map.value
   (first, margin) = each((1, 2), (0, 4))
-  game = Game.resume(sketch.map(), [0, 1], Scores { first, second: 1 - first }, :second)
+  game = Game.resume(map, [0, 1], Scores { first, second: 1 - first }, :second)
   expect solve(game) == Advice {
     moves: [3],
     margin,
@@ -164,9 +151,7 @@ test "a finished game has a margin and no move" {
 }
 
 test "a map can have far more fences than a word has bits" {
-  var sketch = Sketch.new()
-  sketch.add_chain(3000)
-  advice = solve(opened_beside_chain(sketch, 5000))
+  advice = solve(game_of([chain_of(3000), chain_of(5000)], drawn: [0]))
   expect advice.margin == 8000 - 4 and advice.sacrifice?.fields == [2998, 2999]
 }
 

@@ -4,17 +4,10 @@ import random { Rng }
 import ../quick/board { slot_count }
 import ../quick/pool { max_threes }
 import ../samples/sketch { Sketch }
+import ../samples/small { small_endgame }
 import ./judge { expect_best }
 import ./oracle { Oracle }
 import ./reference { Reference }
-
-// Some of these have a chain that's too long for the quick search's table.
-fn endgame(edit rng: Rng, is_large: Bool) -> Game {
-  var sketch = Sketch.new()
-  sketch.add_tangle(edit rng, rng.between(2, 3), 8, [0, 0, 1, 1, 2, 3, 5])
-  sketch.add_chain(if is_large { 300 } else { rng.below(6) })
-  sketch.game()
-}
 
 // Returns the advice, or none if the solver gave up. Either way it has to keep to its limit.
 fn advice_within(edit solver: Solver, game: Game, limit: Size) -> Advice? {
@@ -28,8 +21,8 @@ test "wherever it gives up, it can search another game and come back" {
   set_time_limit(120s)
 
   var rng = random.new(each(0..4))
-  game = endgame(edit rng, is_large: each(false, true))
-  other = endgame(edit rng, is_large: each(false, true))
+  game = small_endgame(edit rng, is_large: each(false, true))
+  other = small_endgame(edit rng, is_large: each(false, true))
   var oracle = Oracle.new(game), other_oracle = Oracle.new(other), limit: Size = 0
   loop {
     var solver = Solver.new()
@@ -45,7 +38,7 @@ test "wherever it gives up, it can search another game and come back" {
 
 test "after it gives up, the same game can go on from any move" (seed: u32, is_large: Bool) {
   var rng = random.new(seed)
-  start = endgame(edit rng, is_large)
+  start = small_endgame(edit rng, is_large)
   var oracle = Oracle.new(start)
   for limit in [1, 3, 10, 30] {
     var solver = Solver.new(), game = copy start
@@ -59,7 +52,7 @@ test "after it gives up, the same game can go on from any move" (seed: u32, is_l
 test "games that share a solver and keep giving up all get perfect advice" (seed: u32) {
   var rng = random.new(seed)
   var solver = Solver.new(memo_bytes: rng.choice([0, 20_000, 1 << 20]) else 0)
-  starts = [endgame(edit rng, is_large: false), endgame(edit rng, rng.chance(0.3))]
+  starts = [small_endgame(edit rng, is_large: false), small_endgame(edit rng, rng.chance(0.3))]
   var oracles = starts.map(Oracle.new)
 
   // Two are on the same map, so that one's tables may or may not fit the other.
@@ -79,7 +72,7 @@ test "games that share a solver and keep giving up all get perfect advice" (seed
 
 test "calls that give up on an endgame carry on from each other" {
   var rng = random.new(each(0..4)), solver = Solver.new(), unlimited = Solver.new()
-  game = endgame(edit rng, is_large: each(false, true))
+  game = small_endgame(edit rng, is_large: each(false, true))
   advice = unlimited.solve(game)
   limit = Size(unlimited.positions_searched() / 2)
   expect advice_within(edit solver, game, limit) is none
@@ -88,7 +81,7 @@ test "calls that give up on an endgame carry on from each other" {
 
 test "a limit that's just enough gets the advice, and one less doesn't" {
   var rng = random.new(each(0..4)), unlimited = Solver.new()
-  game = endgame(edit rng, is_large: each(false, true))
+  game = small_endgame(edit rng, is_large: each(false, true))
   advice = unlimited.solve(game)
   needed = Size(unlimited.positions_searched())
   var enough = Solver.new(), too_few = Solver.new()
@@ -132,7 +125,7 @@ test "a failure says which limit was reached" {
 
 test "a limit doesn't outlast its call" {
   var rng = random.new(1), solver = Solver.new()
-  game = endgame(edit rng, is_large: each(false, true))
+  game = small_endgame(edit rng, is_large: each(false, true))
   expect solver.solve(game, max_positions: 0) fails GaveUp {}
   expect solver.solve(game) succeeds
 }
@@ -154,7 +147,7 @@ fn crowded_endgame(edit rng: Rng) -> Game {
 test "wherever it gives up on a crowded game, it can search another and come back" (seed: u32) {
   var rng = random.new(seed), reference = Reference.new()
   game = crowded_endgame(edit rng)
-  other = if rng.chance(0.5) { crowded_endgame(edit rng) } else { endgame(edit rng, false) }
+  other = if rng.chance(0.5) { crowded_endgame(edit rng) } else { small_endgame(edit rng, false) }
   for limit in [0, 5, 50, 500] {
     var solver = Solver.new()
     _ = advice_within(edit solver, game, limit)

@@ -1,19 +1,10 @@
 // Checks guesses as a user would get them.
-import fences { Advice, Fence, FieldMap, Game, Grid, Guess, Solver }
+import fences { Advice, FieldMap, Game, Grid, Guess, Solver }
 import random { Rng }
+import ../samples/corridors { chain_of, game_of, loop_of }
 import ../samples/sketch { Sketch }
 import ../samples/small { each_position, random_map }
 import ./plain_guess { PlainGuess }
-
-fn chain(first: Int, last: Int) -> List<Fence> {
-  [Fence.outer(first)] + links(first, last) + [Fence.outer(last)]
-}
-
-fn ring(first: Int, last: Int) -> List<Fence> { links(first, last) + [Fence.between(last, first)] }
-
-fn links(first: Int, last: Int) -> List<Fence> {
-  List.filled_by(last - first, at => Fence.between(first + at, first + at + 1))
-}
 
 test "on an empty grid, the pick chooses among all of the fences" {
   game = Game.new(Grid { rows: 5, columns: 5 }.map())
@@ -23,40 +14,43 @@ test "on an empty grid, the pick chooses among all of the fences" {
 }
 
 test "two fields are declined when every fence would give up control" {
-  game = Game.replay(FieldMap.new(8, chain(0, 2) + chain(3, 7)), [0])
+  game = game_of([chain_of(3), chain_of(5)], drawn: [0])
   expect Guess.of(game, each(0..7)) == Guess { moves: [1, 3], gives_away: [1, 2] }
 }
 
 test "a chain of two is opened in the middle, which doesn't give up control" {
-  game = Game.replay(FieldMap.new(10, chain(0, 2) + chain(3, 7) + chain(8, 9)), [0])
+  game = game_of([chain_of(3), chain_of(5), chain_of(2)], drawn: [0])
   expect Guess.of(game, each(0..4)) == Guess { moves: [1, 2, 3, 11], gives_away: [8, 9] }
 }
 
 test "a loop of four is taken when only four other fields are open" {
-  game = Game.replay(FieldMap.new(8, ring(0, 3) + chain(4, 7)), [0])
+  game = game_of([loop_of(4), chain_of(4)], drawn: [0])
   expect Guess.of(game, 0) == Guess { moves: [3, 2, 1, 4], gives_away: [4, 5, 6, 7] }
   expect Guess.of(game, 7) == Guess { moves: [3, 2, 1, 6], gives_away: [4, 5, 6, 7] }
 }
 
 test "a loop of four is declined when five other fields are open" {
-  game = Game.replay(FieldMap.new(9, ring(0, 3) + chain(4, 8)), [0])
+  game = game_of([loop_of(4), chain_of(5)], drawn: [0])
   expect Guess.of(game, each(0, 7)) == Guess { moves: [2], gives_away: [0, 1, 2, 3] }
 }
 
 test "two fields are declined in preference to four" {
-  game = Game.replay(FieldMap.new(12, ring(0, 3) + chain(4, 6) + chain(7, 11)), [0, 4])
+  game = game_of([loop_of(4), chain_of(3), chain_of(5)], drawn: [0, 4])
   expect Guess.of(game) == Guess { moves: [3, 2, 1, 5, 7], gives_away: [5, 6] }
 }
 
 test "a loop on a stem would give the stem away too" {
-  stem = [Fence.between(0, 4)] + links(4, 7) + [Fence.outer(7)]
-  game = Game.new(FieldMap.new(12, ring(0, 3) + stem + chain(8, 11)))
+  var sketch = Sketch.new()
+  sketch.add_loop(4)
+  sketch.add_corridor(0, none, 4)
+  sketch.add_chain(4)
+  game = sketch.game()
   expect Guess.of(game, each(0, 10)) == Guess { moves: [4], gives_away: [4, 5, 6, 7] }
   expect Guess.of(game, 5) == Guess { moves: [9], gives_away: [8, 9, 10, 11] }
 }
 
 test "a loop of three can't be declined, so it's opened before a chain of three" {
-  game = Game.new(FieldMap.new(6, chain(0, 2) + ring(3, 5)))
+  game = game_of([chain_of(3), loop_of(3)])
   expect Guess.of(game, 0) == Guess { moves: [4], gives_away: [3, 4, 5] }
   expect Guess.of(game, 4) == Guess { moves: [5], gives_away: [3, 4, 5] }
 }
@@ -89,18 +83,18 @@ test "favourites that aren't fences of the map are passed over, and repeats do n
 }
 
 test "a favourite can open a loop of four in place of a chain of three" {
-  game = Game.new(FieldMap.new(7, chain(0, 2) + ring(3, 6)))
+  game = game_of([chain_of(3), loop_of(4)])
   expect Guess.of(game) == Guess { moves: [0], gives_away: [0, 1, 2] }
   expect Guess.of(game, favourites: [6]) == Guess { moves: [6], gives_away: [3, 4, 5, 6] }
 }
 
 test "favourites don't stop a guess from declining" {
-  game = Game.replay(FieldMap.new(8, chain(0, 2) + chain(3, 7)), [0])
+  game = game_of([chain_of(3), chain_of(5)], drawn: [0])
   expect Guess.of(game, favourites: [2, 5]) == Guess { moves: [1, 3], gives_away: [1, 2] }
 }
 
 test "a favourite that's drawn already, or while taking, is passed over" {
-  game = Game.replay(FieldMap.new(10, chain(0, 2) + chain(3, 7) + chain(8, 9)), [0])
+  game = game_of([chain_of(3), chain_of(5), chain_of(2)], drawn: [0])
   expect Guess.of(game, favourites: [0, 2, 12, 10])
     == Guess { moves: [1, 2, 3, 12], gives_away: [8, 9] }
   expect Guess.of(game, favourites: [0, 2]) == Guess { moves: [1, 2, 3, 11], gives_away: [8, 9] }
@@ -121,7 +115,7 @@ test "a favourite that gives a field away is passed over while any fence gives n
 }
 
 test "once every fence gives something away, a favourite may give any amount" {
-  game = Game.new(FieldMap.new(21, chain(0, 0) + chain(1, 20)))
+  game = game_of([chain_of(1), chain_of(20)])
   expect Guess.of(game) == Guess { moves: [0], gives_away: [0] }
   expect Guess.of(game, favourites: [2])
     == Guess { moves: [2], gives_away: List.filled_by(20, at => at + 1) }
@@ -167,7 +161,7 @@ test "a guess follows the rules in every position of any map" (seed: u32) {
 
 // Returns a game of a few corridors with at most 64 fences, which are numbered in any order. No
 // corridor is shorter than some length, so that the cheapest isn't always a short one.
-fn endgame(edit rng: Rng) -> Game {
+fn shuffled_endgame(edit rng: Rng) -> Game {
   var sketch = Sketch.new()
   (shortest, hub_count) = (rng.between(0, 4), rng.between(1, 3))
   sketch.add_tangle(edit rng, hub_count, hub_count + rng.below(3), [shortest, shortest + 1])
@@ -185,7 +179,7 @@ fn endgame(edit rng: Rng) -> Game {
 
 test "a guess follows the rules all through larger endgames" (seed: u32) {
   var rng = random.new(seed)
-  start = endgame(edit rng)
+  start = shuffled_endgame(edit rng)
   var plain = PlainGuess.new(start)
   for _ in 0..3 {
     var game = copy start

@@ -1,9 +1,10 @@
 // Checks suggestions as a user would get them.
 import fences {
-  Advice, Fence, FieldMap, Game, GaveUp, Grid, Guess, Sacrifice, Solver, Suggestion, TooTangled,
+  Advice, FieldMap, Game, GaveUp, Grid, Guess, Sacrifice, Solver, Suggestion, TooTangled,
 }
 import random
-import ../samples/sketch { Sketch }
+import ../samples/corridors { chain_of, game_of, loop_of }
+import ../samples/small { small_endgame }
 
 test "a suggestion is a guess when solving gives up" {
   var solver = Solver.new()
@@ -31,26 +32,18 @@ test "a guessed suggestion draws a favourite, whichever way solving failed" {
 }
 
 test "an exact suggestion ignores the favourites" {
-  chain = [Fence.outer(0), :between(0, 1), :between(1, 2), :outer(2)]
-  ring = [Fence.between(3, 4), :between(4, 5), :between(5, 6), :between(6, 3)]
-  game = Game.new(FieldMap.new(7, chain[..] + ring))
+  game = game_of([chain_of(3), loop_of(4)])
   var with_favourite = Solver.new(), without = Solver.new()
   suggestion = with_favourite.suggest(game, 1_000_000, favourites: [1])
   expect suggestion == without.suggest(game, 1_000_000)
   expect suggestion is :exact(advice) and advice.moves == [7] and advice.margin == -1
 }
 
-// Returns a game of chains, the first of which has been opened.
-fn opened_chains(lengths: [Int]) -> Game {
-  var sketch = Sketch.new()
-  for length in lengths { sketch.add_chain(length) }
-  Game.replay(sketch.map(), [0])
-}
-
 test "a suggestion is the advice when solving succeeds, whatever the pick" {
   var solver = Solver.new()
   (limit, pick) = (each(1_000_000, Int.max_value()), each(0, 1, Int.max_value()))
-  expect solver.suggest(opened_chains([3, 5]), limit, pick) == :exact(Advice {
+  game = game_of([chain_of(3), chain_of(5)], drawn: [0])
+  expect solver.suggest(game, limit, pick) == :exact(Advice {
     moves: [1, 3],
     margin: 4,
     gives_away: [1, 2],
@@ -61,7 +54,7 @@ test "a suggestion is the advice when solving succeeds, whatever the pick" {
 test "the moves and the fields given away read alike from advice and from a guess" {
   var solver = Solver.new()
   limit = each(0, 1_000_000)
-  suggestion = solver.suggest(opened_chains([3, 5, 2]), limit)
+  suggestion = solver.suggest(game_of([3, 5, 2].map(chain_of), drawn: [0]), limit)
   expect (suggestion is :exact(_)) == (limit > 0)
   expect suggestion.moves() == [1, 2, 3, 11] and suggestion.best_move() == 1
   expect suggestion.gives_away() == [8, 9]
@@ -99,10 +92,8 @@ fn solve_or_guess(
 }
 
 test "a solver that suggests keeps in step with one that solves" (seed: u32, is_large: Bool) {
-  var rng = random.new(seed), sketch = Sketch.new()
-  sketch.add_tangle(edit rng, rng.between(2, 3), 8, [0, 0, 1, 1, 2, 3, 5])
-  sketch.add_chain(if is_large { 300 } else { rng.below(6) })
-  var game = sketch.game(), suggesting = Solver.new(), solving = Solver.new()
+  var rng = random.new(seed), suggesting = Solver.new(), solving = Solver.new()
+  var game = small_endgame(edit rng, is_large)
   while not game.is_over() {
     (limit, pick) = ((1 << rng.below(8)) - 1, rng.below(100))
     favourites = List.filled_by(rng.below(4), _ => rng.between(-1, game.map.fences.size))
