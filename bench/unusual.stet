@@ -1,5 +1,6 @@
 // Times maps that are unlike a game app's: tiny or lopsided ones, and ones with many like parts.
 import fences { Fence, FieldMap, Game, Grid, Solver }
+import ../samples/sketch { Sketch }
 
 fn time(label: Str, map: FieldMap, rounds: Int = 1) {
   game = Game.new(map)
@@ -24,10 +25,9 @@ fn dominoes(count: Int) -> FieldMap {
 }
 
 fn beside_chain(map: FieldMap, length: Int) -> FieldMap {
-  (first, last) = (map.field_count, map.field_count + length - 1)
-  var borders = map.fences + [Fence.outer(first), Fence.outer(last)]
-  for field in first..last { borders.push(:between(field, field + 1)) }
-  FieldMap.new(last + 1, borders)
+  var sketch = Sketch.beside(Game.new(map))
+  sketch.add_chain(length)
+  sketch.map()
 }
 
 fn main() {

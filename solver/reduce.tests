@@ -51,7 +51,7 @@ test "one of the corridors' openings is as good as any move" (seed: u32) {
 
 test "there's a limit on corridors only if there are junctions" {
   var sketch = Sketch.new()
-  for _ in 0..max_corridors + 1 { sketch.add_chain(1) }
+  sketch.add_chains(1, count: max_corridors + 1)
   expect reduce(Sheet.new(sketch.game())).corridors.size == max_corridors + 1
   expect reduce(Sheet.new(Game.new(Grid { rows: 45, columns: 45 }.map()))) fails TooTangled {
     corridors: 4140,

@@ -1,7 +1,7 @@
 // Checks that huge endgames of just chains and loops take little time, on optimized code.
-import fences { Advice, FieldMap, Game, Solver }
+import fences { Advice, Game, Solver }
 import random { Rng }
-import ../samples/sketch { with_chains, with_loops }
+import ../samples/sketch { Sketch }
 
 const time_limit = 2s
 
@@ -18,8 +18,10 @@ fn solved(label: Str, game: Game) -> Advice {
 }
 
 fn threes_and_fours(threes: Int, fours: Int, drawn: Int? = none) -> Advice {
-  chains = with_chains(Game.new(FieldMap.new(0, [])), length: 3, count: threes)
-  var game = with_loops(chains, length: 4, count: fours)
+  var sketch = Sketch.new()
+  sketch.add_chains(3, count: threes)
+  sketch.add_loops(4, count: fours)
+  var game = sketch.game()
   if drawn is some(fence) { game.draw(fence) }
   solved("{threes} threes and {fours} fours", game)
 }
@@ -43,21 +45,21 @@ fn check_reported_endgames() {
 
 // Returns about a million fields, shared among a few of the chains and loops that a grid can have.
 fn random_endgame(edit rng: Rng) -> (Game, Text) {
-  var game = Game.new(FieldMap.new(0, [])), label = ""
+  var sketch = Sketch.new(), label = ""
   kinds = rng.between(2, 5)
   for _ in 0..kinds {
     length = if rng.chance(0.8) { rng.between(1, 4) } else { rng.between(5, 300) }
     if rng.chance(0.5) {
-      game = with_chains(copy game, length, count: 1_000_000 / kinds / length)
+      sketch.add_chains(length, count: 1_000_000 / kinds / length)
       label += "chains of {length}, "
     } else {
       even = 2 * max(length, 2)
-      game = with_loops(copy game, even, count: 1_000_000 / kinds / even)
+      sketch.add_loops(even, count: 1_000_000 / kinds / even)
       label += "loops of {even}, "
     }
   }
 
-  (game, label.trim_suffix(", "))
+  (sketch.game(), label.trim_suffix(", "))
 }
 
 fn main() {

@@ -1,7 +1,7 @@
 // Checks how long a player has to wait for an answer, on optimized code.
-import fences { Advice, FieldMap, Game, Grid, Solver }
+import fences { Advice, Game, Grid, Solver }
 import random { Rng }
-import ../samples/sketch { with_chains, with_star }
+import ../samples/sketch { Sketch }
 import ./support/played { played_down }
 import ./support/reported { endgame_a, endgame_b, endgame_c }
 
@@ -38,6 +38,12 @@ fn check(label: Str, holds: Bool, cost: Cost) {
   if holds { return }
   Log.line("{label}: {cost.positions} positions in {cost.took}")
   panic("an answer is wrong, or took too much work")
+}
+
+fn with_chains(game: Game, length: Int, count: Int = 1) -> Game {
+  var sketch = Sketch.beside(game)
+  sketch.add_chains(length, count)
+  sketch.game()
 }
 
 fn says(advice: Advice, margin: Int, fence: Int, gives_away: [Int]) -> Bool {
@@ -108,11 +114,11 @@ fn check_random_endgames() {
 
 // Long corridors keep these easy, as they grow past the 64 that the quick search takes.
 fn check_many_junctions() {
-  var rng = random.new(1), game = Game.new(FieldMap.new(0, []))
+  var rng = random.new(1), sketch = Sketch.new()
   for count in 1..=23 {
-    lengths = List.filled_by(3, _ => rng.between(4, 12))
-    game = with_star(copy game, lengths)
-    check_one_call_is_enough("{count} junctions", game)
+    hub = sketch.add_field()
+    for _ in 0..3 { sketch.add_corridor(hub, none, rng.between(4, 12)) }
+    check_one_call_is_enough("{count} junctions", sketch.game())
   }
 }
 

@@ -37,10 +37,8 @@ test "the quick search can go as deep as its board and its pool hold" {
   var sketch = Sketch.new(), solver = Solver.new()
   hub = sketch.add_field()
   for _ in 0..each(slot_count - 1, slot_count) { sketch.add_corridor(hub, none, 0) }
-  for _ in 0..max_threes { sketch.add_chain(3) }
-  for at, count in max_loops {
-    for _ in 0..count { sketch.add_loop(4 + at) }
-  }
+  sketch.add_chains(3, count: max_threes)
+  for at, count in max_loops { sketch.add_loops(4 + at, count) }
 
   var reference = Reference.new()
   reference.check(edit solver, sketch.game())

@@ -99,8 +99,8 @@ fn expect_count(game: Game, advice: Advice, count: Size) {
 
 test "a hundred chains of three and a hundred loops of five count 20,302" {
   var sketch = Sketch.new()
-  for _ in 0..100 { sketch.add_chain(3) }
-  for _ in 0..100 { sketch.add_loop(5) }
+  sketch.add_chains(3, count: 100)
+  sketch.add_loops(5, count: 100)
   advice = Advice { moves: [1], margin: -2, gives_away: [0, 1, 2], sacrifice: none }
   expect_count(sketch.game(), advice, 20_302)
 }
@@ -138,7 +138,7 @@ fn crowded_endgame(edit rng: Rng) -> Game {
   if rng.chance(0.5) {
     for _ in 0..slot_count { sketch.add_corridor(0, none, 0) }
   } else {
-    for _ in 0..max_threes + 1 { sketch.add_chain(3) }
+    sketch.add_chains(3, count: max_threes + 1)
   }
 
   sketch.game()

@@ -104,6 +104,6 @@ test "a game is followed across the limit on fields" {
 test "a game is followed across the limit on chains of three" (seed: u32) {
   var rng = random.new(seed), sketch = Sketch.new()
   sketch.add_tangle(edit rng, rng.between(1, 3), 7, [0, 1, 1, 2, 2, 3, 20])
-  for _ in 0..max_threes + rng.between(-3, 2) { sketch.add_chain(3) }
+  sketch.add_chains(3, count: max_threes + rng.between(-3, 2))
   follow_checked_advice(sketch.game())
 }

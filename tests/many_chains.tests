@@ -21,7 +21,7 @@ test "hundreds of chains and loops add little work to any small endgame" (seed: 
     sketch.add_tangle(edit rng, rng.between(1, 2), 5, [0, 1, 2, 3, 4])
   }
 
-  for _ in 0..rng.below(3) { sketch.add_chain(3) }
+  sketch.add_chains(3, count: rng.below(3))
   for _ in 0..rng.below(3) { sketch.add_loop(rng.between(4, 7)) }
   for _ in 0..rng.between(50, 150) {
     sketch.add_chain(one_of(edit rng, [1, 2, 4, 4, 5, 7]))
