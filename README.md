@@ -298,7 +298,7 @@ a table what an entry can hold. If one ever didn't fit its bits, the call would 
   compared with tests/plain_guess.tests, which tries every fence and every order of taking, on every
   position of small maps and through endgames of up to 60 fences or so.
 - **The waits,** on reported and random positions: that cancelled chains and longer chains add
-  little work, and one call does about as well as solving after each fence (test/waits.stet), that
+  little work, and one call does about as well as solving after each fence (test/junction_waits.stet), that
   a limit bounds the time (test/limited_waits.stet), and that a million fields of chains and even
   loops take under two seconds (test/chain_waits.stet).
 - That a guess on a 1000 by 1000 grid takes under two seconds, even with every fence a favourite

@@ -5,6 +5,7 @@ import fences { Advice, FieldMap, Game, Grid, Solver }
 import random { Rng }
 import ../samples/openings { safe_opening }
 import ../samples/tilings { Shape, random_tiling }
+import ./times { in_ms }
 
 data Endgame { map: FieldMap, drawn: List<Int> }
 
@@ -66,10 +67,6 @@ fn App.time<E>(edit self, label: Str, game_count: Int, next: fn(edit Rng) -> End
   advice = "{tally.turns.with_commas().pad_start(6)} turns  {tally.digest.hex(16)}"
   Console.print("{label.pad_end(24)} {times}  {searched} positions  {advice}")
   _ = Stdout.flush()
-}
-
-fn in_ms(duration: Duration) -> Text {
-  "{(duration.float_seconds() * 1000.0).to_fixed(1).pad_start(8)} ms"
 }
 
 fn main() {

@@ -2,6 +2,7 @@
 import fences { Game, Grid, Solver }
 import random { Rng }
 import ../samples/openings { safe_opening }
+import ./times { in_ms }
 
 // Walls a grid off into chains and loops of random lengths, two rows at a time.
 fn chains_and_loops(edit rng: Rng, grid: Grid) -> Game {
@@ -40,10 +41,6 @@ fn time(label: Str, games: [Game]) {
   times = "mean {in_ms(mean)}  slowest {in_ms(slowest)}"
   Console.print("{label.pad_end(36)} {times}  {positions} positions  total margin {margins}")
   _ = Stdout.flush()
-}
-
-fn in_ms(duration: Duration) -> Text {
-  "{(duration.float_seconds() * 1000.0).to_fixed(2).pad_start(9)} ms"
 }
 
 fn time_openings(rows: Int, columns: Int, drawn: Int?, game_count: Int) {

@@ -2,18 +2,14 @@
 import fences { Advice, Game, Solver }
 import random { Rng }
 import ../samples/sketch { Sketch }
-
-const time_limit = 2s
+import ./support/checks { check, check_wait, timed }
 
 fn solved(label: Str, game: Game) -> Advice {
   var solver = Solver.new()
-  start = Clock.monotonic()
 
   // One position for each field would be in proportion to the size, and it takes far fewer.
-  advice = solver.solve(game, max_positions: game.map.field_count)
-  took = Clock.monotonic() - start
-  Console.print("{label.pad_end(72)} {took.ms()} ms")
-  if took > time_limit { panic("an endgame took too long") }
+  (advice, took) = timed(() => solver.solve(game, max_positions: game.map.field_count))
+  check_wait(label, took)
   advice
 }
 
@@ -33,14 +29,15 @@ fn check_reported_endgames() {
     (100_001, 100_000, -1),
   ] {
     advice = threes_and_fours(threes, fours)
-    if advice.margin != margin or advice.moves != [1] or advice.gives_away != [0, 1, 2] {
-      panic("the advice should be to open the first chain")
-    }
+    is_right = advice.margin == margin and advice.moves == [1] and advice.gives_away == [0, 1, 2]
+    check("{threes} threes", is_right, "the advice should be to open the first chain")
   }
 
   advice = threes_and_fours(1, 100_001)
-  if advice.margin != -1 or advice.gives_away.size != 4 { panic("the advice should open a loop") }
-  if threes_and_fours(1, 100_001, drawn: 1).margin != 3 { panic("the chain should lose by 3") }
+  opens_a_loop = advice.margin == -1 and advice.gives_away.size == 4
+  check("one three", opens_a_loop, "the advice should be to open a loop")
+  reply = threes_and_fours(1, 100_001, drawn: 1)
+  check("one three", reply.margin == 3, "opening the chain should lose by 3")
 }
 
 // Returns about a million fields, shared among a few of the chains and loops that a grid can have.

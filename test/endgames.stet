@@ -9,6 +9,7 @@ import ../solver/captures { take_all }
 import ../solver/reduce { reduce }
 import ../solver/sheet { Sheet }
 import ../tests/oracle { Oracle }
+import ./support/checks { check }
 
 // The oracle's time doubles with each corridor.
 const max_corridors = 20
@@ -30,10 +31,8 @@ fn play(edit solver: Solver, edit rng: Rng, map: FieldMap, drawn_count: Int? = n
     if is_in_reach(game) {
       best = lead_of(game, game.turn) + oracle.gain(game)
       got = lead_of(after, game.turn) - oracle.gain(after)
-      if advice.margin != best or got != best {
-        panic("the advice promises {advice.margin} and gets {got}, but the margin is {best}")
-      }
-
+      fault = "it promises {advice.margin} and gets {got}, but the margin is {best}"
+      check("the advice", advice.margin == best and got == best, fault)
       checked += 1
     }
 
@@ -54,6 +53,6 @@ fn main() {
     }
   }
 
-  if checked < 500 { panic("only {checked} turns were checked") }
+  check("the games", checked >= 500, "only {checked} turns were checked")
   Console.print("checked {checked} turns")
 }

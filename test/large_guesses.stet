@@ -3,51 +3,47 @@
 import fences { FieldMap, Game, Grid, Guess, Solver }
 import random { Rng }
 import ../samples/openings { fewest_open, safe_opening }
+import ./support/checks { check, check_wait, timed }
 
 const side = 1000
 const grid = Grid { rows: side, columns: side }
-const time_limit = 2s
 
 // Checks the first few turns from a position. The later ones have fields to take.
-fn check(label: Str, take game: Game) {
+fn check_turns(label: Str, take game: Game) {
   var slowest = 0s
   for pick in 0..3 {
-    start = Clock.monotonic()
-    guess = Guess.of(game, pick)
-    slowest = max(slowest, Clock.monotonic() - start)
+    (guess, took) = timed(() => Guess.of(game, pick))
+    slowest = max(slowest, took)
 
     var solver = Solver.new()
-    if solver.suggest(game, max_positions: 0, pick) is :guessed(suggested, _)
-        and suggested != guess {
-      panic("{label}: the suggestion is another guess")
+    if solver.suggest(game, max_positions: 0, pick) is :guessed(suggested, _) {
+      check(label, suggested == guess, "the suggestion is another guess")
     }
 
-    slowest = max(slowest, time_with_every_favourite(game, pick))
-
-    player = game.turn
-    for fence in guess.moves { game.draw(fence) }
-    if game.turn == player and not game.is_over() { panic("{label}: the turn isn't over") }
+    slowest = max(slowest, time_with_every_favourite(label, game, pick))
+    play_turn(label, edit game, guess)
   }
 
-  Console.print("{label.pad_end(32)} {slowest.ms()} ms")
-  if slowest > time_limit { panic("{label}: a guess took {slowest}") }
+  check_wait(label, slowest)
+}
+
+fn play_turn(label: Str, edit game: Game, guess: Guess) {
+  player = game.turn
+  for fence in guess.moves { game.draw(fence) }
+  check(label, game.turn != player or game.is_over(), "the turn isn't over")
 }
 
 // The fences that are drawn or would give a field away come first, so that as many as possible are
 // passed over. They're shuffled, so that the cache doesn't help.
-fn time_with_every_favourite(game: Game, pick: Int) -> Duration {
+fn time_with_every_favourite(label: Str, game: Game, pick: Int) -> Duration {
   var rng = random.new(pick), favourites = List.filled_by(game.map.fences.size, fence => fence)
   rng.shuffle(edit favourites)
   favourites.sort_by_int(fence => rank(game, fence))
 
-  start = Clock.monotonic()
-  guess = Guess.of(game, pick, favourites)
-  elapsed = Clock.monotonic() - start
-
+  (guess, took) = timed(() => Guess.of(game, pick, favourites))
   var after = copy game
-  for fence in guess.moves { after.draw(fence) }
-  if after.turn == game.turn and not after.is_over() { panic("a favourite didn't end the turn") }
-  elapsed
+  play_turn("{label}, with favourites", edit after, guess)
+  took
 }
 
 // Returns 0 for a fence that's drawn, 1 for one that closes or offers a field, and otherwise 2.
@@ -102,12 +98,12 @@ fn drawn_at_random(edit rng: Rng, map: FieldMap, share: F64) -> Game {
 fn main() {
   map = grid.map()
   var rng = random.new(1)
-  check("empty", Game.new(map))
-  check("no safe move left", Game.replay(map, safe_opening(edit rng, map, none)))
-  check("one chain", leaving(map, snakes(side)))
-  check("two chains", leaving(map, snakes(side / 2)))
-  check("250,000 loops", leaving(map, small_loops()))
+  check_turns("empty", Game.new(map))
+  check_turns("no safe move left", Game.replay(map, safe_opening(edit rng, map, none)))
+  check_turns("one chain", leaving(map, snakes(side)))
+  check_turns("two chains", leaving(map, snakes(side / 2)))
+  check_turns("250,000 loops", leaving(map, small_loops()))
   for share in [0.3, 0.5, 0.7] {
-    check("{share} of the fences drawn", drawn_at_random(edit rng, map, share))
+    check_turns("{share} of the fences drawn", drawn_at_random(edit rng, map, share))
   }
 }

@@ -2,6 +2,7 @@
 import fences { Game, Grid, Guess, Solver, Suggestion }
 import random { Rng }
 import ../samples/openings { safe_opening }
+import ./support/checks { check, check_wait, timed }
 import ./support/played { played_down }
 import ./support/reported { endgame_d }
 
@@ -10,22 +11,16 @@ const time_per_position = 20us
 
 fn suggested(label: Str, game: Game, limit: Int = 100_000) -> Suggestion {
   var solver = Solver.new()
-  start = Clock.monotonic()
-  suggestion = solver.suggest(game, limit)
-  took = Clock.monotonic() - start
-  if took > time_per_position * limit or solver.positions_searched() > limit {
-    Log.line("{label}: {solver.positions_searched()} positions in {took}")
-    panic("a suggestion took too long")
-  }
-
+  (suggestion, took) = timed(() => solver.suggest(game, limit))
+  check_wait(label, took, limit: time_per_position * limit)
+  searched = solver.positions_searched()
+  check(label, searched <= limit, "it counted {searched} positions")
   suggestion
 }
 
 fn check_guess(label: Str, game: Game, guess: Guess) {
-  if suggested(label, game) != :guessed(guess, :gave_up) {
-    Log.line("{label}: another suggestion")
-    panic("the suggestion isn't the expected guess")
-  }
+  is_expected = suggested(label, game) == :guessed(guess, :gave_up)
+  check(label, is_expected, "the suggestion isn't the expected guess")
 }
 
 fn check_reported_positions() {
@@ -35,7 +30,7 @@ fn check_reported_positions() {
   })
 
   game = endgame_d()
-  if game.map.fences.size - game.open_fences().size != 9485 { panic("this isn't endgame D") }
+  check("D", game.map.fences.size - game.open_fences().size == 9485, "this is another endgame")
   check_guess("D", game, Guess { moves: [59], gives_away: [59] })
 }
 

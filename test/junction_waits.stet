@@ -1,11 +1,11 @@
-// Checks how long a player has to wait for an answer, on optimized code.
+// Checks the work of solving endgames that have junctions, on optimized code: chains add little to
+// it, it never leaps, and one call does about as well as solving after each fence.
 import fences { Advice, Game, Grid, Solver }
 import random { Rng }
 import ../samples/sketch { Sketch }
+import ./support/checks { check, promised_wait, timed }
 import ./support/played { played_down }
 import ./support/reported { endgame_a, endgame_b, endgame_c }
-
-const time_limit = 2s
 
 // No call here needs this many. It only keeps a search that has gone wrong from taking minutes.
 const plenty = 10_000_000
@@ -15,29 +15,30 @@ data Cost { positions: Int, took: Duration }
 
 fn solved(game: Game) -> (Advice, Cost) {
   var solver = Solver.new()
-  start = Clock.monotonic()
-  advice = solver.solve(game, plenty)
-  (advice, Cost { positions: solver.positions_searched(), took: Clock.monotonic() - start })
+  (advice, took) = timed(() => solver.solve(game, plenty))
+  (advice, Cost { positions: solver.positions_searched(), took })
 }
 
 // Draws each open fence in turn, and solves what's left. Returns the best margin.
 fn solved_after_each_fence(game: Game) -> (Int, Cost) {
-  var solver = Solver.new(), best = Int.min_value()
-  start = Clock.monotonic()
-  for fence in game.open_fences() {
-    var after = copy game
-    after.draw(fence)
-    margin = solver.solve(after, plenty).margin
-    best = max(best, if after.turn == game.turn { margin } else { -margin })
-  }
+  var solver = Solver.new()
+  (margin, took) = timed(() => {
+    var best = Int.min_value()
+    for fence in game.open_fences() {
+      var after = copy game
+      after.draw(fence)
+      later = solver.solve(after, plenty).margin
+      best = max(best, if after.turn == game.turn { later } else { -later })
+    }
 
-  (best, Cost { positions: solver.positions_searched(), took: Clock.monotonic() - start })
+    best
+  })
+
+  (margin, Cost { positions: solver.positions_searched(), took })
 }
 
-fn check(label: Str, holds: Bool, cost: Cost) {
-  if holds { return }
-  Log.line("{label}: {cost.positions} positions in {cost.took}")
-  panic("an answer is wrong, or took too much work")
+fn check_answer(label: Str, holds: Bool, cost: Cost) {
+  check(label, holds, "it's wrong, or {cost.positions} positions in {cost.took} is too much work")
 }
 
 fn with_chains(game: Game, length: Int, count: Int = 1) -> Game {
@@ -54,7 +55,7 @@ fn check_reported_endgames() {
   for (chains, fence, field) in [(0, 148, 65), (4, 337, 156), (40, 337, 156)] {
     (advice, cost) = solved(with_chains(endgame_a(), length: 1, count: chains))
     is_right = says(advice, 38, fence, [field])
-    check("A and {chains} chains of one", is_right and cost.took < time_limit, cost)
+    check_answer("A and {chains} chains of one", is_right and cost.took < promised_wait, cost)
   }
 
   check_against_each_fence("B", endgame_b(), 173, [72, 88])
@@ -63,9 +64,9 @@ fn check_reported_endgames() {
 
 fn check_against_each_fence(label: Str, game: Game, fence: Int, gives_away: [Int]) {
   (margin, way_round) = solved_after_each_fence(game)
-  check("{label}, after each fence", margin == 62, way_round)
+  check_answer("{label}, after each fence", margin == 62, way_round)
   (advice, cost) = solved(game)
-  check(label, says(advice, 62, fence, gives_away) and cost.took <= way_round.took, cost)
+  check_answer(label, says(advice, 62, fence, gives_away) and cost.took <= way_round.took, cost)
 }
 
 // These have from 50 to 600 fields or so.
@@ -80,7 +81,7 @@ fn check_one_call_is_enough(label: Str, game: Game) {
 
   // The slack is for endgames that take no time either way.
   is_no_worse = cost.positions <= way_round.positions + 1000
-  check("one call on {label}", advice.margin == margin and is_no_worse, cost)
+  check_answer("one call on {label}", advice.margin == margin and is_no_worse, cost)
 }
 
 fn check_chains_cancel(label: Str, game: Game, length: Int, pairs: Int) {
@@ -88,7 +89,7 @@ fn check_chains_cancel(label: Str, game: Game, length: Int, pairs: Int) {
   (advice, cost) = solved(with_chains(game, length, count: 2 * pairs))
   is_no_worse = cost.positions <= least.positions + 1000
   is_same = advice.margin == expected.margin and advice.moves == expected.moves
-  check("{label} and {pairs} pairs of chains of {length}", is_same and is_no_worse, cost)
+  check_answer("{label} and {pairs} pairs of chains of {length}", is_same and is_no_worse, cost)
 }
 
 // Wherever one way of searching gives way to another, the work mustn't leap.
@@ -96,7 +97,11 @@ fn check_no_step(label: Str, game: Game) {
   (_, least) = solved(with_chains(game, 20))
   for length in [60, 120, 240, 480, 4000, 60_000] {
     (_, cost) = solved(with_chains(game, length))
-    check("{label} and a chain of {length}", cost.positions <= 3 * least.positions + 1000, cost)
+    check_answer(
+      "{label} and a chain of {length}",
+      cost.positions <= 3 * least.positions + 1000,
+      cost,
+    )
   }
 }
 
