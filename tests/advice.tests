@@ -1,9 +1,8 @@
 // Checks the solver's advice as a user would get it.
-import fences { Advice, FieldMap, Game, GaveUp, Grid, Sacrifice, Scores, Solver }
+import fences { Advice, FieldMap, Game, Grid, Sacrifice, Scores, Solver }
 import random
 import ../rules/game { lead_of }
 import ../samples/corridors { chain_of, game_of, loop_of }
-import ../samples/sketch { Sketch }
 import ../samples/small { each_position, random_map }
 import ./plain { Plain }
 
@@ -153,47 +152,6 @@ test "a finished game has a margin and no move" {
 test "a map can have far more fences than a word has bits" {
   advice = solve(game_of([chain_of(3000), chain_of(5000)], drawn: [0]))
   expect advice.margin == 8000 - 4 and advice.sacrifice?.fields == [2998, 2999]
-}
-
-test "a search gives up at its limit, and what it remembers is still right" {
-  game = Game.new(Grid { rows: 2, columns: 3 }.map())
-  var solver = Solver.new()
-  limit = each(0, 1, 20)
-  expect solver.solve(game, max_positions: limit) fails GaveUp {}
-  expect solver.positions_searched() <= limit
-  expect solver.solve(game) == solve(game)
-}
-
-test "the limit covers a large table of chains and loops" {
-  var sketch = Sketch.new(), solver = Solver.new()
-  for _ in 0..100 {
-    sketch.add_chain(3)
-    sketch.add_loop(5)
-  }
-
-  expect solver.solve(sketch.game(), max_positions: 10_000) fails GaveUp {}
-}
-
-test "a position that has been solved isn't searched again" {
-  game = Game.new(Grid { rows: 2, columns: 3 }.map())
-  var solver = Solver.new()
-  advice = solver.solve(game)
-
-  // The one position is the game's own, whose moves are looked through to name the best.
-  expect solver.solve(game, max_positions: 1) == advice
-
-  _ = solver.solve(Game.new(Grid { rows: 1, columns: 4 }.map()))
-  expect solver.solve(game, max_positions: 1) == advice
-}
-
-test "a search that keeps giving up gets there in the end" {
-  game = Game.new(Grid { rows: 2, columns: 3 }.map())
-  var solver = Solver.new()
-  for _ in 0..200 {
-    _ = solver.solve(game, max_positions: 50) catch GaveUp {} {}
-  }
-
-  expect solver.solve(game, max_positions: 1) == solve(game)
 }
 
 test "the advice is perfect however little the solver can remember" (seed: u32) {

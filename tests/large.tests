@@ -1,5 +1,5 @@
 // Positions that are too large to check one by one, or for a plain search to solve at all.
-import fences { Fence, FieldMap, Game, GaveUp, Grid, Solver }
+import fences { Game, Grid, Solver }
 import random { Rng }
 import ../rules/game { lead_of }
 import ../samples/openings { safe_opening }
@@ -55,18 +55,6 @@ test "the advice gets its margin against itself, and no less against mistakes" (
   expect game.scores.first + game.scores.second == game.map.field_count
   expect lead_of(game, :first) >= promised
   expect makes_mistakes or lead_of(game, :first) == promised
-}
-
-test "a search of the largest empty grid that's allowed can be stopped" {
-  var solver = Solver.new()
-  game = Game.new(Grid { rows: 44, columns: 44 }.map())
-  expect solver.solve(game, max_positions: 100) fails GaveUp {}
-}
-
-test "parts that are alike aren't searched in every order" {
-  var solver = Solver.new()
-  squares = FieldMap.new(16, List.filled_by(64, number => Fence.outer(number / 4)))
-  expect solver.solve(Game.new(squares), max_positions: 20_000).margin == 0
 }
 
 // Takes turns among several games, so that the solver has to tell them apart.

@@ -1,4 +1,5 @@
 // Games of dozens of fences, each kind made to reach one of the quick search's shortcuts.
+import fences { Fence, FieldMap, Game, Solver }
 import random
 import ../samples/sketch { Sketch, one_of }
 import ../samples/small { random_tangle }
@@ -37,4 +38,10 @@ test "the advice is perfect in any tangle of eleven corridors" (seed: u32) {
   var rng = random.new(seed)
   game = random_tangle(edit rng, 11)
   expect_best_in_games(game, 10, edit rng)
+}
+
+test "parts that are alike aren't searched in every order" {
+  var solver = Solver.new()
+  squares = FieldMap.new(16, List.filled_by(64, number => Fence.outer(number / 4)))
+  expect solver.solve(Game.new(squares), max_positions: 20_000).margin == 0
 }

@@ -1,4 +1,5 @@
-// A search that gives up leaves its board halfway through a move, and its tables half filled.
+// What max_positions counts, and what happens once it's reached. A search that gives up leaves its
+// board halfway through a move, and its tables half filled.
 import fences { Advice, Fence, FieldMap, Game, GaveUp, Grid, Solver }
 import random { Rng }
 import ../quick/board { slot_count }
@@ -15,6 +16,53 @@ fn advice_within(edit solver: Solver, game: Game, limit: Size) -> Advice? {
   advice = some(solver.solve(game, max_positions: limit)) catch GaveUp {} { none }
   expect 0 <= solver.positions_searched() - searched_before <= limit
   advice
+}
+
+test "a search gives up at its limit, and what it remembers is still right" {
+  game = Game.new(Grid { rows: 2, columns: 3 }.map())
+  var solver = Solver.new(), unlimited = Solver.new()
+  limit = each(0, 1, 20)
+  expect solver.solve(game, max_positions: limit) fails GaveUp {}
+  expect solver.positions_searched() <= limit
+  expect solver.solve(game) == unlimited.solve(game)
+}
+
+test "the limit covers a large table of chains and loops" {
+  var sketch = Sketch.new(), solver = Solver.new()
+  for _ in 0..100 {
+    sketch.add_chain(3)
+    sketch.add_loop(5)
+  }
+
+  expect solver.solve(sketch.game(), max_positions: 10_000) fails GaveUp {}
+}
+
+test "a position that has been solved isn't searched again" {
+  game = Game.new(Grid { rows: 2, columns: 3 }.map())
+  var solver = Solver.new()
+  advice = solver.solve(game)
+
+  // The one position is the game's own, whose moves are looked through to name the best.
+  expect solver.solve(game, max_positions: 1) == advice
+
+  _ = solver.solve(Game.new(Grid { rows: 1, columns: 4 }.map()))
+  expect solver.solve(game, max_positions: 1) == advice
+}
+
+test "a search that keeps giving up gets there in the end" {
+  game = Game.new(Grid { rows: 2, columns: 3 }.map())
+  var solver = Solver.new(), unlimited = Solver.new()
+  for _ in 0..200 {
+    _ = solver.solve(game, max_positions: 50) catch GaveUp {} {}
+  }
+
+  expect solver.solve(game, max_positions: 1) == unlimited.solve(game)
+}
+
+test "a search of the largest empty grid that's allowed can be stopped" {
+  var solver = Solver.new()
+  game = Game.new(Grid { rows: 44, columns: 44 }.map())
+  expect solver.solve(game, max_positions: 100) fails GaveUp {}
 }
 
 test "wherever it gives up, it can search another game and come back" {

@@ -1,5 +1,5 @@
-// Games at the limits of the quick search. Each begins beyond one, and is handed over as it goes
-// on.
+// Games at the edge of what fits the quick search, or its table. Most begin beyond it, and are
+// handed over as they go on.
 import fences { Game, Solver }
 import random { Rng }
 import ../quick/board { slot_count }
