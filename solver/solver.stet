@@ -132,6 +132,8 @@ pub fn Solver.solve(edit self, game: Game, max_positions: Size? = none) -> Advic
   proof over_when_all_closed(sheet.layout())
   if fields_left > 0 {
     fence = reduced.openings[@best_opening(reduced, job, later)]
+
+    // Everything has been taken, so this fence closes nothing, and ends the turn.
     proof a_settled_part_has_no_capture(sheet.layout(), sheet.layout(), fence)
     taken.moves.push(fence)
     sheet.draw(fence, edit taken.fields)
